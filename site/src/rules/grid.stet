@@ -8,6 +8,8 @@ pub type Column = Int where 0 <= it < columns
 pub type Row = Int where 0 <= it < rows
 pub type Spot = Int where 0 <= it < size
 
+pub const spots: List<Spot> = List.filled_by(size, spot => spot)
+
 pub type Side = above | below | left | right
 
 pub fn at(column: Column, row: Row) -> Spot { row * columns + column }
@@ -28,14 +30,14 @@ pub fn beside(spot: Spot, side: Side) -> Spot? {
 
 // A square and all that touch it, even by a corner.
 pub fn around(spot: Spot) -> List<Spot> {
-  var spots = List<Spot>()
+  var found = List<Spot>()
   for down in -1..=1 {
     for across in -1..=1 {
-      if find(column_of(spot) + across, row_of(spot) + down) is some(near) { spots.push(near) }
+      if find(column_of(spot) + across, row_of(spot) + down) is some(near) { found.push(near) }
     }
   }
 
-  spots
+  found
 }
 
 // The squares along a straight line, both ends included. Each one touches the next.

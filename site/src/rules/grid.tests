@@ -5,7 +5,7 @@ test "the grid doesn't wrap round at its edges" {
 }
 
 test "a line joins its ends and has no gaps" (from: Spot, to: Spot) {
-  spots = line(from, to)
-  expect spots.first() == from and spots.last() == to
-  for i in 1..spots.size { expect around(spots[i - 1]).has(spots[i]) }
+  squares = line(from, to)
+  expect squares.first() == from and squares.last() == to
+  for i in 1..squares.size { expect around(squares[i - 1]).has(squares[i]) }
 }

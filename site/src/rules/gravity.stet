@@ -1,0 +1,74 @@
+// How loose things fall. Stone, logs and needles drop and pile up, and clay sticks.
+import ./grid { Side, Spot }
+import ./plan { Layout }
+
+// The things at these two spots changed places.
+pub data Fall { from: Spot, to: Spot }
+
+// Lets everything that's loose move by one square. Clay that's still in the hand stays put.
+pub fn settle(edit layout: Layout, is_clay_held: Bool = false) -> List<Fall> {
+  // Falling makes nothing and loses nothing, and the house itself never moves.
+  claim is_permutation(layout, old layout)
+  claim every spot in 0..grid.size {
+    if (old layout)[spot].is_fixed { layout[spot] == (old layout)[spot] }
+  }
+
+  is_stuck = find_stuck_clay(layout)
+  var falls = List<Fall>()
+  for from in reverse 0..grid.size {
+    material = layout[from]
+    if material == :air or material.is_fixed { continue }
+    if material == :clay and (is_clay_held or is_stuck[from]) { continue }
+
+    to = landing(layout, from) else continue
+    layout.swap(from, to)
+    falls.push(Fall { from, to })
+  }
+
+  falls
+}
+
+fn landing(layout: Layout, from: Spot) -> Spot? {
+  claim if result is some(to) { layout[to] == :air }
+
+  if air_beside(layout, from, :below) is some(below) { return below }
+
+  // Neighbors prefer opposite sides, so that a heap doesn't lean.
+  (first, second) = if from % 2 == 0 { (Side.left, Side.right) } else { (Side.right, Side.left) }
+  if tumble(layout, from, first) is some(to) { return to }
+  tumble(layout, from, second)
+}
+
+fn tumble(layout: Layout, from: Spot, side: Side) -> Spot? {
+  to = try air_beside(layout, try air_beside(layout, from, side), :below)
+
+  // Flat stones stack steeply, and only slide off a drop of two squares.
+  if layout[from] == :stone and air_beside(layout, to, :below) is none { return none }
+  to
+}
+
+fn air_beside(layout: Layout, spot: Spot, side: Side) -> Spot? {
+  near = try grid.beside(spot, side)
+  if layout[near] == :air { near } else { none }
+}
+
+// A lump of clay holds, however far it reaches, if any part of it has a grip.
+fn find_stuck_clay(layout: Layout) -> List<Bool> {
+  var is_stuck = List.filled_by(grid.size, spot => layout[spot] == :clay and has_grip(layout, spot))
+  var to_visit = grid.spots.filter(spot => is_stuck[spot])
+  while to_visit.pop() is some(spot) {
+    for near in grid.around(spot) {
+      if layout[near] != :clay or is_stuck[near] { continue }
+      is_stuck[near] = true
+      to_visit.push(near)
+    }
+  }
+
+  is_stuck
+}
+
+// Clay grips the house wherever it touches it, and rests on anything else that's underneath.
+fn has_grip(layout: Layout, spot: Spot) -> Bool {
+  if grid.around(spot).any(near => layout[near].is_fixed) { return true }
+  grid.beside(spot, :below) is some(below) and layout[below] is :stone | :log | :needles
+}

@@ -1,0 +1,48 @@
+import ./plan { Material }
+
+fn put(edit layout: Layout, material: Material, from: Spot, to: Spot) {
+  for spot in grid.line(from, to) { layout[spot] = material }
+}
+
+fn come_to_rest(edit layout: Layout) {
+  while not settle(edit layout).is_empty() {}
+}
+
+test "a stone drops to the ground" {
+  var layout: Layout = copy plan.shell
+  layout[grid.at(30, 1)] = :stone
+  come_to_rest(edit layout)
+  expect layout.find(:stone) == grid.at(30, 10)
+}
+
+test "a shelf of clay sticks to the wall, and carries stone" {
+  var layout: Layout = copy plan.shell
+  put(edit layout, :clay, grid.at(13, 4), grid.at(40, 4))
+  layout[grid.at(38, 1)] = :stone
+  come_to_rest(edit layout)
+  expect layout[grid.at(40, 4)] == :clay
+  expect layout.find(:stone) == grid.at(38, 3)
+}
+
+test "clay that touches nothing falls once it's let go" {
+  var layout: Layout = copy plan.shell
+  put(edit layout, :clay, grid.at(20, 4), grid.at(25, 4))
+  expect settle(edit layout, is_clay_held: true).is_empty()
+  come_to_rest(edit layout)
+  expect grid.line(grid.at(20, 10), grid.at(25, 10)).all(spot => layout[spot] == :clay)
+}
+
+fn heap_height(material: Material) -> Int {
+  var layout: Layout = copy plan.shell
+  for _ in 0..16 {
+    layout[grid.at(30, 1)] = material
+    come_to_rest(edit layout)
+  }
+
+  11 - grid.row_of(layout.find(material) else panic("the heap has gone"))
+}
+
+test "stone heaps more steeply than needles" {
+  expect heap_height(:needles) == 4
+  expect heap_height(:stone) == 5
+}
