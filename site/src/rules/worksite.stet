@@ -1,0 +1,74 @@
+// One grandchild's hurried minute of building.
+import ./gravity
+import ./grid { Spot }
+import ./plan { Layout, Material }
+
+pub const minute_ms = 60_000
+
+pub table Tool | leaves: Material {
+  clay         | :clay
+  stone        | :stone
+  needles      | :needles
+  logs         | :log
+  dig          | :air
+}
+
+// How many squares of each material a grandchild is given.
+pub data Supplies { clay: Size, stone: Size, needles: Size, logs: Size }
+
+pub type Worksite {
+  pub readonly supplies: Supplies,
+  pub readonly layout: Layout,
+  pub readonly ms_left: Size,
+}
+  // Nobody builds or burns more than they were given.
+  claim amount(@layout, :clay) <= @supplies.clay and amount(@layout, :stone) <= @supplies.stone
+  claim amount(@layout, :needles) <= @supplies.needles and amount(@layout, :log) <= @supplies.logs
+  // Nobody knocks a hole in grandmother's house.
+  claim every spot in 0..grid.size {
+    if plan.shell[spot].is_fixed { @layout[spot] == plan.shell[spot] }
+  }
+
+pub fn amount(layout: [Material], material: Material) -> Int {
+  layout.count(other => other == material)
+}
+
+pub fn Worksite.new(supplies: Supplies) -> Worksite {
+  Worksite { supplies, layout: plan.shell, ms_left: minute_ms }
+}
+
+// Returns none for digging, which never runs out.
+pub fn Worksite.left_of(self, tool: Tool) -> Int? {
+  given = match tool {
+    :clay => @supplies.clay
+    :stone => @supplies.stone
+    :needles => @supplies.needles
+    :logs => @supplies.logs
+    :dig => return none
+  }
+
+  given - amount(@layout, tool.leaves)
+}
+
+pub fn Worksite.is_over(self) -> Bool { @ms_left == 0 }
+
+// A material only goes into an empty square, and whatever is dug out goes back on its pile.
+pub fn Worksite.use_tool(edit self, tool: Tool, spot: Spot) {
+  claim if old @ms_left == 0 { identical(self, old self) }
+  claim every other in 0..grid.size { other == spot or @layout[other] == (old @layout)[other] }
+  claim @ms_left == old @ms_left
+
+  if @is_over() or @layout[spot].is_fixed { return }
+  if @left_of(tool) is some(left) and (left == 0 or @layout[spot] != :air) { return }
+  @layout[spot] = tool.leaves
+}
+
+pub fn Worksite.settle(edit self, is_clay_held: Bool) {
+  _ = gravity.settle(edit @layout, is_clay_held: is_clay_held)
+}
+
+pub fn Worksite.spend(edit self, ms: Size) {
+  claim @ms_left == max(0, old @ms_left - ms)
+
+  @ms_left -= min(ms, @ms_left)
+}
