@@ -28,6 +28,16 @@ pub fn beside(spot: Spot, side: Side) -> Spot? {
   }
 }
 
+pub fn share_edge(a: Spot, b: Spot) -> Bool {
+  (column_of(a) - column_of(b)).abs() + (row_of(a) - row_of(b)).abs() == 1
+}
+
+pub fn neighbors(spot: Spot) -> List<Spot> {
+  claim every other: Spot { result.has(other) == share_edge(spot, other) }
+
+  Side.all.filter_map(side => beside(spot, side))
+}
+
 // A square and all that touch it, even by a corner.
 pub fn around(spot: Spot) -> List<Spot> {
   var found = List<Spot>()

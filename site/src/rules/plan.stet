@@ -51,6 +51,6 @@ pub const pot_center: Spot = grid.at(5, 1)
 // Fresh air comes in here.
 pub const mouth: List<Spot> = [grid.at(0, 5), grid.at(0, 6), grid.at(0, 7)]
 
-pub fn is_chimney_top(spot: Spot) -> Bool { spot == grid.at(52, 0) or spot == grid.at(53, 0) }
+pub const chimney_top: List<Spot> = [grid.at(52, 0), grid.at(53, 0)]
 
 pub fn is_in_hearth(spot: Spot) -> Bool { grid.column_of(spot) < 10 }

@@ -6,5 +6,5 @@ test "the landmarks are where the blueprint has them" {
     expect mouth.has(grid.at(0, row)) == shell[grid.at(0, row)].is_open
   }
 
-  for spot in 0..grid.columns { expect is_chimney_top(spot) == shell[spot].is_open }
+  for spot in 0..grid.columns { expect chimney_top.has(spot) == shell[spot].is_open }
 }
