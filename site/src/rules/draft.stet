@@ -18,7 +18,7 @@ pub type Draft {
   downstream: List<Spot>,
 }
 
-const mouth_pressure = 150.0
+const mouth_pressure = 70.0
 
 pub fn Draft.new(is_vented: [Bool]) -> Draft {
   claim result.is_vented == is_vented

@@ -23,12 +23,12 @@ test "a narrower flue lets less air through, and a blocked one none" {
 
 test "heat is carried round a wall, and not into it" {
   var heats: Heats = hot_hearth()
-  expect draft_under_wall(9).carry(edit heats, 5.0) > 0
+  expect draft_under_wall(9).carry(edit heats, 11.0) > 0
   expect heats[grid.at(31, 10)] > 0 and heats[grid.at(30, 9)] == 0
 }
 
 test "a blocked flue carries nothing" {
   var heats: Heats = hot_hearth()
-  expect draft_under_wall(10).carry(edit heats, 5.0) == 0
+  expect draft_under_wall(10).carry(edit heats, 11.0) == 0
   expect heats == hot_hearth()
 }

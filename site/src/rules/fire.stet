@@ -7,7 +7,7 @@ import ./plan { Layout, Material }
 // its flame licks its neighbors, and they catch once they've had enough of that.
 table Fuel | holds: Size            | minutes: Int | flame: Size | catches_at: Size {
   needles  | 120 * heat.per_degree  | 10           | 4           | 2
-  log      | 2600 * heat.per_degree | 100          | 1           | 30
+  log      | 1800 * heat.per_degree | 120          | 1           | 30
 }
 
 table fuel_in(material: Material) -> Fuel? {
@@ -15,6 +15,9 @@ table fuel_in(material: Material) -> Fuel? {
   :log     => Fuel.log
   else     => none
 }
+
+// One part in this many of a fire's heat goes to whatever is over it. The rest is in its smoke.
+const flame_share = 5
 
 // For each square, the heat that's still locked in its fuel, and how much flame it has had.
 pub data Fire { unburnt: Heats, kindling: List<Size> }
@@ -54,11 +57,18 @@ pub fn Fire.burn(edit self, edit layout: Layout, edit heats: Heats, is_vented: [
     fuel = fuel_in(layout[spot]) else panic("only fuel can be alight")
     burnt = (air * F64(fuel.holds / fuel.minutes)).to_int_clamped(0, @unburnt[spot])
     @unburnt[spot] -= burnt
-    heats[spot] += burnt
+    heats[ceiling_over(layout, spot)] += burnt / flame_share
+    heats[spot] += burnt - burnt / flame_share
     for near in grid.around(spot) {
       if @unburnt[near] > 0 { @kindling[near] += fuel.flame }
     }
 
     if @unburnt[spot] == 0 { layout[spot] = :air }
   }
+}
+
+fn ceiling_over(layout: Layout, spot: Spot) -> Spot {
+  var highest = spot
+  while layout[highest].is_open and grid.beside(highest, :above) is some(above) { highest = above }
+  highest
 }

@@ -21,9 +21,9 @@ test "needles last ten minutes" {
   expect left_after(10, [:needles]) == [:air]
 }
 
-test "a log catches after eight minutes beside needles, and lasts a hundred more" {
-  expect left_after(107, [:needles, :log]) == [:air, :log]
-  expect left_after(108, [:needles, :log]) == [:air, :air]
+test "a log catches after eight minutes beside needles, and then lasts two hours" {
+  expect left_after(127, [:needles, :log]) == [:air, :log]
+  expect left_after(128, [:needles, :log]) == [:air, :air]
 }
 
 test "fire spreads from log to log, but doesn't jump a gap" {

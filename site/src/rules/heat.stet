@@ -39,6 +39,7 @@ table resistance_between(first: Material, second: Material, side: Side) -> Resis
   // Smoke hugs a ceiling, and heats that most.
   _                        | :air or :needles or :log | :below => 36
   _                        | :air or :needles or :log | _      => 90
+  :pot                     | :pot                     | _      => 2
   :clay                    | :clay                    | _      => 30
   :clay                    | _                        | _      => 20
   _                        | :clay                    | _      => 20
@@ -76,7 +77,7 @@ pub fn conduct(edit heats: Heats, layout: Layout) {
   }
 }
 
-const pot_resistance = 14
+const pot_resistance = 24
 
 // Lets the floor warm the room, and the pot steam, for a minute. Returns the heat that they lose.
 pub fn give_off(edit heats: Heats, layout: Layout, snugness: Resistance) -> Size {

@@ -1,0 +1,96 @@
+// A house with its fire lit, from one minute to the next.
+import ./draft { Draft }
+import ./fire { Fire }
+import ./flue
+import ./gravity
+import ./grid { Spot }
+import ./heat { Heats, Resistance }
+import ./plan { Layout }
+
+// A fire burns at its usual pace on this much air.
+const full_intake = 5.0
+
+// The chimney pulls only this hard once the fire is out.
+const idle_pull = 0.06
+
+pub type House {
+  pub readonly layout: Layout,
+  pub readonly heats: Heats,
+  pub readonly fire: Fire,
+  pub readonly draft: Draft,
+  // The heat that was in the fuel when it was laid.
+  pub readonly laid: Int,
+  // The heat that has gone up the chimney, and the heat that has gone into the room and the rice.
+  pub readonly wasted: Size,
+  pub readonly used: Size,
+}
+  // Heat comes only from fuel, and every unit of it is somewhere.
+  claim @laid == @fire.unburnt.sum() + @heats.sum() + @wasted + @used
+
+pub fn House.new(layout: Layout) -> House {
+  claim result.laid == layout.sum(material => fire.heat_held_by(material))
+  claim result.heats.sum() == 0 and result.layout == layout
+
+  lit = Fire(layout)
+  House {
+    layout,
+    heats: heat.cold,
+    laid: lit.unburnt.sum(),
+    fire: lit,
+    draft: Draft(flue.find_vented(layout)),
+    wasted: 0,
+    used: 0,
+  }
+}
+
+pub fn House.pass_minute(edit self, snugness: Resistance) {
+  claim @laid == old @laid and @fuel_left() <= old @fuel_left()
+
+  // The house never gains more heat than its fuel has just given up.
+  claim @heats.sum() - (old @heats).sum() <= old @fuel_left() - @fuel_left()
+
+  // A blocked flue chokes the fire.
+  claim if @fuel_left() < old @fuel_left() {
+    any spot in plan.mouth { flue.reaches_chimney(old @layout, spot) }
+  }
+
+  // Stone that was piled on the fuel falls as it burns, so the flue can change during the night.
+  is_vented = flue.find_vented(@layout)
+  if is_vented != @draft.is_vented { @draft = Draft(is_vented) }
+
+  pull = @pull()
+  if flue.draws(is_vented) {
+    @fire.burn(edit @layout, edit @heats, is_vented, (@draft.intake() / full_intake).sqrt())
+  }
+
+  @wasted += @draft.carry(edit @heats, pull)
+  heat.conduct(edit @heats, @layout)
+  @used += heat.give_off(edit @heats, @layout, snugness)
+  for fall in gravity.settle(edit @layout) {
+    @heats.swap(fall.from, fall.to)
+    @fire.unburnt.swap(fall.from, fall.to)
+    @fire.kindling.swap(fall.from, fall.to)
+  }
+}
+
+spec fn House.fuel_left(self) -> Int { @fire.unburnt.sum() }
+
+pub fn House.is_choked(self) -> Bool { not flue.draws(@draft.is_vented) }
+
+pub fn House.is_burning_at(self, spot: Spot) -> Bool {
+  @fire.is_alight(@layout, spot) and @draft.is_vented[spot] and not @is_choked()
+}
+
+pub fn House.flames(self) -> Int { grid.spots.count(spot => @is_burning_at(spot)) }
+
+// How hard the chimney pulls, as a part of its full strength.
+pub fn House.pull(self) -> F64 {
+  if @flames() > 0 { 1.0 } else { idle_pull }
+}
+
+pub fn House.degrees_at(self, spot: Spot) -> Int { heat.degrees(@layout[spot], @heats[spot]) }
+
+// The degrees along the floor, from the kitchen's end to the chimney's.
+pub fn House.floor(self) -> List<Int> {
+  List.filled_by(plan.floor_width, along => @degrees_at(plan.floor_start + along))
+}

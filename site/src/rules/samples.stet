@@ -1,0 +1,40 @@
+// Ready-made houses, for the opening titles and for tests.
+import ./grid
+import ./plan { Layout, Material }
+
+// Fills the empty squares from one corner of a box to the other.
+pub fn fill(edit layout: Layout, material: Material, from: (Int, Int), to: (Int, Int)) {
+  for row in from.1..=to.1 {
+    for column in from.0..=to.0 {
+      spot = grid.at(column, row)
+      if layout[spot] == :air { layout[spot] = material }
+    }
+  }
+}
+
+// A good fire, and nothing at all under the floor.
+pub fn bare() -> Layout {
+  var layout: Layout = plan.shell
+  fill(edit layout, :log, (1, 8), (9, 10))
+  fill(edit layout, :needles, (2, 7), (5, 7))
+  layout
+}
+
+// The same fire, under even layers of stone on a shelf of clay.
+pub fn slab(layers: Int) -> Layout {
+  var layout: Layout = bare()
+  fill(edit layout, :stone, (13, 1), (48, layers))
+  fill(edit layout, :clay, (13, layers + 1), (48, layers + 1))
+  layout
+}
+
+// The stone is thickest by the fire, where the smoke is hottest.
+pub fn wedge(near_row: Int, far_row: Int) -> Layout {
+  var layout: Layout = bare()
+  for spot in grid.line(grid.at(13, near_row), grid.at(48, far_row)) {
+    layout[spot] = :clay
+    fill(edit layout, :stone, (grid.column_of(spot), 1), (grid.column_of(spot), grid.row_of(spot)))
+  }
+
+  layout
+}
