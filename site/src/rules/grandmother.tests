@@ -1,0 +1,28 @@
+// Where she and the cat end up, given the degrees in each square of the floor.
+fn settles(degrees: fn(Int) -> Int) -> (Int, Int) {
+  floor: Floor = List.filled_by(plan.floor_width, along => degrees(along))
+  var grandmother = Grandmother()
+  for _ in 0..50 { grandmother.roll(floor) }
+  (grandmother.place, grandmother.cat)
+}
+
+test "she rolls toward warmth, towing the cat" {
+  expect settles(along => 72 - 2 * along) == (18, 22)
+  expect settles(along => if along < 5 { 35 } else { 0 }) == (2, 6)
+}
+
+test "she rolls away from scorching, right over the cat" {
+  expect settles(along => if along < 31 { 90 } else { 37 }) == (33, 29)
+}
+
+test "she won't cross a scorching stretch, however nice it is beyond" {
+  expect settles(along => if along < 5 { 37 } else if along < 10 { 200 } else { 20 }) == (20, 24)
+}
+
+test "she stays put on an even floor" {
+  expect settles(_ => 0) == (20, 24) and settles(_ => 99) == (20, 24)
+}
+
+test "she's cozy from 28° to 46°" {
+  expect [27, 28, 46, 47].map(feel_of) == [:chilly, :cozy, :cozy, :sweltering]
+}
