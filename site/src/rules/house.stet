@@ -91,6 +91,6 @@ pub fn House.pull(self) -> F64 {
 pub fn House.degrees_at(self, spot: Spot) -> Int { heat.degrees(@layout[spot], @heats[spot]) }
 
 // The degrees along the floor, from the kitchen's end to the chimney's.
-pub fn House.floor(self) -> List<Int> {
+pub fn House.floor(self) -> List<Size> {
   List.filled_by(plan.floor_width, along => @degrees_at(plan.floor_start + along))
 }

@@ -1,0 +1,100 @@
+// One night, from the match to the dawn. Nothing here takes any help from the builder.
+import ./evening { Evening }
+import ./grandmother { Floor, Grandmother, Place }
+import ./house { House }
+import ./plan { Layout }
+
+// The night runs from eight in the evening until six in the morning.
+pub const length = 600
+pub const supper_time = 120
+
+pub type Rice = raw | cooked | burnt
+
+// The rice gains a point for each degree over this, each minute.
+const simmer_degrees = 25
+
+table rice_at(points: Size) -> Rice {
+  ..=1499     => :raw
+  1500..=8999 => :cooked
+  else        => :burnt
+}
+
+// Burnt rice keeps her up for this many minutes.
+const smell_lasts = 45
+
+pub type Mood = asleep | freezing | chilly | sweltering | scorched | hungry | smelling_rice
+
+// Where she spent one minute, and how.
+pub data Entry { place: Place, mood: Mood }
+
+pub type Night {
+  pub readonly evening: Evening,
+  pub readonly house: House,
+  pub readonly grandmother: Grandmother = Grandmother(),
+  pub readonly diary: List<Entry> = [],
+  // The most degrees that each square of the floor has reached, which is what toasts its paper.
+  pub readonly hottest: Floor = List.filled(plan.floor_width, 0),
+  rice_points: Size = 0,
+  minutes_burnt: Size = 0,
+}
+  claim @diary.size <= length
+
+pub fn Night.new(evening: Evening, layout: Layout) -> Night {
+  Night { evening, house: House(layout) }
+}
+
+pub fn Night.minute(self) -> Size { @diary.size }
+pub fn Night.is_over(self) -> Bool { @diary.size == length }
+pub fn Night.rice(self) -> Rice { rice_at(@rice_points) }
+pub fn Night.mood(self) -> Mood { @diary.last()?.mood else :freezing }
+pub fn Night.minutes_spent(self, mood: Mood) -> Size { @diary.count(entry => entry.mood == mood) }
+pub fn Night.sleep(self) -> Size { @minutes_spent(:asleep) }
+
+pub fn Night.pass_minute(edit self) {
+  claim @diary.size == min(old @diary.size + 1, length) and @evening == old @evening
+
+  // What has happened stays as it was.
+  claim @diary[..old @diary.size] == old @diary
+  claim every along in 0..plan.floor_width { @hottest[along] >= (old @hottest)[along] }
+
+  if @is_over() { return }
+  @house.pass_minute(@evening.snugness)
+  floor: Floor = @house.floor()
+  for along, degrees in floor { @hottest[along] = max(@hottest[along], degrees) }
+
+  @rice_points += max(0, @house.degrees_at(plan.pot_center) - simmer_degrees)
+  if @rice() == :burnt { @minutes_burnt += 1 }
+
+  @grandmother.roll(floor)
+  place = @grandmother.place
+  @diary.push(Entry {
+    place,
+    mood: mood_for(grandmother.warmth_at(floor, place), @kitchen_trouble()),
+  })
+}
+
+// With no supper, her stomach wakes her for the first half of each hour.
+fn Night.kitchen_trouble(self) -> Trouble {
+  if 0 < @minutes_burnt <= smell_lasts { return :smell }
+  if @rice() == :raw and @minute() >= supper_time and @minute() % 60 < 30 { return :hunger }
+  :no_trouble
+}
+
+type Trouble = no_trouble | hunger | smell
+
+fn mood_for(degrees: Int, trouble: Trouble) -> Mood {
+  claim (result == :asleep) == (28 <= degrees <= 46 and trouble == :no_trouble)
+
+  // She's up and off the floor before it's hot enough to hurt her.
+  claim if degrees >= 58 { result == :scorched }
+
+  match (grandmother.feel_of(degrees), trouble) {
+    (:scorching, _) => :scorched
+    (:sweltering, _) => :sweltering
+    (:chilly, _) => :chilly
+    (:freezing, _) => :freezing
+    (:cozy, :hunger) => :hungry
+    (:cozy, :smell) => :smelling_rice
+    (:cozy, :no_trouble) => :asleep
+  }
+}

@@ -1,0 +1,47 @@
+import ./samples
+
+fn whole_night(layout: Layout) -> Night {
+  var night = Night(:first_frost, layout)
+  while not night.is_over() { night.pass_minute() }
+  night
+}
+
+test "with no fire she freezes all night, and the rice is raw" {
+  night = whole_night(plan.shell)
+  expect night.minutes_spent(:freezing) == 600 and night.rice() == :raw
+}
+
+test "a bare floor scorches her and then freezes her" {
+  night = whole_night(samples.bare())
+  expect night.minutes_spent(:scorched) > 30 and night.mood() == :freezing
+  expect night.sleep() < 4 * 60
+}
+
+test "over thick stone, the same fire reaches her late, and lasts until dawn" {
+  night = whole_night(samples.slab(4))
+  expect night.diary[..90].all(entry => entry.mood != :asleep)
+  expect night.sleep() > 7 * 60 and night.mood() == :asleep and night.rice() == :cooked
+}
+
+test "a fire heaped right under the pot burns the rice" {
+  var layout: Layout = copy plan.shell
+  samples.fill(edit layout, :clay, (1, 5), (2, 5))
+  samples.fill(edit layout, :clay, (1, 8), (2, 10))
+  samples.fill(edit layout, :clay, (8, 8), (9, 10))
+  samples.fill(edit layout, :log, (3, 6), (7, 10))
+  samples.fill(edit layout, :needles, (3, 5), (7, 5))
+  expect whole_night(layout).rice() == :burnt
+}
+
+test "a fire that misses the pot leaves her hungry for half of each cozy hour" {
+  var layout: Layout = samples.slab(3)
+  samples.fill(edit layout, :clay, (1, 4), (9, 4))
+  night = whole_night(layout)
+  expect night.rice() == :raw
+  expect night.diary[240..270].all(entry => entry.mood == :hungry)
+  expect night.diary[270..300].all(entry => entry.mood == :asleep)
+}
+
+test "the same house always gives the same night" {
+  expect whole_night(samples.slab(2)).diary == whole_night(samples.slab(2)).diary
+}
