@@ -1,0 +1,39 @@
+import ./plan { Layout }
+import ./samples
+
+fn take_turn(edit contest: Contest, name: Str, layout: Layout) {
+  contest.call_next()
+  contest.start_turn(name)
+  for spot in grid.spots {
+    if Tool.all.first_where(tool => tool.leaves == layout[spot]) is some(tool) {
+      contest.use_tool(tool, spot)
+    }
+  }
+
+  contest.spend(60_000)
+  for _ in 0..600 { contest.pass_minute() }
+}
+
+test "the most sleep wins, and equal houses share the win" {
+  var contest = Contest(:first_frost)
+  take_turn(edit contest, "Hasty", samples.bare())
+  take_turn(edit contest, "Careful", samples.slab(4))
+  take_turn(edit contest, "Idle", plan.shell)
+  take_turn(edit contest, "Copycat", samples.slab(4))
+  expect contest.winners().map(i => contest.turns[i].name) == ["Careful", "Copycat"]
+  expect contest.turns.map(turn => rank(contest.turns, turn)) == [3, 1, 4, 1]
+}
+
+test "doing a thing twice, or out of turn, changes nothing" {
+  var contest = Contest(:great_cold)
+  contest.judge()
+  contest.start_turn("First")
+  contest.light()
+  contest.pass_minute()
+  before = contest
+  contest.start_turn("Second")
+  contest.light()
+  contest.call_next()
+  contest.judge()
+  expect contest == before and contest.builder == "First"
+}
