@@ -1,0 +1,21 @@
+// Where the grid lies in the picture.
+import ../rules/grid { Spot }
+import ../rules/plan
+
+pub const width = 1280
+pub const height = 720
+
+pub const square = 22.0
+pub const grid_left = 24.0
+pub const grid_top = 440.0
+
+// These give the middle of a square.
+pub fn x_of(spot: Spot) -> F64 { grid_left + (F64(grid.column_of(spot)) + 0.5) * square }
+pub fn y_of(spot: Spot) -> F64 { grid_top + (F64(grid.row_of(spot)) + 0.5) * square }
+pub fn floor_x(along: Int) -> F64 { x_of(plan.floor_start) + F64(along) * square }
+
+pub fn spot_at(x: F64, y: F64) -> Spot? {
+  column = try ((x - grid_left) / square).floor().to_int()
+  row = try ((y - grid_top) / square).floor().to_int()
+  grid.find(column, row)
+}

@@ -1,0 +1,91 @@
+// The few strokes that the whole picture is drawn with. A tone runs from 0, for ink, to 1, for
+// paper.
+import browser
+import math { tau }
+
+pub type Pen = CanvasRenderingContext2D
+
+pub const black = 0.02
+pub const white = 0.98
+
+pub fn gray(tone: F64, opacity: F64 = 1.0) -> Text {
+  level = (12.0 + 232.0 * tone).to_int_clamped(0, 255)
+  "rgb({level} {level} {level} / {opacity.to_fixed(3)})"
+}
+
+// A number from 0 to 1 that looks random, but is always the same for one seed.
+pub fn wobble(seed: Int) -> F64 {
+  noise = (F64(seed) * 12.9898 + 4.1).sin() * 43758.5453
+  noise - noise.floor()
+}
+
+// Outlines are written as SVG paths.
+pub fn fill(pen: Pen, outline: Str, tone: F64, opacity: F64 = 1.0) {
+  pen.fill_style = gray(tone, opacity: opacity)
+  pen.fill(Path2D(outline))
+}
+
+pub fn line(pen: Pen, path: Str, width: F64, tone: F64 = black, opacity: F64 = 1.0) {
+  pen.stroke_style = gray(tone, opacity: opacity)
+  pen.line_width = width
+  pen.line_cap = :round
+  pen.line_join = :round
+  pen.stroke(Path2D(path))
+}
+
+// Fills an outline, and inks its edge.
+pub fn shape(pen: Pen, outline: Str, tone: F64) {
+  fill(pen, outline, tone)
+  line(pen, outline, 2.5)
+}
+
+pub fn box(x: F64, y: F64, width: F64, height: F64) -> Text {
+  "M{x} {y}h{width}v{height}h{-width}z"
+}
+
+pub fn oval(x: F64, y: F64, across: F64, down: F64) -> Text {
+  half = "a{across} {down} 0 1 0"
+  "M{x - across} {y}{half} {2.0 * across} 0{half} {-2.0 * across} 0z"
+}
+
+pub fn dot(pen: Pen, x: F64, y: F64, radius: F64, tone: F64, opacity: F64 = 1.0) {
+  pen.fill_style = gray(tone, opacity: opacity)
+  pen.begin_path()
+  pen.arc(x, y, radius, 0, tau)
+  pen.fill()
+}
+
+// A dot that fades away toward its edge.
+pub fn smudge(pen: Pen, x: F64, y: F64, radius: F64, tone: F64, opacity: F64) {
+  fade = pen.create_radial_gradient(x, y, 0, x, y, radius)
+  fade.add_color_stop(0, gray(tone, opacity: opacity))
+  fade.add_color_stop(1, gray(tone, opacity: 0.0))
+  pen.fill_style = fade
+  pen.fill_rect(x - radius, y - radius, 2.0 * radius, 2.0 * radius)
+}
+
+pub fn write(pen: Pen, words: Str, x: F64, y: F64, size: F64, tone: F64, opacity: F64 = 1.0) {
+  pen.font = "italic 600 {size}px Georgia, 'Liberation Serif', serif"
+  pen.text_align = :center
+  pen.fill_style = gray(tone, opacity: opacity)
+  pen.fill_text(words, x, y)
+}
+
+// Draws something round its own origin.
+pub fn placed(pen: Pen, x: F64, y: F64, angle: F64, draw: fn()) {
+  pen.save()
+  pen.translate(x, y)
+  pen.rotate(angle)
+  draw()
+  pen.restore()
+}
+
+// A canvas that isn't on the page, for what's drawn once and shown often.
+pub fn new_sheet(width: Int, height: Int, sharpness: Int = 1) -> Pen {
+  canvas = document.create_element("canvas")
+  canvas.width = width * sharpness
+  canvas.height = height * sharpness
+  pen = canvas.get_context("2d") else panic("a new canvas always has a 2D context")
+  pen.scale(sharpness, sharpness)
+  pen
+}
