@@ -1,24 +1,29 @@
-import browser
-import ./picture/materials
-import ./picture/scenery
-import ./picture/sky
-import ./rules/samples
-
-fn draw(canvas: HTMLCanvasElement) {
-  pen = canvas.get_context("2d") else return
-  sky.draw(pen, 0.0, 0.0)
-  scenery.draw(pen)
-  materials.draw(pen, samples.wedge(6, 2), none)
-}
+import widgets/shortcuts
+import widgets/tooltips
+import ./state/game
+import ./state/hand
+import ./views/projector { Projector }
+import ./views/toolbar { Toolbar }
 
 view Page() {
-  <main class="dark">
-    <canvas
-      width="1280"
-      height="720"
-      role="img"
-      aria-label="A cutaway of the house"
-      on.mount={draw(element)}
-    ></canvas>
+  var keys = shortcuts.Listener()
+
+  <main
+    class="dark theater"
+    on.keydown={if @keys.press(event, toolbar.commands) is some(tool) { hand.pick(tool) }}
+  >
+    <div class="screen"><Projector/></div>
+    match game.current.stage {
+      :building(site) => <Toolbar site={site}/>
+      else => <button
+        on.click={
+          hand.reset()
+          game.start_turn("You")
+        }
+      >
+        "Roll up your sleeves"
+      </button>
+    }
+    <tooltips.Tooltips/>
   </main>
 }

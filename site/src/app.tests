@@ -1,7 +1,60 @@
-import test_tabs { css, open_tab }
+import test_tabs { css, role, wait }
+import ./helpers { brightness, on_screen, open_worksite, piles, point_at, stroke }
 
-test "the cutaway shows stone over a dark hollow" with test_tabs {
-  tab = open_tab("/")
-  expect tab.color_at(css("canvas"), 695, 473).r > 80
-  expect tab.color_at(css("canvas"), 695, 649).r < 30
+with test_tabs
+
+test "each stroke comes off its own pile, and digging puts it back" {
+  tab = open_worksite()
+  expect piles(tab) == "100 left, 150 left, 27 left, 14 left"
+  stroke(tab, "Clay", (13, 10), (22, 10))
+  stroke(tab, "Stone", (30, 10), (32, 10))
+  stroke(tab, "Logs", (1, 10), (9, 10))
+  stroke(tab, "Needles", (3, 9), (4, 9))
+  expect piles(tab) == "90 left, 144 left, 18 left, 12 left"
+  stroke(tab, "Dig", (20, 10), (30, 10))
+  expect piles(tab) == "93 left, 145 left, 18 left, 12 left"
+}
+
+test "stone is drawn on the shelf that caught it, and on the ground where there was none" {
+  tab = open_worksite()
+  stroke(tab, "Clay", (13, 5), (25, 5))
+  stroke(tab, "Stone", (13, 1), (40, 1))
+  wait(1s)
+  expect brightness(tab, (20, 4)) > 70 and brightness(tab, (20, 10)) < 40
+  expect brightness(tab, (35, 4)) < 40 and brightness(tab, (35, 10)) > 70
+}
+
+test "the minute starts at the first touch, and ends in the middle of a stroke" {
+  tab = open_worksite()
+  wait(3s)
+  expect tab.texts(role(:timer)) == ["60"]
+  point_at(tab, (20, 10))
+  tab.pointer_down()
+  wait(58.5s)
+  expect tab.texts(role(:timer)) == ["2"]
+  wait(2s)
+  expect tab.count(role(:timer)) == 0
+}
+
+test "a held hand keeps pouring, and a canceled touch stops it" {
+  tab = open_worksite()
+  tab.press("3")
+  (x, y) = on_screen(tab, (5, 3))
+  tab.finger_down(css("#film"), x, y)
+  wait(1s)
+  tab.cancel_touch()
+  expect piles(tab) == "100 left, 150 left, 18 left, 14 left"
+  wait(1s)
+  expect piles(tab) == "100 left, 150 left, 18 left, 14 left"
+}
+
+test "the keyboard can build" {
+  tab = open_worksite()
+  tab.focus(css("#film"))
+  tab.press("right")
+  tab.key_down("space")
+  for _ in 0..3 { tab.press("right") }
+  tab.key_up("space")
+  tab.press("right")
+  expect piles(tab) == "96 left, 150 left, 27 left, 14 left"
 }

@@ -14,8 +14,11 @@ pub fn x_of(spot: Spot) -> F64 { grid_left + (F64(grid.column_of(spot)) + 0.5) *
 pub fn y_of(spot: Spot) -> F64 { grid_top + (F64(grid.row_of(spot)) + 0.5) * square }
 pub fn floor_x(along: Int) -> F64 { x_of(plan.floor_start) + F64(along) * square }
 
+// The square that a hand at this point works on. A hand that's on the floor or the pot, or a little
+// above them, reaches the square underneath.
 pub fn spot_at(x: F64, y: F64) -> Spot? {
-  column = try ((x - grid_left) / square).floor().to_int()
-  row = try ((y - grid_top) / square).floor().to_int()
-  grid.find(column, row)
+  if y < grid_top - 3.0 * square { return none }
+  column = ((x - grid_left) / square).floor().to_int_clamped(0, grid.columns - 1)
+  highest_row = if plan.is_in_hearth(grid.at(column, 0)) { 2 } else { 1 }
+  grid.at(column, ((y - grid_top) / square).floor().to_int_clamped(highest_row, grid.rows - 1))
 }

@@ -8,8 +8,8 @@ pub const minute_ms = 60_000
 pub table Tool | leaves: Material {
   clay         | :clay
   stone        | :stone
-  needles      | :needles
   logs         | :log
+  needles      | :needles
   dig          | :air
 }
 

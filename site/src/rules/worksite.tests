@@ -4,7 +4,7 @@ test "a pile runs out, and digging puts things back on it" {
   var site = Worksite(supplies)
   for column in 20..25 { site.use_tool(:stone, grid.at(column, 10)) }
   expect amount(site.layout, :stone) == 2
-  expect Tool.all.map(tool => site.left_of(tool)) == [some(5), some(0), some(0), some(9), none]
+  expect Tool.all.map(tool => site.left_of(tool)) == [some(5), some(0), some(9), some(0), none]
 
   site.use_tool(:dig, grid.at(20, 10))
   expect site.left_of(:stone) == 1

@@ -1,0 +1,41 @@
+// The steps that the page's tests share.
+import test_tabs { BrowserTab, css, open_tab, wait }
+
+pub fn open_page() -> BrowserTab {
+  tab = open_tab("/")
+  tab.set_frame_rate(4)
+  tab
+}
+
+pub fn open_worksite() -> BrowserTab {
+  tab = open_page()
+  tab.click("Roll up your sleeves")
+  tab
+}
+
+// The middle of a square, in the canvas's pixels on the screen.
+pub fn on_screen(tab: BrowserTab, square: (Int, Int)) -> (F64, F64) {
+  scale = tab.bounding_box(css("#film")).width / 1280.0
+  (F64(35 + 22 * square.0) * scale, F64(451 + 22 * square.1) * scale)
+}
+
+pub fn point_at(tab: BrowserTab, square: (Int, Int)) {
+  (x, y) = on_screen(tab, square)
+  tab.point_at(css("#film"), x, y)
+}
+
+pub fn stroke(tab: BrowserTab, tool: Str, from: (Int, Int), to: (Int, Int)) {
+  tab.click(css(".tools b", text: tool))
+  point_at(tab, from)
+  tab.pointer_down()
+  point_at(tab, to)
+  tab.pointer_up()
+}
+
+// This runs from 0 to 255. Squares above the floor have negative rows.
+pub fn brightness(tab: BrowserTab, square: (Int, Int)) -> Int {
+  (x, y) = on_screen(tab, square)
+  tab.color_at(css("#film"), x, y).r
+}
+
+pub fn piles(tab: BrowserTab) -> Text { tab.texts(css(".tools small"))[..4].join(", ") }

@@ -1,0 +1,65 @@
+// The parts of the house that show how the night is going: the floor, the pot and the clock.
+import browser
+import math { tau }
+import ../rules/grandmother { Floor }
+import ./frame { square }
+import ./ink { Pen, box, line, oval, shape }
+
+// Paper begins to toast at 44°, and is black by 100°.
+pub fn paper_tone(hottest: Int) -> F64 { 0.86 - 0.8 * (F64(hottest - 44) / 56.0).clamp(0.0, 1.0) }
+
+// The paper is seen in perspective, with the edge of the slabs in front of it.
+pub fn draw_floor(pen: Pen, degrees: Floor, hottest: Floor) {
+  for along, peak in hottest {
+    front = frame.floor_x(along) - square / 2.0
+    strip =
+      "M{front} 440L{behind(front)} 372H{behind(front + square) + 1.0}L{front + square + 1.0} 440z"
+    ink.fill(pen, strip, paper_tone(peak))
+    if along % 6 == 0 {
+      line(pen, "M{front} 440L{behind(front)} 372", 1.0, opacity: 0.3)
+    }
+
+    tone = 0.26 + 0.74 * min(1.0, F64(degrees[along]) / 70.0)
+    ink.fill(pen, box(front, frame.grid_top, square + 0.5, square), tone)
+  }
+
+  line(pen, "M333 401H1079", 1.0, opacity: 0.3)
+  line(pen, "M310 440L350 372H1062L1102 440v22H310v-22H1102", 2.5)
+  for along in 2..degrees.size by 5 {
+    figures = if degrees[along] > 24 { ink.black } else { 0.85 }
+    ink.write(pen, "{degrees[along]}°", frame.floor_x(along), 457.0, 17.0, figures)
+  }
+}
+
+fn behind(x: F64) -> F64 { 706.0 + (x - 706.0) * 0.899 }
+
+// The lid dances once the pot is hot.
+pub fn draw_pot(pen: Pen, degrees: Int, seconds: F64) {
+  shape(pen, "M90 440v14q0 32 55 32t55 -32v-14z", 0.16 + min(0.6, F64(degrees) / 220.0))
+  shape(pen, "M94 436q2 -16 8 -20h86q6 4 8 20z", 0.14)
+  shape(pen, box(78.0, 434.0, 134.0, 7.0), 0.42)
+  rattle = (F64(degrees - 50) / 50.0).clamp(0.0, 1.5)
+  hop = 5.0 * rattle * (seconds * 17.0).sin().abs()
+  ink.placed(pen, 145.0, 415.0 - hop, 0.07 * rattle * (seconds * 23.0).sin(), () => {
+    shape(pen, "M-48 0q14 -17 44 -19l-3 -13h14l-3 13q30 2 44 19z", 0.12)
+    line(pen, "M-32 -6q10 -7 24 -8", 2.5, tone: 0.7)
+  })
+}
+
+pub fn draw_clock(pen: Pen, minute: Int, seconds: F64) {
+  shape(pen, "M877 262h36v50l-18 10l-18 -10z", 0.14)
+  ink.placed(pen, 895.0, 270.0, 0.25 * (seconds * 9.0).sin(), () => {
+    line(pen, "M0 0v32", 2.0, tone: 0.7)
+    ink.dot(pen, 0.0, 34.0, 6.0, 0.8)
+  })
+
+  shape(pen, oval(895.0, 252.0, 28.0, 28.0), 0.2)
+  shape(pen, oval(895.0, 252.0, 23.0, 23.0), 0.93)
+  for hour in 0..12 {
+    ink.placed(pen, 895.0, 252.0, tau * F64(hour) / 12.0, () => line(pen, "M0 -17v-3", 1.5))
+  }
+
+  hours = 8.0 + F64(minute) / 60.0
+  ink.placed(pen, 895.0, 252.0, tau * hours / 12.0, () => line(pen, "M0 0v-11", 3.5))
+  ink.placed(pen, 895.0, 252.0, tau * hours, () => line(pen, "M0 0v-17", 2.0))
+}

@@ -1,0 +1,12 @@
+// The contest that's being played. Its own rules decide which of these requests take effect.
+import ../rules/contest { Contest }
+import ../rules/grid { Spot }
+import ../rules/worksite { Tool }
+
+pub var current = Contest(:first_frost)
+
+pub fn start_turn(name: Str) { @current.start_turn(name) }
+pub fn use_tool(tool: Tool, spot: Spot) { @current.use_tool(tool, spot) }
+pub fn settle(is_clay_held: Bool) { @current.settle(is_clay_held) }
+pub fn spend(ms: Size) { @current.spend(ms) }
+pub fn light() { @current.light() }

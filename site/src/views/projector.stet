@@ -1,0 +1,98 @@
+// The canvas. Each of its frames moves the game on, and then draws it.
+import browser
+import ../picture/frame
+import ../picture/scene { Scene }
+import ../rules/grid { Side }
+import ../state/game
+import ../state/hand
+
+// A hidden tab gets no frames, and the game waits for it.
+const longest_frame_ms = 250
+
+fn project(canvas: HTMLCanvasElement) {
+  sharpness = if F64(canvas.client_width) * window.device_pixel_ratio > 1500.0 { 2 } else { 1 }
+  canvas.width = frame.width * sharpness
+  canvas.height = frame.height * sharpness
+  pen = canvas.get_context("2d") else return
+  pen.scale(sharpness, sharpness)
+
+  var film = Scene(pen, sharpness)
+  var last_frame = (await Window.next_frame()).round()
+  loop {
+    now = (await Window.next_frame()).round()
+    ms = (now - last_frame).to_int_clamped(0, longest_frame_ms)
+    last_frame = now
+    advance(ms)
+    film.advance(F64(ms) / 1000.0)
+    draw(film)
+  }
+}
+
+fn advance(ms: Size) {
+  if game.current.stage is :building(_) { hand.advance(ms) }
+}
+
+fn draw(film: Scene) {
+  if game.current.stage is :building(site) { film.draw_building(site, hand.spot) }
+}
+
+fn aim(event: PointerEvent) {
+  scale = F64(frame.width) / event.width
+  hand.move_to(frame.spot_at(event.x * scale, event.y * scale))
+}
+
+table side_for(key: Str) -> Side? {
+  "ArrowUp"    => Side.above
+  "ArrowDown"  => Side.below
+  "ArrowLeft"  => Side.left
+  "ArrowRight" => Side.right
+  else         => none
+}
+
+pub view Projector() {
+  // Only the first finger builds. A second would otherwise draw a line across to itself.
+  var pointer: Int? = none
+
+  fn grab(event: PointerEvent) {
+    if event.button != 0 or @pointer is not none { return }
+    @pointer = event.id
+    aim(event)
+    hand.press()
+  }
+
+  fn drag(event: PointerEvent) {
+    if @pointer is none or @pointer == event.id { aim(event) }
+    if @pointer == event.id { hand.press() }
+  }
+
+  fn let_go() {
+    @pointer = none
+    hand.release()
+  }
+
+  <canvas
+    id="film"
+    width="1280"
+    height="720"
+    tabindex="0"
+    role="application"
+    aria-label="A cutaway of the house. The arrow keys move your hand, and holding Space builds."
+    on.mount={await project(element)}
+    on.pointerdown={grab(event)}
+    on.pointermove={drag(event)}
+    on.pointerup={if @pointer == event.id { let_go() }}
+    on.pointercancel={if @pointer == event.id { let_go() }}
+    on.blur={let_go()}
+    on.keydown={
+      if side_for(event.key) is some(side) {
+        hand.step(side)
+      } else if event.key == " " {
+        hand.press()
+      } else {
+        return
+      }
+      event.prevent_default()
+    }
+    on.keyup={if event.key == " " { hand.release() }}
+  ></canvas>
+}

@@ -1,0 +1,53 @@
+// The builder's materials, and the time that's left.
+import icons { Icon }
+import widgets/shortcuts
+import ../rules/worksite { Tool, Worksite }
+import ../state/game
+import ../state/hand
+
+table label(tool: Tool) -> Str {
+  :clay    => "Clay"
+  :stone   => "Stone"
+  :logs    => "Logs"
+  :needles => "Needles"
+  :dig     => "Dig"
+}
+
+table tip(tool: Tool) -> Str {
+  :clay    => "Sticks to the house and to itself. It carries stone, and steers smoke."
+  :stone   => "Falls and piles. Thick stone warms later, and stays warm longer."
+  :logs    => "Burn for about two hours, once something has lit them."
+  :needles => "Take the match if they're in the hearth, and light the logs that they touch."
+  :dig     => "Puts things back on their piles."
+}
+
+pub const commands: List<shortcuts.Command<Tool>> = Tool.all.map(tool => {
+  shortcuts.Command { id: tool, label: label(tool), keys: "{Int(tool) + 1}" }
+})
+
+pub view Toolbar(site: Worksite) {
+  live seconds = site.ms_left.ceil_div(1000)
+
+  <div class="bar">
+    <div class="tools" role="group" aria-label="Materials">
+      for tool in Tool.all {
+        <button aria-pressed={hand.tool == tool} data-tip={tip(tool)} on.click={hand.pick(tool)}>
+          <kbd aria-hidden="true">"{Int(tool) + 1}"</kbd>
+          <b>{label(tool)}</b>
+          <small>
+            if site.left_of(tool) is some(left) { "{left} left" } else { "take back" }
+          </small>
+        </button>
+      }
+    </div>
+    <p class="countdown" class.urgent={@seconds <= 10}>
+      <b role="timer">"{@seconds}"</b>
+      <small>
+        if hand.has_started { "seconds left" } else { "seconds, from your first touch" }
+      </small>
+    </p>
+    <button class="primary" on.click={game.light()}>
+      <Icon name={icons.flame}/>"Light the fire"
+    </button>
+  </div>
+}
