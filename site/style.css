@@ -16,7 +16,7 @@
 /* The screen is as large as it can be while the bar under it still fits in the window. */
 .theater {
   display: grid;
-  grid-template-columns: min(100%, max(40rem, (100dvh - 8.5rem) * 16 / 9));
+  grid-template-columns: min(100%, max(40rem, (100dvh - 7.5rem) * 16 / 9));
   place-content: start center;
   gap: 0.5rem;
   min-height: 100dvh;
@@ -45,11 +45,16 @@ button.primary { min-height: 2.8rem; padding-inline: 1.2rem; font-size: 1.1rem }
 .tools button { position: relative; display: grid; gap: 0; height: auto; padding: 0.45rem 0.2rem }
 .tools b { font-size: 1.1rem }
 .tools kbd { all: unset; position: absolute; top: 0.1rem; left: 0.35rem; font-size: 0.75rem; opacity: 0.7 }
-.tools [aria-pressed="true"] { --faded: #333333; background: var(--paper); color: var(--ink) }
+button[aria-pressed="true"] { --faded: #333333; background: var(--paper); color: var(--ink) }
 
 .countdown { display: flex; flex: 1 1 7rem; align-items: center; gap: 0.5rem; line-height: 1.1 }
 .countdown b { min-width: 2.4ch; font-size: 2.4rem; font-variant-numeric: lining-nums; text-align: center }
 .countdown.urgent b { background: var(--paper); color: var(--ink) }
+
+.figures { display: flex; flex-wrap: wrap; gap: 0.4rem 0.8rem; margin: 0 }
+.figures div { display: grid; min-width: 7.4rem }
+.figures dt { color: var(--faded); font-size: 0.85rem; font-style: italic }
+.figures dd { margin: 0; font-size: 1.35rem; font-variant-numeric: lining-nums; line-height: 1.15 }
 
 @media (max-width: 36rem) {
   .tools kbd { display: none }

@@ -2,6 +2,7 @@ import widgets/shortcuts
 import widgets/tooltips
 import ./state/game
 import ./state/hand
+import ./views/night_bar { NightBar }
 import ./views/projector { Projector }
 import ./views/toolbar { Toolbar }
 
@@ -15,6 +16,7 @@ view Page() {
     <div class="screen"><Projector/></div>
     match game.current.stage {
       :building(site) => <Toolbar site={site}/>
+      :watching(tonight) => <NightBar tonight={tonight}/>
       else => <button
         on.click={
           hand.reset()

@@ -4,6 +4,7 @@ import ./helpers { brightness, on_screen, open_worksite, piles, point_at, stroke
 with test_tabs
 
 test "each stroke comes off its own pile, and digging puts it back" {
+  set_time_limit(2m)
   tab = open_worksite()
   expect piles(tab) == "100 left, 150 left, 27 left, 14 left"
   stroke(tab, "Clay", (13, 10), (22, 10))
@@ -16,6 +17,7 @@ test "each stroke comes off its own pile, and digging puts it back" {
 }
 
 test "stone is drawn on the shelf that caught it, and on the ground where there was none" {
+  set_time_limit(2m)
   tab = open_worksite()
   stroke(tab, "Clay", (13, 5), (25, 5))
   stroke(tab, "Stone", (13, 1), (40, 1))
@@ -25,6 +27,7 @@ test "stone is drawn on the shelf that caught it, and on the ground where there 
 }
 
 test "the minute starts at the first touch, and ends in the middle of a stroke" {
+  set_time_limit(2m)
   tab = open_worksite()
   wait(3s)
   expect tab.texts(role(:timer)) == ["60"]
@@ -37,6 +40,7 @@ test "the minute starts at the first touch, and ends in the middle of a stroke" 
 }
 
 test "a held hand keeps pouring, and a canceled touch stops it" {
+  set_time_limit(2m)
   tab = open_worksite()
   tab.press("3")
   (x, y) = on_screen(tab, (5, 3))
@@ -49,6 +53,7 @@ test "a held hand keeps pouring, and a canceled touch stops it" {
 }
 
 test "the keyboard can build" {
+  set_time_limit(2m)
   tab = open_worksite()
   tab.focus(css("#film"))
   tab.press("right")

@@ -39,3 +39,17 @@ pub fn brightness(tab: BrowserTab, square: (Int, Int)) -> Int {
 }
 
 pub fn piles(tab: BrowserTab) -> Text { tab.texts(css(".tools small"))[..4].join(", ") }
+
+// Lays the same fire as `samples.bare`.
+pub fn lay_fire(tab: BrowserTab) {
+  for row in [10, 9, 8] { stroke(tab, "Logs", (1, row), (9, row)) }
+  stroke(tab, "Needles", (2, 7), (5, 7))
+}
+
+// Builds the same floor as `samples.slab(4)`.
+pub fn build_slab(tab: BrowserTab) {
+  stroke(tab, "Clay", (13, 5), (48, 5))
+  for row in [4, 2] { stroke(tab, "Stone", (13, row), (48, row)) }
+}
+
+pub fn figures(tab: BrowserTab) -> List<Text> { tab.texts(css(".figures dd")) }

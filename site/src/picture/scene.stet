@@ -2,20 +2,22 @@
 import browser
 import ../rules/grandmother { Floor }
 import ../rules/grid { Spot }
-import ../rules/night
+import ../rules/night { Night }
 import ../rules/plan
 import ../rules/worksite { Worksite }
+import ./flames
 import ./frame
 import ./ink { Pen }
 import ./materials
 import ./room
 import ./scenery
 import ./sky
+import ./smoke { Smoke }
 
 const cold_floor: Floor = List.filled(plan.floor_width, 0)
 
 // This holds what the picture remembers from one frame to the next.
-pub type Scene { pen: Pen, backdrop: Pen, seconds: F64 = 0.0 }
+pub type Scene { pen: Pen, backdrop: Pen, seconds: F64 = 0.0, smoke: Smoke = Smoke() }
 
 pub fn Scene.new(pen: Pen, sharpness: Int) -> Scene {
   backdrop = ink.new_sheet(frame.width, frame.height, sharpness: sharpness)
@@ -23,7 +25,10 @@ pub fn Scene.new(pen: Pen, sharpness: Int) -> Scene {
   Scene { pen, backdrop }
 }
 
-pub fn Scene.advance(edit self, seconds: F64) { @seconds += seconds }
+pub fn Scene.advance(edit self, seconds: F64, tonight: read Night?) {
+  @seconds += seconds
+  if tonight is some(shown) { @smoke.advance(shown.house, seconds) } else { @smoke = Smoke() }
+}
 
 pub fn Scene.draw_building(self, site: Worksite, hand: Spot?) {
   @draw_house(0)
@@ -35,6 +40,16 @@ pub fn Scene.draw_building(self, site: Worksite, hand: Spot?) {
     ink.line(@pen, ring, 5.0)
     ink.line(@pen, ring, 2.0, tone: ink.white)
   }
+}
+
+pub fn Scene.draw_night(self, tonight: Night) {
+  house = tonight.house
+  @draw_house(tonight.minute())
+  @smoke.draw(@pen)
+  materials.draw(@pen, house.layout, house)
+  flames.draw(@pen, house, @seconds)
+  room.draw_floor(@pen, house.floor(), tonight.hottest)
+  room.draw_pot(@pen, house.degrees_at(plan.pot_center), @seconds)
 }
 
 fn Scene.draw_house(self, minute: Int) {

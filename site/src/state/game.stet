@@ -10,3 +10,4 @@ pub fn use_tool(tool: Tool, spot: Spot) { @current.use_tool(tool, spot) }
 pub fn settle(is_clay_held: Bool) { @current.settle(is_clay_held) }
 pub fn spend(ms: Size) { @current.spend(ms) }
 pub fn light() { @current.light() }
+pub fn pass_minute() { @current.pass_minute() }

@@ -5,6 +5,7 @@ import ../picture/scene { Scene }
 import ../rules/grid { Side }
 import ../state/game
 import ../state/hand
+import ../state/playback
 
 // A hidden tab gets no frames, and the game waits for it.
 const longest_frame_ms = 250
@@ -23,17 +24,30 @@ fn project(canvas: HTMLCanvasElement) {
     ms = (now - last_frame).to_int_clamped(0, longest_frame_ms)
     last_frame = now
     advance(ms)
-    film.advance(F64(ms) / 1000.0)
-    draw(film)
+    show(edit film, F64(ms) / 1000.0)
   }
 }
 
 fn advance(ms: Size) {
-  if game.current.stage is :building(_) { hand.advance(ms) }
+  match game.current.stage {
+    :building(_) => hand.advance(ms)
+    :watching(_) => playback.advance(ms)
+    else => {}
+  }
 }
 
-fn draw(film: Scene) {
-  if game.current.stage is :building(site) { film.draw_building(site, hand.spot) }
+fn show(edit film: Scene, seconds: F64) {
+  match game.current.stage {
+    :building(site) => {
+      film.advance(seconds, none)
+      film.draw_building(site, hand.spot)
+    }
+    :watching(tonight) => {
+      film.advance(seconds, tonight)
+      film.draw_night(tonight)
+    }
+    else => {}
+  }
 }
 
 fn aim(event: PointerEvent) {
