@@ -64,11 +64,24 @@ pub fn smudge(pen: Pen, x: F64, y: F64, radius: F64, tone: F64, opacity: F64) {
   pen.fill_rect(x - radius, y - radius, 2.0 * radius, 2.0 * radius)
 }
 
-pub fn write(pen: Pen, words: Str, x: F64, y: F64, size: F64, tone: F64, opacity: F64 = 1.0) {
-  pen.font = "italic 600 {size}px Georgia, 'Liberation Serif', serif"
-  pen.text_align = :center
-  pen.fill_style = gray(tone, opacity: opacity)
+pub fn write(pen: Pen, words: Str, x: F64, y: F64, size: F64, tone: F64) {
+  set_type(pen, size)
+  pen.fill_style = gray(tone)
   pen.fill_text(words, x, y)
+}
+
+// White words with a black edge, which can be read over anything.
+pub fn caption(pen: Pen, words: Str, x: F64, y: F64, size: F64) {
+  set_type(pen, size)
+  pen.stroke_style = gray(black)
+  pen.line_width = 5
+  pen.stroke_text(words, x, y)
+  write(pen, words, x, y, size, white)
+}
+
+fn set_type(pen: Pen, size: F64) {
+  pen.font = "italic 600 {size.round()}px Georgia, 'Liberation Serif', serif"
+  pen.text_align = :center
 }
 
 // Draws something round its own origin.

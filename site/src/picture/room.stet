@@ -2,6 +2,7 @@
 import browser
 import math { tau }
 import ../rules/grandmother { Floor }
+import ../rules/night { Rice }
 import ./frame { square }
 import ./ink { Pen, box, line, oval, shape }
 
@@ -44,6 +45,24 @@ pub fn draw_pot(pen: Pen, degrees: Int, seconds: F64) {
     shape(pen, "M-48 0q14 -17 44 -19l-3 -13h14l-3 13q30 2 44 19z", 0.12)
     line(pen, "M-32 -6q10 -7 24 -8", 2.5, tone: 0.7)
   })
+}
+
+pub fn draw_steam(pen: Pen, degrees: Int, rice: Rice, seconds: F64) {
+  thickness = (F64(degrees - 40) / 80.0).clamp(0.0, 0.7)
+  tone = if rice == :burnt { ink.black } else { ink.white }
+  for puff in 0..16 {
+    phase = 0.7 * seconds + ink.wobble(puff)
+    risen = phase - phase.floor()
+    x = 102.0 + 86.0 * F64(puff % 2) + 18.0 * risen * (6.0 * risen + F64(puff)).sin()
+    ink.dot(
+      pen,
+      x,
+      410.0 - 130.0 * risen,
+      4.0 + 18.0 * risen,
+      tone,
+      opacity: thickness * (1.0 - risen),
+    )
+  }
 }
 
 pub fn draw_clock(pen: Pen, minute: Int, seconds: F64) {

@@ -5,6 +5,7 @@ import ../rules/grid { Spot }
 import ../rules/night { Night }
 import ../rules/plan
 import ../rules/worksite { Worksite }
+import ./cast { Cast }
 import ./flames
 import ./frame
 import ./ink { Pen }
@@ -17,7 +18,13 @@ import ./smoke { Smoke }
 const cold_floor: Floor = List.filled(plan.floor_width, 0)
 
 // This holds what the picture remembers from one frame to the next.
-pub type Scene { pen: Pen, backdrop: Pen, seconds: F64 = 0.0, smoke: Smoke = Smoke() }
+pub type Scene {
+  pen: Pen,
+  backdrop: Pen,
+  seconds: F64 = 0.0,
+  smoke: Smoke = Smoke(),
+  actors: Cast = Cast(),
+}
 
 pub fn Scene.new(pen: Pen, sharpness: Int) -> Scene {
   backdrop = ink.new_sheet(frame.width, frame.height, sharpness: sharpness)
@@ -27,7 +34,13 @@ pub fn Scene.new(pen: Pen, sharpness: Int) -> Scene {
 
 pub fn Scene.advance(edit self, seconds: F64, tonight: read Night?) {
   @seconds += seconds
-  if tonight is some(shown) { @smoke.advance(shown.house, seconds) } else { @smoke = Smoke() }
+  if tonight is some(shown) {
+    @smoke.advance(shown.house, seconds)
+    @actors.follow(shown.grandmother, seconds)
+  } else {
+    @smoke = Smoke()
+    @actors = Cast()
+  }
 }
 
 pub fn Scene.draw_building(self, site: Worksite, hand: Spot?) {
@@ -35,6 +48,7 @@ pub fn Scene.draw_building(self, site: Worksite, hand: Spot?) {
   materials.draw(@pen, site.layout, none)
   room.draw_floor(@pen, cold_floor, cold_floor)
   room.draw_pot(@pen, 0, @seconds)
+  @actors.draw_waiting(@pen, @seconds)
   if hand is some(spot) {
     ring = ink.oval(frame.x_of(spot), frame.y_of(spot), 15.0, 15.0)
     ink.line(@pen, ring, 5.0)
@@ -50,6 +64,8 @@ pub fn Scene.draw_night(self, tonight: Night) {
   flames.draw(@pen, house, @seconds)
   room.draw_floor(@pen, house.floor(), tonight.hottest)
   room.draw_pot(@pen, house.degrees_at(plan.pot_center), @seconds)
+  room.draw_steam(@pen, house.degrees_at(plan.pot_center), tonight.rice(), @seconds)
+  @actors.draw(@pen, tonight.mood(), @seconds)
 }
 
 fn Scene.draw_house(self, minute: Int) {

@@ -2,6 +2,7 @@
 import browser
 import ../rules/grid { Spot }
 import ../rules/house { House }
+import ../rules/plan
 import ./frame { square, x_of, y_of }
 import ./ink { Pen, wobble }
 
@@ -67,6 +68,7 @@ fn is_clear(house: House, x: F64, y: F64) -> Bool {
 
 // In pixels a second. Slow air is sped up and fast air slowed down, so that both can be watched.
 fn wind_at(house: House, spot: Spot) -> (F64, F64) {
+  if plan.chimney_top.has(spot) { return (0.0, -300.0) }
   currents = house.draft.currents[spot]
   pace = 11.0 / (house.draft.leaving(spot) + 0.01).pow(0.65)
   across = currents.sum(current => current.amount * (x_of(current.to) - x_of(spot)))
