@@ -29,6 +29,40 @@
 .screen > * { grid-area: 1 / 1 }
 #film { width: 100%; height: auto; border-radius: 1.5cqw; touch-action: none; cursor: crosshair }
 
+.remark { display: grid; pointer-events: none }
+
+.title-card {
+  z-index: 1;
+  display: grid;
+  padding: 3cqw;
+  border-radius: 1.5cqw;
+  background: radial-gradient(#222222, #0e0e0e 75%);
+  text-align: center;
+  pointer-events: auto;
+}
+
+.title-card > div {
+  position: relative;
+  display: grid;
+  grid-template-columns: 100%;
+  place-content: center;
+  justify-items: center;
+  gap: max(0.7rem, 1.6cqw);
+  padding: max(1.2rem, 2.5cqw) 6cqw;
+  border: max(4px, 0.55cqw) double var(--paper);
+}
+
+.title-card :is(h2, p, blockquote) { margin: 0; text-wrap: balance }
+.title-card h2 { font-size: max(1.5rem, 3.6cqw); font-weight: 400; line-height: 1.1 }
+.title-card blockquote { padding: 0; border: 0; color: inherit; font-style: italic }
+.remark blockquote { font-size: 5cqw; line-height: 1.25; text-shadow: 0 0 0.3em #ffffff66 }
+
+.fret { position: absolute; width: 4.5cqw; fill: none; stroke: currentColor; stroke-width: 1.6 }
+.fret[data-corner="0"] { top: 0.8cqw; left: 0.8cqw }
+.fret[data-corner="1"] { top: 0.8cqw; right: 0.8cqw; rotate: 90deg }
+.fret[data-corner="2"] { right: 0.8cqw; bottom: 0.8cqw; rotate: 180deg }
+.fret[data-corner="3"] { bottom: 0.8cqw; left: 0.8cqw; rotate: 270deg }
+
 .bar {
   display: flex;
   flex-wrap: wrap;

@@ -2,8 +2,10 @@ import widgets/shortcuts
 import widgets/tooltips
 import ./state/game
 import ./state/hand
+import ./state/playback
 import ./views/night_bar { NightBar }
 import ./views/projector { Projector }
+import ./views/title_card { Remark }
 import ./views/toolbar { Toolbar }
 
 view Page() {
@@ -13,13 +15,14 @@ view Page() {
     class="dark theater"
     on.keydown={if @keys.press(event, toolbar.commands) is some(tool) { hand.pick(tool) }}
   >
-    <div class="screen"><Projector/></div>
+    <div class="screen"><Projector/><Remark/></div>
     match game.current.stage {
       :building(site) => <Toolbar site={site}/>
       :watching(tonight) => <NightBar tonight={tonight}/>
       else => <button
         on.click={
           hand.reset()
+          playback.reset()
           game.start_turn("You")
         }
       >

@@ -53,3 +53,11 @@ pub fn build_slab(tab: BrowserTab) {
 }
 
 pub fn figures(tab: BrowserTab) -> List<Text> { tab.texts(css(".figures dd")) }
+
+// Waves the cards away until the clock's time begins with this text.
+pub fn watch_until(tab: BrowserTab, time: Str) {
+  while not figures(tab)[0].starts_with(time) {
+    if tab.is_visible("Yes, Grandmother") { tab.click("Yes, Grandmother") }
+    wait(250ms)
+  }
+}

@@ -1,5 +1,5 @@
 import test_tabs { wait }
-import ../helpers { brightness, figures, lay_fire, open_worksite, point_at, stroke }
+import ../helpers { brightness, figures, lay_fire, open_worksite, point_at, stroke, watch_until }
 
 with test_tabs
 
@@ -9,6 +9,7 @@ test "with no fire the night runs at twenty minutes a second, or eighty in a hur
   tab.click("Light the fire")
   wait(1s)
   expect figures(tab) == ["8:20 pm", "freezing", "0 min", "raw"]
+  tab.click("Yes, Grandmother")
   tab.click("Crank faster")
   wait(1s)
   expect figures(tab)[0] == "9:40 pm"
@@ -21,7 +22,7 @@ test "the floor glows from the fire's end first" {
   expect brightness(tab, (13, 0)) < 90
   tab.click("Light the fire")
   tab.click("Crank faster")
-  wait(2s)
+  watch_until(tab, "9:2")
   expect brightness(tab, (13, 0)) > 200 and brightness(tab, (48, 0)) < 110
   expect figures(tab)[3] == "cooked"
 }

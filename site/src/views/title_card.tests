@@ -1,0 +1,19 @@
+import test_tabs { css, wait }
+import ../helpers { figures, open_worksite }
+
+with test_tabs
+
+test "a card stops the night until it has been read, or answered" {
+  set_time_limit(2m)
+  tab = open_worksite()
+  tab.click("Light the fire")
+  wait(3s)
+  expect tab.texts(css("blockquote")) == ["“In my day, we set fire to the fire.”"]
+  expect figures(tab)[0] == "8:20 pm"
+  wait(1s)
+  expect tab.count(css("blockquote")) == 0 and figures(tab)[0] == "8:25 pm"
+  wait(5s)
+  tab.click("Yes, Grandmother")
+  wait(250ms)
+  expect tab.count(css("blockquote")) == 0 and figures(tab)[0] == "10:05 pm"
+}
