@@ -16,7 +16,7 @@
 /* The screen is as large as it can be while the bar under it still fits in the window. */
 .theater {
   display: grid;
-  grid-template-columns: min(100%, max(40rem, (100dvh - 7.5rem) * 16 / 9));
+  grid-template-columns: min(100%, max(40rem, (100dvh - 8.5rem) * 16 / 9));
   place-content: start center;
   gap: 0.5rem;
   min-height: 100dvh;
@@ -84,6 +84,10 @@ button[aria-pressed="true"] { --faded: #333333; background: var(--paper); color:
 .countdown { display: flex; flex: 1 1 7rem; align-items: center; gap: 0.5rem; line-height: 1.1 }
 .countdown b { min-width: 2.4ch; font-size: 2.4rem; font-variant-numeric: lining-nums; text-align: center }
 .countdown.urgent b { background: var(--paper); color: var(--ink) }
+
+.opinion { flex: 1 1 100%; display: flex; flex-wrap: wrap; align-items: baseline; gap: 0 1rem }
+.opinion h2 { margin: 0; font-size: 1.4rem; font-style: italic; font-weight: 400 }
+.opinion p { color: var(--faded) }
 
 .figures { display: flex; flex-wrap: wrap; gap: 0.4rem 0.8rem; margin: 0 }
 .figures div { display: grid; min-width: 7.4rem }

@@ -3,6 +3,7 @@ import widgets/tooltips
 import ./state/game
 import ./state/hand
 import ./state/playback
+import ./views/morning_bar { MorningBar }
 import ./views/night_bar { NightBar }
 import ./views/projector { Projector }
 import ./views/title_card { Remark }
@@ -19,6 +20,7 @@ view Page() {
     match game.current.stage {
       :building(site) => <Toolbar site={site}/>
       :watching(tonight) => <NightBar tonight={tonight}/>
+      :morning => if game.current.turns.last() is some(turn) { <MorningBar turn={turn}/> }
       else => <button
         on.click={
           hand.reset()

@@ -61,3 +61,10 @@ pub fn watch_until(tab: BrowserTab, time: Str) {
     wait(250ms)
   }
 }
+
+pub fn sleep_through(tab: BrowserTab) {
+  tab.click("Light the fire")
+  wait(500ms)
+  tab.click("Skip to dawn")
+  wait(1s)
+}

@@ -6,8 +6,10 @@ import ../rules/night { Rice }
 import ./frame { square }
 import ./ink { Pen, box, line, oval, shape }
 
-// Paper begins to toast at 44°, and is black by 100°.
-pub fn paper_tone(hottest: Int) -> F64 { 0.86 - 0.8 * (F64(hottest - 44) / 56.0).clamp(0.0, 1.0) }
+// Paper begins to toast at 44°, and is black by 120°.
+pub fn paper_tone(hottest: Int) -> F64 {
+  0.86 - 0.8 * (F64(hottest - 44) / 76.0).clamp(0.0, 1.0).pow(0.8)
+}
 
 // The paper is seen in perspective, with the edge of the slabs in front of it.
 pub fn draw_floor(pen: Pen, degrees: Floor, hottest: Floor) {

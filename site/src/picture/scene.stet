@@ -6,10 +6,13 @@ import ../rules/night { Night }
 import ../rules/plan
 import ../rules/worksite { Worksite }
 import ./cast { Cast }
+import ./cat
 import ./flames
 import ./frame
+import ./granny { Face }
 import ./ink { Pen }
 import ./materials
+import ./paper
 import ./room
 import ./scenery
 import ./sky
@@ -66,6 +69,33 @@ pub fn Scene.draw_night(self, tonight: Night) {
   room.draw_pot(@pen, house.degrees_at(plan.pot_center), @seconds)
   room.draw_steam(@pen, house.degrees_at(plan.pot_center), tonight.rice(), @seconds)
   @actors.draw(@pen, tonight.mood(), @seconds)
+}
+
+pub fn Scene.draw_morning(self, tonight: Night) {
+  house = tonight.house
+  @pen.draw_image(@backdrop.canvas, 0, 0, frame.width, frame.height)
+  materials.draw(@pen, house.layout, house)
+  room.draw_floor(@pen, house.floor(), tonight.hottest)
+  room.draw_pot(@pen, 0, @seconds)
+  ink.fill(@pen, ink.box(0.0, 0.0, F64(frame.width), frame.grid_top), 0.13)
+  paper.draw(@pen, tonight)
+  paper.draw_labels(@pen, tonight)
+
+  face = face_after(tonight.sleep())
+  shake = if face == :outraged { 0.3 * (10.0 * @seconds).sin() } else { 0.0 }
+  ink.smudge(@pen, 150.0, 300.0, 150.0, 0.6, 0.8)
+  ink.placed(@pen, 125.0, 432.0, 0.0, () => {
+    @pen.scale(1.4, 1.4)
+    granny.draw_standing(@pen, face, shake, 0.0)
+    @pen.translate(76, 0)
+    cat.draw_curled(@pen, face == :blissful, @seconds)
+  })
+}
+
+table face_after(sleep: Size) -> Face {
+  ..=299    => :outraged
+  300..=419 => :stern
+  else      => :blissful
 }
 
 fn Scene.draw_house(self, minute: Int) {

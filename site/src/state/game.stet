@@ -11,3 +11,4 @@ pub fn settle(is_clay_held: Bool) { @current.settle(is_clay_held) }
 pub fn spend(ms: Size) { @current.spend(ms) }
 pub fn light() { @current.light() }
 pub fn pass_minute() { @current.pass_minute() }
+pub fn call_next() { @current.call_next() }

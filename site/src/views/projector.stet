@@ -46,6 +46,10 @@ fn show(edit film: Scene, seconds: F64) {
       film.advance(seconds, tonight)
       film.draw_night(tonight)
     }
+    :morning => {
+      film.advance(seconds, none)
+      if game.current.turns.last() is some(turn) { film.draw_morning(turn.night) }
+    }
     else => {}
   }
 }

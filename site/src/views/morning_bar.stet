@@ -1,0 +1,21 @@
+// What came of a turn.
+import ../rules/contest { Turn }
+import ../state/game
+import ../words/phrases
+import ../words/review
+
+pub view MorningBar(turn: Turn) {
+  <div class="bar">
+    <hgroup class="opinion">
+      <h2>"“{review.opinion(turn.night.sleep())}”"</h2>
+      <p>{review.lesson(turn.night)}</p>
+    </hgroup>
+    <dl class="figures">
+      <div><dt>"Sleep from {turn.name}"</dt><dd>{phrases.span(turn.night.sleep())}</dd></div>
+      <div><dt>"Rice"</dt><dd>{turn.night.rice().name}</dd></div>
+    </dl>
+    <div class="row">
+      <button class="primary" on.click={game.call_next()}>"Next grandchild"</button>
+    </div>
+  </div>
+}
