@@ -57,6 +57,15 @@
 .title-card blockquote { padding: 0; border: 0; color: inherit; font-style: italic }
 .remark blockquote { font-size: 5cqw; line-height: 1.25; text-shadow: 0 0 0.3em #ffffff66 }
 
+.title-card .brief { max-width: 36em; font-size: max(1rem, 2.1cqw); font-style: italic }
+.title-card form { display: grid; gap: 0.7rem; width: min(100%, 16rem) }
+.title-card input { font-size: 1.2rem; text-align: center }
+.title-card .row { justify-content: center }
+
+.standings { width: min(100%, 44rem); font-variant-numeric: lining-nums }
+.standings td { font-size: max(0.8rem, 1.8cqw); vertical-align: middle }
+.standings canvas { display: block; width: 13cqw; height: auto }
+
 .fret { position: absolute; width: 4.5cqw; fill: none; stroke: currentColor; stroke-width: 1.6 }
 .fret[data-corner="0"] { top: 0.8cqw; left: 0.8cqw }
 .fret[data-corner="1"] { top: 0.8cqw; right: 0.8cqw; rotate: 90deg }
@@ -73,7 +82,7 @@
 
 .bar p { margin: 0 }
 .bar small { color: var(--faded) }
-button.primary { min-height: 2.8rem; padding-inline: 1.2rem; font-size: 1.1rem }
+button.primary, .row > button { min-height: 2.7rem; padding-inline: 1rem; font-size: 1.05rem }
 
 .tools { display: grid; flex: 0 1 31rem; grid-template-columns: repeat(5, 1fr); gap: 0.3rem }
 .tools button { position: relative; display: grid; gap: 0; height: auto; padding: 0.45rem 0.2rem }

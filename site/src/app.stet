@@ -2,12 +2,13 @@ import widgets/shortcuts
 import widgets/tooltips
 import ./state/game
 import ./state/hand
-import ./state/playback
+import ./views/calling { Calling }
 import ./views/morning_bar { MorningBar }
 import ./views/night_bar { NightBar }
 import ./views/projector { Projector }
 import ./views/title_card { Remark }
 import ./views/toolbar { Toolbar }
+import ./views/verdict { Verdict }
 
 view Page() {
   var keys = shortcuts.Listener()
@@ -16,20 +17,17 @@ view Page() {
     class="dark theater"
     on.keydown={if @keys.press(event, toolbar.commands) is some(tool) { hand.pick(tool) }}
   >
-    <div class="screen"><Projector/><Remark/></div>
+    <div class="screen">
+      <Projector/>
+      <Remark/>
+      if game.current.stage is :calling { <Calling/> }
+      if game.current.stage is :verdict { <Verdict/> }
+    </div>
     match game.current.stage {
       :building(site) => <Toolbar site={site}/>
       :watching(tonight) => <NightBar tonight={tonight}/>
       :morning => if game.current.turns.last() is some(turn) { <MorningBar turn={turn}/> }
-      else => <button
-        on.click={
-          hand.reset()
-          playback.reset()
-          game.start_turn("You")
-        }
-      >
-        "Roll up your sleeves"
-      </button>
+      :calling | :verdict => {}
     }
     <tooltips.Tooltips/>
   </main>

@@ -12,3 +12,5 @@ pub fn spend(ms: Size) { @current.spend(ms) }
 pub fn light() { @current.light() }
 pub fn pass_minute() { @current.pass_minute() }
 pub fn call_next() { @current.call_next() }
+pub fn judge() { @current.judge() }
+pub fn start_over() { @current = Contest(@current.evening) }

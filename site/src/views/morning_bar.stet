@@ -15,6 +15,7 @@ pub view MorningBar(turn: Turn) {
       <div><dt>"Rice"</dt><dd>{turn.night.rice().name}</dd></div>
     </dl>
     <div class="row">
+      <button on.click={game.judge()}>"Hear the verdict"</button>
       <button class="primary" on.click={game.call_next()}>"Next grandchild"</button>
     </div>
   </div>

@@ -1,0 +1,46 @@
+// The card that calls the next grandchild to the hearth.
+import ../state/game
+import ../state/hand
+import ../state/playback
+import ../words/phrases
+import ./title_card { TitleCard }
+
+const cousins: List<Text> = ["Sun-hui", "Cheol-su", "Yeong-ja", "Man-bok", "Ok-bun", "Dol-soe"]
+
+pub view Calling() {
+  live number = game.current.turns.size + 1
+  live usual_name: Text = cousins.get(@number - 1) else "Cousin {@number}"
+  var name = ""
+
+  fn start() {
+    hand.reset()
+    playback.reset()
+    game.start_turn(if @name.is_blank() { @usual_name } else { @name.trim() })
+    Window.focus("film")
+  }
+
+  <TitleCard>
+    <h2>"Enter grandchild no. {@number}"</h2>
+    if game.current.turns.max_by(turn => turn.night.sleep()) is some(best) {
+      <p class="brief">
+        "The same night, and the same woodpile. "
+        "The sleep to beat is {phrases.span(best.night.sleep())}, from {best.name}."
+      </p>
+    } else {
+      <p class="brief">
+        "You have one minute to build a floor and lay a fire. "
+        "It must cook the rice, and keep Grandmother between 28° and 46° until dawn. "
+        "Then your hands come off."
+      </p>
+    }
+    <form on.submit={start()}>
+      <label>
+        "Your name" <input value={edit @name} placeholder={@usual_name} maxlength="16" autofocus/>
+      </label>
+      <button class="primary">"Roll up your sleeves"</button>
+    </form>
+    if @number > 1 {
+      <button class="ghost" on.click={game.judge()}>"Nobody else? Hear the verdict"</button>
+    }
+  </TitleCard>
+}

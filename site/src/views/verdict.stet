@@ -1,0 +1,83 @@
+// The card that names the winner, with everyone's paper laid out for comparison.
+import browser
+import fields
+import extra/data_table
+import ../picture/paper
+import ../rules/contest { Contest }
+import ../state/game
+import ../words/phrases
+import ./title_card { TitleCard }
+
+pub data Standing { turn: Int, rank: Int, name: Text, sleep: Int, rice: Text }
+pub Standing is fields.Fields
+
+fn standings(played: Contest) -> List<Standing> {
+  List.filled_by(played.turns.size, i => {
+    turn = played.turns[i]
+    Standing {
+      turn: i,
+      rank: contest.rank(played.turns, turn),
+      name: turn.name,
+      sleep: turn.night.sleep(),
+      rice: turn.night.rice().name,
+    }
+  })
+}
+
+fn pronouncement(played: Contest) -> Text {
+  names = played.winners().map(i => played.turns[i].name)
+  if played.turns.all(turn => turn.night.sleep() == 0) {
+    return "My favorite grandchild is the cat."
+  }
+
+  if names.size == 1 { return "I have no favorites. It is {names[0]}." }
+  "{names.join(" and ")} may share the persimmon."
+}
+
+fn draw_paper(canvas: HTMLCanvasElement, turn: Int) {
+  pen = canvas.get_context("2d") else return
+  pen.scale(0.5, 0.5)
+  pen.translate(-paper.left, -paper.top)
+  paper.draw(pen, game.current.turns[turn].night)
+}
+
+pub view Verdict() {
+  live columns = [
+    data_table.column("rank", "Place"),
+    data_table.column("name", "Grandchild"),
+    data_table.column("sleep", "Sleep"),
+    data_table.column("rice", "Rice"),
+    data_table.column("turn", "Floor", sortable: false),
+  ]
+  live results = data_table.table(
+    standings(game.current),
+    row => "{row.turn}",
+    @columns,
+    default_sort: "rank",
+    is_paged: false,
+  )
+
+  <TitleCard>
+    <h2>"“{pronouncement(game.current)}”"</h2>
+    <data_table.Table table={@results} label="Standings" class="standings" cards={false}>
+      view cell(row, field) {
+        match field {
+          "sleep" => "{phrases.span(row.sleep)}"
+          "turn" => <canvas
+            key={row.turn}
+            width="396"
+            height="198"
+            role="img"
+            aria-label="{row.name}’s toasted paper"
+            on.mount={draw_paper(element, row.turn)}
+          ></canvas>
+          else => "{@results.cell_text(row, field)}"
+        }
+      }
+    </data_table.Table>
+    <div class="row">
+      <button on.click={game.call_next()}>"Another challenger"</button>
+      <button class="primary" on.click={game.start_over()}>"A new night"</button>
+    </div>
+  </TitleCard>
+}

@@ -1,0 +1,66 @@
+import test_tabs { BrowserTab, css, role }
+import ../helpers { figures, lay_fire, open_worksite, piles, sleep_through }
+
+with test_tabs
+
+fn call(tab: BrowserTab, name: Str) {
+  tab.type("Your name", name)
+  tab.click("Roll up your sleeves")
+}
+
+fn column(tab: BrowserTab, number: Int) -> List<Text> {
+  tab.texts(css("tbody tr > :nth-child({number})"))
+}
+
+test "rivals start afresh, and the one who gives the most sleep wins" {
+  set_time_limit(2m)
+  tab = open_worksite()
+  sleep_through(tab)
+  tab.click("Next grandchild")
+  call(tab, " Ada 3 ")
+  expect tab.texts(css(".tools [aria-pressed=true] b")) == ["Clay"]
+  lay_fire(tab)
+  sleep_through(tab)
+  best = figures(tab)[0]
+  tab.click("Next grandchild")
+  expect tab.has_text(css(".brief"), "The sleep to beat is {best}, from Ada 3.")
+  call(tab, "  ")
+  expect piles(tab) == "100 left, 150 left, 27 left, 14 left" and tab.texts(role(:timer)) == ["60"]
+  sleep_through(tab)
+  tab.click("Hear the verdict")
+
+  expect tab.texts(css("h2")) == ["“I have no favorites. It is Ada 3.”"]
+  expect column(tab, 1) == ["1", "2", "2"]
+  expect column(tab, 2) == ["Ada 3", "Sun-hui", "Yeong-ja"]
+  expect column(tab, 3) == [best, "0 min", "0 min"]
+  expect column(tab, 4) == ["cooked", "raw", "raw"]
+  expect tab.color_at(css("canvas[aria-label^=Ada]"), 10, 40).r < 60
+  expect tab.color_at(css("canvas[aria-label^=Sun]"), 10, 40).r > 150
+}
+
+test "with no sleep from anyone the cat wins, and a new night forgets it all" {
+  set_time_limit(2m)
+  tab = open_worksite()
+  sleep_through(tab)
+  tab.click("Next grandchild")
+  tab.type("Your name", "Second thoughts")
+  tab.click("Nobody else? Hear the verdict")
+  expect tab.texts(css("h2")) == ["“My favorite grandchild is the cat.”"]
+  expect column(tab, 2) == ["Sun-hui"]
+  tab.click("A new night")
+  expect tab.texts(css("h2")) == ["Enter grandchild no. 1"]
+}
+
+test "equal fires share the prize" {
+  set_time_limit(2m)
+  tab = open_worksite()
+  lay_fire(tab)
+  sleep_through(tab)
+  tab.click("Hear the verdict")
+  tab.click("Another challenger")
+  call(tab, "Twin")
+  lay_fire(tab)
+  sleep_through(tab)
+  tab.click("Hear the verdict")
+  expect tab.texts(css("h2")) == ["“Sun-hui and Twin may share the persimmon.”"]
+}
