@@ -29,6 +29,20 @@
 .screen > * { grid-area: 1 / 1 }
 #film { width: 100%; height: auto; border-radius: 1.5cqw; touch-action: none; cursor: crosshair }
 
+.marquee {
+  z-index: 1;
+  place-self: start center;
+  margin: 2.2cqw 0 0;
+  padding: 1.2cqw 3.2cqw 1.4cqw;
+  border: max(3px, 0.5cqw) double var(--paper);
+  outline: 0.6cqw solid var(--ink);
+  background: var(--ink);
+  text-align: center;
+}
+
+.marquee h1 { margin: 0; font-size: 4.3cqw; font-variant: small-caps; font-weight: 400; line-height: 1.1 }
+.marquee p { margin: 0; color: var(--faded); font-size: max(0.7rem, 1.8cqw); font-style: italic }
+
 .remark { display: grid; pointer-events: none }
 
 .title-card {
@@ -85,10 +99,13 @@
 button.primary, .row > button { min-height: 2.7rem; padding-inline: 1rem; font-size: 1.05rem }
 
 .tools { display: grid; flex: 0 1 31rem; grid-template-columns: repeat(5, 1fr); gap: 0.3rem }
-.tools button { position: relative; display: grid; gap: 0; height: auto; padding: 0.45rem 0.2rem }
+:is(.tools, .evenings) button { white-space: normal; position: relative; display: grid; gap: 0; height: auto; padding: 0.45rem 0.2rem }
 .tools b { font-size: 1.1rem }
 .tools kbd { all: unset; position: absolute; top: 0.1rem; left: 0.35rem; font-size: 0.75rem; opacity: 0.7 }
 button[aria-pressed="true"] { --faded: #333333; background: var(--paper); color: var(--ink) }
+
+.evenings { display: grid; flex: 0 1 31rem; grid-template-columns: repeat(3, 1fr); gap: 0.3rem }
+.pitch { flex: 1 1 12rem; font-style: italic; line-height: 1.3 }
 
 .countdown { display: flex; flex: 1 1 7rem; align-items: center; gap: 0.5rem; line-height: 1.1 }
 .countdown b { min-width: 2.4ch; font-size: 2.4rem; font-variant-numeric: lining-nums; text-align: center }

@@ -2,9 +2,11 @@ import widgets/shortcuts
 import widgets/tooltips
 import ./state/game
 import ./state/hand
+import ./state/trailer
 import ./views/calling { Calling }
 import ./views/morning_bar { MorningBar }
 import ./views/night_bar { NightBar }
+import ./views/opening { Marquee, OpeningBar }
 import ./views/projector { Projector }
 import ./views/title_card { Remark }
 import ./views/toolbar { Toolbar }
@@ -19,16 +21,29 @@ view Page() {
   >
     <div class="screen">
       <Projector/>
-      <Remark/>
-      if game.current.stage is :calling { <Calling/> }
-      if game.current.stage is :verdict { <Verdict/> }
+      if trailer.is_showing { <Marquee/> } else { <Card/> }
     </div>
-    match game.current.stage {
-      :building(site) => <Toolbar site={site}/>
-      :watching(tonight) => <NightBar tonight={tonight}/>
-      :morning => if game.current.turns.last() is some(turn) { <MorningBar turn={turn}/> }
-      :calling | :verdict => {}
-    }
+    if trailer.is_showing { <OpeningBar/> } else { <Bar/> }
     <tooltips.Tooltips/>
   </main>
+}
+
+// What's shown over the picture.
+view Card() {
+  match game.current.stage {
+    :calling => <Calling/>
+    :watching(_) => <Remark/>
+    :verdict => <Verdict/>
+    :building(_) | :morning => {}
+  }
+}
+
+// What's shown under the picture.
+view Bar() {
+  match game.current.stage {
+    :building(site) => <Toolbar site={site}/>
+    :watching(tonight) => <NightBar tonight={tonight}/>
+    :morning => if game.current.turns.last() is some(turn) { <MorningBar turn={turn}/> }
+    :calling | :verdict => {}
+  }
 }

@@ -9,6 +9,7 @@ pub fn open_page() -> BrowserTab {
 
 pub fn open_worksite() -> BrowserTab {
   tab = open_page()
+  tab.click("Start the picture")
   tab.click("Roll up your sleeves")
   tab
 }

@@ -25,6 +25,7 @@ pub type Scene {
   pen: Pen,
   backdrop: Pen,
   seconds: F64 = 0.0,
+  frame_seconds: F64 = 0.0,
   smoke: Smoke = Smoke(),
   actors: Cast = Cast(),
 }
@@ -35,15 +36,16 @@ pub fn Scene.new(pen: Pen, sharpness: Int) -> Scene {
   Scene { pen, backdrop }
 }
 
-pub fn Scene.advance(edit self, seconds: F64, tonight: read Night?) {
+pub fn Scene.advance(edit self, seconds: F64) {
   @seconds += seconds
-  if tonight is some(shown) {
-    @smoke.advance(shown.house, seconds)
-    @actors.follow(shown.grandmother, seconds)
-  } else {
-    @smoke = Smoke()
-    @actors = Cast()
-  }
+  @frame_seconds = seconds
+}
+
+// Clears the stage while a card covers it.
+pub fn Scene.cut(edit self) {
+  @smoke = Smoke()
+  @actors = Cast()
+  @pen.clear_rect(0, 0, frame.width, frame.height)
 }
 
 pub fn Scene.draw_building(self, site: Worksite, hand: Spot?) {
@@ -59,8 +61,11 @@ pub fn Scene.draw_building(self, site: Worksite, hand: Spot?) {
   }
 }
 
-pub fn Scene.draw_night(self, tonight: Night) {
+pub fn Scene.draw_night(edit self, tonight: Night) {
   house = tonight.house
+  @smoke.advance(house, @frame_seconds)
+  @actors.follow(tonight.grandmother, @frame_seconds)
+
   @draw_house(tonight.minute())
   @smoke.draw(@pen)
   materials.draw(@pen, house.layout, house)

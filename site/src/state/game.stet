@@ -1,5 +1,6 @@
 // The contest that's being played. Its own rules decide which of these requests take effect.
 import ../rules/contest { Contest }
+import ../rules/evening { Evening }
 import ../rules/grid { Spot }
 import ../rules/worksite { Tool }
 
@@ -13,4 +14,4 @@ pub fn light() { @current.light() }
 pub fn pass_minute() { @current.pass_minute() }
 pub fn call_next() { @current.call_next() }
 pub fn judge() { @current.judge() }
-pub fn start_over() { @current = Contest(@current.evening) }
+pub fn begin(chosen: Evening) { @current = Contest(chosen) }

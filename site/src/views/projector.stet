@@ -6,6 +6,7 @@ import ../rules/grid { Side }
 import ../state/game
 import ../state/hand
 import ../state/playback
+import ../state/trailer
 
 // A hidden tab gets no frames, and the game waits for it.
 const longest_frame_ms = 250
@@ -24,11 +25,13 @@ fn project(canvas: HTMLCanvasElement) {
     ms = (now - last_frame).to_int_clamped(0, longest_frame_ms)
     last_frame = now
     advance(ms)
-    show(edit film, F64(ms) / 1000.0)
+    film.advance(F64(ms) / 1000.0)
+    show(edit film)
   }
 }
 
 fn advance(ms: Size) {
+  if trailer.is_showing { return trailer.advance(ms) }
   match game.current.stage {
     :building(_) => hand.advance(ms)
     :watching(_) => playback.advance(ms)
@@ -36,21 +39,13 @@ fn advance(ms: Size) {
   }
 }
 
-fn show(edit film: Scene, seconds: F64) {
+fn show(edit film: Scene) {
+  if trailer.is_showing { return film.draw_night(trailer.tonight) }
   match game.current.stage {
-    :building(site) => {
-      film.advance(seconds, none)
-      film.draw_building(site, hand.spot)
-    }
-    :watching(tonight) => {
-      film.advance(seconds, tonight)
-      film.draw_night(tonight)
-    }
-    :morning => {
-      film.advance(seconds, none)
-      if game.current.turns.last() is some(turn) { film.draw_morning(turn.night) }
-    }
-    else => {}
+    :building(site) => film.draw_building(site, hand.spot)
+    :watching(tonight) => film.draw_night(tonight)
+    :morning => if game.current.turns.last() is some(turn) { film.draw_morning(turn.night) }
+    :calling | :verdict => film.cut()
   }
 }
 

@@ -5,6 +5,7 @@ import extra/data_table
 import ../picture/paper
 import ../rules/contest { Contest }
 import ../state/game
+import ../state/trailer
 import ../words/phrases
 import ./title_card { TitleCard }
 
@@ -77,7 +78,7 @@ pub view Verdict() {
     </data_table.Table>
     <div class="row">
       <button on.click={game.call_next()}>"Another challenger"</button>
-      <button class="primary" on.click={game.start_over()}>"A new night"</button>
+      <button class="primary" on.click={trailer.set_showing(true)}>"A new night"</button>
     </div>
   </TitleCard>
 }

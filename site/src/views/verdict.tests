@@ -48,6 +48,7 @@ test "with no sleep from anyone the cat wins, and a new night forgets it all" {
   expect tab.texts(css("h2")) == ["“My favorite grandchild is the cat.”"]
   expect column(tab, 2) == ["Sun-hui"]
   tab.click("A new night")
+  tab.click("Start the picture")
   expect tab.texts(css("h2")) == ["Enter grandchild no. 1"]
 }
 
