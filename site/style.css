@@ -43,6 +43,23 @@
 .marquee h1 { margin: 0; font-size: 4.3cqw; font-variant: small-caps; font-weight: 400; line-height: 1.1 }
 .marquee p { margin: 0; color: var(--faded); font-size: max(0.7rem, 1.8cqw); font-style: italic }
 
+.advice {
+  z-index: 1;
+  place-self: start center;
+  max-width: 92%;
+  margin: 2.2cqw 0 0;
+  padding: 0.9cqw 2.4cqw;
+  border: 3px double var(--paper);
+  background: var(--ink);
+  font-size: max(0.8rem, 2.3cqw);
+  font-style: italic;
+  line-height: 1.2;
+  text-align: center;
+  pointer-events: none;
+}
+
+.advice.urgent { border-color: var(--ink); background: var(--paper); color: var(--ink) }
+
 .remark { display: grid; pointer-events: none }
 
 .title-card {

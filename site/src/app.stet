@@ -9,7 +9,7 @@ import ./views/night_bar { NightBar }
 import ./views/opening { Marquee, OpeningBar }
 import ./views/projector { Projector }
 import ./views/title_card { Remark }
-import ./views/toolbar { Toolbar }
+import ./views/toolbar { Advice, Toolbar }
 import ./views/verdict { Verdict }
 
 view Page() {
@@ -32,9 +32,10 @@ view Page() {
 view Card() {
   match game.current.stage {
     :calling => <Calling/>
+    :building(site) => <Advice site={site}/>
     :watching(_) => <Remark/>
     :verdict => <Verdict/>
-    :building(_) | :morning => {}
+    :morning => {}
   }
 }
 

@@ -4,6 +4,7 @@ import widgets/shortcuts
 import ../rules/worksite { Tool, Worksite }
 import ../state/game
 import ../state/hand
+import ../words/advice
 
 table label(tool: Tool) -> Str {
   :clay    => "Clay"
@@ -24,6 +25,12 @@ table tip(tool: Tool) -> Str {
 pub const commands: List<shortcuts.Command<Tool>> = Tool.all.map(tool => {
   shortcuts.Command { id: tool, label: label(tool), keys: "{Int(tool) + 1}" }
 })
+
+pub view Advice(site: Worksite) {
+  live hint = advice.for_layout(site.layout)
+
+  <p class="advice" class.urgent={@hint == :unblock} role="status">{@hint.words}</p>
+}
 
 pub view Toolbar(site: Worksite) {
   live seconds = site.ms_left.ceil_div(1000)

@@ -1,0 +1,33 @@
+// What a builder might do next. It leads to a fair floor, and leaves the best one to be found.
+import ../rules/fire
+import ../rules/flue
+import ../rules/grid
+import ../rules/plan { Layout }
+import ../rules/worksite { amount }
+
+pub table Advice | words: Str {
+  unblock        | "The flue is blocked! Dig a way from the hearth’s mouth to the chimney."
+  shelf          | "Drag clay from wall to wall, to make a shelf."
+  stone          | "Take stone, and pile it on the shelf, right up to the floor."
+  logs           | "Pour logs into the hearth, under the rice pot."
+  needles        | "Sprinkle pine needles on the logs, for the match."
+  ready          | "Light the fire when you dare."
+}
+
+pub fn for_layout(layout: Layout) -> Advice {
+  if not flue.draws(flue.find_vented(layout)) { return :unblock }
+
+  // Someone who has gone on to the fire is taken to be happy with their floor.
+  if amount(layout, :log) > 0 {
+    return if will_catch(layout) { :ready } else { :needles }
+  }
+
+  if amount(layout, :stone) >= 80 { return :logs }
+  if amount(layout, :clay) < 30 { :shelf } else { :stone }
+}
+
+fn will_catch(layout: Layout) -> Bool {
+  grid.spots.any(spot => {
+    fire.takes_match(layout, spot) and grid.around(spot).any(near => layout[near] == :log)
+  })
+}
