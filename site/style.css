@@ -29,6 +29,25 @@
 .screen > * { grid-area: 1 / 1 }
 #film { width: 100%; height: auto; border-radius: 1.5cqw; touch-action: none; cursor: crosshair }
 
+/* The projector's lamp is dimmer toward the corners. */
+.screen::after {
+  content: "";
+  grid-area: 1 / 1;
+  border-radius: 1.5cqw;
+  box-shadow: inset 0 0 6cqw 0.5cqw #000000b0;
+  pointer-events: none;
+}
+
+@media (prefers-reduced-motion: no-preference) {
+  .remark .title-card > div, .marquee h1 { animation: gate-weave 0.6s steps(1) infinite }
+}
+
+@keyframes gate-weave {
+  20% { translate: 0 1px; opacity: 0.96 }
+  45% { translate: 1px 0 }
+  70% { translate: 0 -1px; opacity: 0.97 }
+}
+
 .marquee {
   z-index: 1;
   place-self: start center;

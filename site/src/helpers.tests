@@ -1,9 +1,11 @@
 // The steps that the page's tests share.
 import test_tabs { BrowserTab, css, open_tab, wait }
 
+// Less motion means no dust or flicker, which would change the pixels that tests read.
 pub fn open_page() -> BrowserTab {
   tab = open_tab("/")
   tab.set_frame_rate(4)
+  tab.set_reduced_motion(true)
   tab
 }
 

@@ -8,6 +8,7 @@ import ../rules/worksite { Worksite }
 import ../words/advice
 import ./cast { Cast }
 import ./cat
+import ./celluloid
 import ./chalk
 import ./flames
 import ./frame
@@ -26,6 +27,7 @@ const cold_floor: Floor = List.filled(plan.floor_width, 0)
 pub type Scene {
   pen: Pen,
   backdrop: Pen,
+  // The time since the latest cut, and since the previous frame.
   seconds: F64 = 0.0,
   frame_seconds: F64 = 0.0,
   smoke: Smoke = Smoke(),
@@ -45,6 +47,7 @@ pub fn Scene.advance(edit self, seconds: F64) {
 
 // Clears the stage while a card covers it.
 pub fn Scene.cut(edit self) {
+  @seconds = 0.0
   @smoke = Smoke()
   @actors = Cast()
   @pen.clear_rect(0, 0, frame.width, frame.height)
@@ -99,6 +102,11 @@ pub fn Scene.draw_morning(self, tonight: Night) {
     @pen.translate(76, 0)
     cat.draw_curled(@pen, face == :blissful, @seconds)
   })
+}
+
+pub fn Scene.draw_wear(self) {
+  celluloid.draw_iris(@pen, @seconds)
+  celluloid.draw_wear(@pen, @seconds)
 }
 
 table face_after(sleep: Size) -> Face {

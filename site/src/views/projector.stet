@@ -8,6 +8,9 @@ import ../state/hand
 import ../state/playback
 import ../state/trailer
 
+// A silent film needs no more than about thirty frames a second.
+const shortest_frame_ms = 30
+
 // A hidden tab gets no frames, and the game waits for it.
 const longest_frame_ms = 250
 
@@ -23,10 +26,12 @@ fn project(canvas: HTMLCanvasElement) {
   loop {
     now = (await Window.next_frame()).round()
     ms = (now - last_frame).to_int_clamped(0, longest_frame_ms)
+    if ms < shortest_frame_ms { continue }
     last_frame = now
     advance(ms)
     film.advance(F64(ms) / 1000.0)
     show(edit film)
+    if not Window.matches_media("(prefers-reduced-motion: reduce)") { film.draw_wear() }
   }
 }
 
