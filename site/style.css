@@ -48,6 +48,8 @@
   70% { translate: 0 -1px; opacity: 0.97 }
 }
 
+.pianist { z-index: 2; place-self: end; margin: 0.3rem }
+
 .marquee {
   z-index: 1;
   place-self: start center;

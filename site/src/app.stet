@@ -7,6 +7,7 @@ import ./views/calling { Calling }
 import ./views/morning_bar { MorningBar }
 import ./views/night_bar { NightBar }
 import ./views/opening { Marquee, OpeningBar }
+import ./views/pianist { Pianist }
 import ./views/projector { Projector }
 import ./views/title_card { Remark }
 import ./views/toolbar { Advice, Toolbar }
@@ -22,6 +23,7 @@ view Page() {
     <div class="screen">
       <Projector/>
       if trailer.is_showing { <Marquee/> } else { <Card/> }
+      <Pianist/>
     </div>
     if trailer.is_showing { <OpeningBar/> } else { <Bar/> }
     <tooltips.Tooltips/>
