@@ -16,7 +16,7 @@
 /* The screen is as large as it can be while the bar under it still fits in the window. */
 .theater {
   display: grid;
-  grid-template-columns: min(100%, max(40rem, (100dvh - 8.5rem) * 16 / 9));
+  grid-template-columns: min(100%, max(32rem, (100dvh - 8.5rem) * 16 / 9));
   place-content: start center;
   gap: 0.5rem;
   min-height: 100dvh;
@@ -27,7 +27,9 @@
 
 .screen { display: grid; grid-template-columns: 100%; container-type: inline-size }
 .screen > * { grid-area: 1 / 1 }
-#film { width: 100%; height: auto; border-radius: 1.5cqw; touch-action: none; cursor: crosshair }
+#film { width: 100%; height: auto; border-radius: 1.5cqw }
+#film.workable { touch-action: none; cursor: crosshair }
+#film:focus-visible { outline: 1px solid #777777 }
 
 /* The projector's lamp is dimmer toward the corners. */
 .screen::after {
@@ -48,21 +50,21 @@
   70% { translate: 0 -1px; opacity: 0.97 }
 }
 
-.pianist { z-index: 2; place-self: end; margin: 0.3rem }
+.pianist { z-index: 2; place-self: start end; margin: 0; background: var(--ink) }
 
 .marquee {
   z-index: 1;
   place-self: start center;
-  margin: 2.2cqw 0 0;
-  padding: 1.2cqw 3.2cqw 1.4cqw;
+  margin: 3.4cqw 0 0 10.3cqw;
+  padding: 1.1cqw 2.2cqw 1.3cqw;
   border: max(3px, 0.5cqw) double var(--paper);
   outline: 0.6cqw solid var(--ink);
   background: var(--ink);
   text-align: center;
 }
 
-.marquee h1 { margin: 0; font-size: 4.3cqw; font-variant: small-caps; font-weight: 400; line-height: 1.1 }
-.marquee p { margin: 0; color: var(--faded); font-size: max(0.7rem, 1.8cqw); font-style: italic }
+.marquee h1 { margin: 0; font-size: 3.7cqw; font-variant: small-caps; font-weight: 400; line-height: 1.1 }
+.marquee p { margin: 0; color: var(--faded); font-size: 1.7cqw; font-style: italic }
 
 .advice {
   z-index: 1;
@@ -111,12 +113,13 @@
 
 .title-card .brief { max-width: 36em; font-size: max(1rem, 2.1cqw); font-style: italic }
 .title-card form { display: grid; gap: 0.7rem; width: min(100%, 16rem) }
+.title-card form button { justify-self: stretch }
 .title-card input { font-size: 1.2rem; text-align: center }
 .title-card .row { justify-content: center }
 
-.standings { width: min(100%, 44rem); font-variant-numeric: lining-nums }
+.standings { width: min(100%, 50rem); font-variant-numeric: lining-nums }
 .standings td { font-size: max(0.8rem, 1.8cqw); vertical-align: middle }
-.standings canvas { display: block; width: 13cqw; height: auto }
+.standings canvas { display: block; width: 15cqw; min-width: 15cqw; height: auto; margin-left: auto }
 
 .fret { position: absolute; width: 4.5cqw; fill: none; stroke: currentColor; stroke-width: 1.6 }
 .fret[data-corner="0"] { top: 0.8cqw; left: 0.8cqw }
@@ -160,4 +163,22 @@ button[aria-pressed="true"] { --faded: #333333; background: var(--paper); color:
 
 @media (max-width: 36rem) {
   .tools kbd { display: none }
+  .marquee { margin: 1cqw 0 0 }
+  .marquee h1 { font-size: 5.4cqw }
+  .marquee p { font-size: 3.2cqw }
+  .title-card > div { padding-inline: 2.5cqw }
+  .standings { text-align: left }
+  .standings td { font-size: 1rem }
+  .standings canvas { width: 40cqw }
+}
+
+/* A phone on its side has no room under the picture, so the bar goes beside it. */
+@media (max-height: 30rem) and (min-width: 36rem) {
+  .theater { grid-template-columns: min(100% - 12.5rem, (100dvh - 1rem) * 16 / 9) 12rem }
+  .screen { align-self: start }
+  .bar { align-content: start; gap: 0.4rem; font-size: 0.85rem }
+  .tools { grid-template-columns: 1fr 1fr }
+  .evenings { grid-template-columns: 1fr }
+  .figures div { min-width: 5.4rem }
+  .opinion h2, .figures dd { font-size: 1.05rem }
 }

@@ -63,3 +63,34 @@ test "the keyboard can build" {
   tab.press("right")
   expect piles(tab) == "96 left, 150 left, 27 left, 14 left"
 }
+
+test "a double click on the match doesn't skip the night" {
+  set_time_limit(2m)
+  tab = open_worksite()
+  tab.double_click("Light the fire")
+  wait(500ms)
+  expect helpers.figures(tab)[0] == "8:10 pm"
+}
+
+test "every screen fits a phone" {
+  set_time_limit(2m)
+  tab = helpers.open_page()
+  tab.resize(390, 800)
+  for step in [
+    "Start the picture",
+    "Roll up your sleeves",
+    "Light the fire",
+    "Skip to dawn",
+    "Hear the verdict",
+    "A new night",
+  ] {
+    tab.click(step)
+    wait(1s)
+    expect not tab.overflows_horizontally(css("html"))
+  }
+}
+
+test "pressing things at random breaks nothing" {
+  set_time_limit(2m)
+  helpers.open_page().run_random_steps(40)
+}

@@ -2,7 +2,7 @@
 import ../rules/night { Night }
 import ../rules/samples
 
-const ms_per_minute = 80
+const ms_per_minute = 100
 
 pub var is_showing = true
 pub var tonight = well_alight()
@@ -13,7 +13,7 @@ pub fn set_showing(shows: Bool) { @is_showing = shows }
 
 fn well_alight() -> Night {
   var lit = Night(:first_frost, samples.wedge(3, 1))
-  for _ in 0..70 { lit.pass_minute() }
+  for _ in 0..45 { lit.pass_minute() }
   lit
 }
 

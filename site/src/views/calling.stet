@@ -28,9 +28,8 @@ pub view Calling() {
       </p>
     } else {
       <p class="brief">
-        "You have one minute to build a floor and lay a fire. "
-        "It must cook the rice, and keep Grandmother between 28° and 46° until dawn. "
-        "Then your hands come off."
+        "You have one minute to build a floor and lay a fire, and then your hands come off. "
+        "Grandmother wants her rice cooked, and somewhere from 28° to 46° to lie until dawn."
       </p>
     }
     <form on.submit={start()}>

@@ -25,5 +25,6 @@ test "a bare floor's paper is black by the fire, and pale by the chimney" {
   lay_fire(tab)
   sleep_through(tab)
   expect brightness(tab, (17, -9)) < 50 and brightness(tab, (48, -14)) > 160
+  expect tab.attribute(css("#film"), "aria-label") is some(label) and label.contains("Mount Cinder")
   expect tab.has_text(css(".opinion"), "The floor ran too hot.")
 }

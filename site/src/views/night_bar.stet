@@ -5,6 +5,9 @@ import ../state/playback
 import ../words/phrases
 
 pub view NightBar(tonight: Night) {
+  // These buttons appear where the match was, and mustn't take the second half of a double click.
+  live is_just_lit = tonight.minute() < 5
+
   <div class="bar">
     <dl class="figures">
       <div><dt>"Time"</dt><dd>{phrases.time_of_night(tonight.minute())}</dd></div>
@@ -13,10 +16,16 @@ pub view NightBar(tonight: Night) {
       <div><dt>"Rice"</dt><dd>{tonight.rice().name}</dd></div>
     </dl>
     <div class="row">
-      <button aria-pressed={playback.is_hurried} on.click={playback.toggle_hurry()}>
+      <button
+        disabled={@is_just_lit}
+        aria-pressed={playback.is_hurried}
+        on.click={playback.toggle_hurry()}
+      >
         <Icon name={icons.fast_forward}/>"Crank faster"
       </button>
-      <button on.click={playback.skip_to_dawn()}><Icon name={icons.sunrise}/>"Skip to dawn"</button>
+      <button disabled={@is_just_lit} on.click={playback.skip_to_dawn()}>
+        <Icon name={icons.sunrise}/>"Skip to dawn"
+      </button>
     </div>
   </div>
 }

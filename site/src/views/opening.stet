@@ -37,5 +37,6 @@ pub view OpeningBar() {
       "Build her floor, and light one fire. Whoever gives her the most sleep wins."
     </p>
     <button class="primary" on.click={begin()}>"Start the picture"</button>
+    <small class="narrow-only">"The picture is larger if you turn your phone on its side."</small>
   </div>
 }

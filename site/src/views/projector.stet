@@ -7,6 +7,7 @@ import ../state/game
 import ../state/hand
 import ../state/playback
 import ../state/trailer
+import ../words/review
 
 // A silent film needs no more than about thirty frames a second.
 const shortest_frame_ms = 30
@@ -67,7 +68,22 @@ table side_for(key: Str) -> Side? {
   else         => none
 }
 
+fn description() -> Text {
+  if game.current.stage is :building(_) {
+    return "A cutaway of the house. The arrow keys move your hand, and holding Space builds."
+  }
+
+  if game.current.stage is :morning and game.current.turns.last() is some(turn) {
+    places = review.landmarks(turn.night.hottest).map(place => "{place.name}, {place.degrees}°")
+    return "The toasted paper: {places.join("; ")}"
+  }
+
+  "A cutaway of the house, with Grandmother and the cat on its floor"
+}
+
 pub view Projector() {
+  live is_workable = game.current.stage is :building(_)
+
   // Only the first finger builds. A second would otherwise draw a line across to itself.
   var pointer: Int? = none
 
@@ -92,9 +108,10 @@ pub view Projector() {
     id="film"
     width="1280"
     height="720"
-    tabindex="0"
-    role="application"
-    aria-label="A cutaway of the house. The arrow keys move your hand, and holding Space builds."
+    class.workable={@is_workable}
+    tabindex={if @is_workable { 0 } else { -1 }}
+    role={if @is_workable { "application" } else { "img" }}
+    aria-label={description()}
     on.mount={await project(element)}
     on.pointerdown={grab(event)}
     on.pointermove={drag(event)}

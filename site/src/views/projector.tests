@@ -1,5 +1,5 @@
 import test_tabs { BrowserTab, css, wait }
-import ../helpers { brightness, on_screen, open_worksite, piles, point_at }
+import ../helpers { brightness, on_screen, open_worksite, piles, point_at, stroke }
 
 with test_tabs
 
@@ -21,4 +21,36 @@ test "the picture flickers, except for someone who has asked for less motion" {
   expect shades(tab) == 1
   tab.set_reduced_motion(false)
   expect shades(tab) > 2
+}
+
+test "a second finger doesn't draw a line across from the first" {
+  set_time_limit(2m)
+  tab = open_worksite()
+  (first_x, y) = on_screen(tab, (20, 10))
+  (second_x, _) = on_screen(tab, (40, 10))
+  tab.finger_down(css("#film"), first_x, y)
+  tab.finger_down(css("#film"), second_x, y, finger: 2)
+  tab.finger_move(css("#film"), second_x + 40.0, y, finger: 2)
+  expect piles(tab).starts_with("99 left")
+}
+
+test "a key that's let go after the focus has left doesn't go on pouring" {
+  set_time_limit(2m)
+  tab = open_worksite()
+  tab.press("3")
+  point_at(tab, (5, 3))
+  tab.key_down("space")
+  tab.press("tab")
+  wait(1s)
+  expect piles(tab) == "100 left, 150 left, 26 left, 14 left"
+}
+
+test "logs poured from just above the pot land in the hearth, but the sky takes nothing" {
+  set_time_limit(2m)
+  tab = open_worksite()
+  stroke(tab, "Logs", (5, -12), (8, -12))
+  expect piles(tab) == "100 left, 150 left, 27 left, 14 left"
+  stroke(tab, "Logs", (5, -1), (5, -1))
+  wait(1s)
+  expect piles(tab) == "100 left, 150 left, 26 left, 14 left" and brightness(tab, (5, 10)) > 70
 }

@@ -45,7 +45,7 @@ fn draw_paper(canvas: HTMLCanvasElement, turn: Int) {
 pub view Verdict() {
   live columns = [
     data_table.column("rank", "Place"),
-    data_table.column("name", "Grandchild"),
+    data_table.column("name", "Name"),
     data_table.column("sleep", "Sleep"),
     data_table.column("rice", "Rice"),
     data_table.column("turn", "Floor", sortable: false),
@@ -60,7 +60,7 @@ pub view Verdict() {
 
   <TitleCard>
     <h2>"“{pronouncement(game.current)}”"</h2>
-    <data_table.Table table={@results} label="Standings" class="standings" cards={false}>
+    <data_table.Table table={@results} label="Standings" class="standings">
       view cell(row, field) {
         match field {
           "sleep" => "{phrases.span(row.sleep)}"
