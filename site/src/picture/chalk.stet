@@ -1,20 +1,25 @@
 // The chalk marks that show a builder where the advice means.
 import browser
-import ../words/advice { Advice }
+import ../rules/worksite { Worksite }
+import ../words/advice
+import ./frame
 import ./ink { Pen }
 
-table mark_for(hint: Advice) -> Str {
-  :shelf            => "M314 561H1098"
-  :stone            => "M318 470H1094V542H318z"
-  :logs or :needles => "M56 606H234V674H56z"
-  :unblock          => "M8 583H170Q230 583 262 627T420 650H980Q1060 650 1100 605T1190 560V446"
-  :ready            => ""
+fn mark_for(site: Worksite) -> Text {
+  depth = frame.square * F64(advice.layers_for(site))
+  match advice.for_site(site) {
+    :shelf => "M314 {473.0 + depth}H1098"
+    :stone => "M318 470H1094v{depth - 16.0}H318z"
+    :logs | :needles => "M56 606H234V674H56z"
+    :unblock => "M8 583H170Q230 583 262 627T420 650H980Q1060 650 1100 605T1190 560V446"
+    :ready => ""
+  }
 }
 
-pub fn draw(pen: Pen, hint: Advice, seconds: F64) {
+pub fn draw(pen: Pen, site: Worksite, seconds: F64) {
   pen.set_line_dash([10.0, 12.0])
   pen.line_dash_offset = -30.0 * seconds
-  ink.line(pen, mark_for(hint), 2.5, tone: 0.9)
+  ink.line(pen, mark_for(site), 2.5, tone: 0.9)
   pen.set_line_dash([])
   pen.line_dash_offset = 0
 }

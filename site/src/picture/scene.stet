@@ -5,7 +5,6 @@ import ../rules/grid { Spot }
 import ../rules/night { Night }
 import ../rules/plan
 import ../rules/worksite { Worksite }
-import ../words/advice
 import ./cast { Cast }
 import ./cat
 import ./celluloid
@@ -57,7 +56,7 @@ pub fn Scene.draw_building(self, site: Worksite, hand: Spot?) {
   @draw_house(0)
   chalk.draw_labels(@pen)
   materials.draw(@pen, site.layout, none)
-  chalk.draw(@pen, advice.for_layout(site.layout), @seconds)
+  chalk.draw(@pen, site, @seconds)
   room.draw_floor(@pen, cold_floor, cold_floor)
   room.draw_pot(@pen, 0, @seconds)
   @actors.draw_waiting(@pen, @seconds)

@@ -27,7 +27,7 @@ pub const commands: List<shortcuts.Command<Tool>> = Tool.all.map(tool => {
 })
 
 pub view Advice(site: Worksite) {
-  live hint = advice.for_layout(site.layout)
+  live hint = advice.for_site(site)
 
   <p class="advice" class.urgent={@hint == :unblock} role="status">{@hint.words}</p>
 }

@@ -20,3 +20,10 @@ test "the advice follows the work, and warns of a blocked flue" {
   stroke(tab, "Dig", (30, 10), (30, 10))
   expect tab.has_text(css(".advice"), "Light the fire when you dare.")
 }
+
+test "a shelf that stops just short of the walls reaches them" {
+  set_time_limit(2m)
+  tab = open_worksite()
+  stroke(tab, "Clay", (14, 5), (47, 5))
+  expect helpers.piles(tab).starts_with("64 left")
+}

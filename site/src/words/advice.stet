@@ -3,7 +3,7 @@ import ../rules/fire
 import ../rules/flue
 import ../rules/grid
 import ../rules/plan { Layout }
-import ../rules/worksite { amount }
+import ../rules/worksite { Worksite, amount }
 
 pub table Advice | words: Str {
   unblock        | "The flue is blocked! Dig a way from the hearth’s mouth to the chimney."
@@ -14,7 +14,11 @@ pub table Advice | words: Str {
   ready          | "Light the fire when you dare."
 }
 
-pub fn for_layout(layout: Layout) -> Advice {
+// How many layers of stone the shelf should leave room for.
+pub fn layers_for(site: Worksite) -> Int { min(4, site.supplies.stone / plan.floor_width) }
+
+pub fn for_site(site: Worksite) -> Advice {
+  layout = site.layout
   if not flue.draws(flue.find_vented(layout)) { return :unblock }
 
   // Someone who has gone on to the fire is taken to be happy with their floor.
@@ -22,8 +26,13 @@ pub fn for_layout(layout: Layout) -> Advice {
     return if will_catch(layout) { :ready } else { :needles }
   }
 
-  if amount(layout, :stone) >= 80 { return :logs }
+  if site.left_of(:stone) == 0 or gaps_under_floor(layout) <= 4 { return :logs }
   if amount(layout, :clay) < 30 { :shelf } else { :stone }
+}
+
+fn gaps_under_floor(layout: Layout) -> Int {
+  first = plan.floor_start + grid.columns
+  amount(layout[first..first + plan.floor_width], :air)
 }
 
 fn will_catch(layout: Layout) -> Bool {
