@@ -19,7 +19,7 @@ pub table feel_of(degrees: Int) -> Feel {
 
 const ideal_degrees = 37
 
-// She won't stir for less than this many degrees.
+// She won't stir for a gain of less than this many degrees.
 const worth_rolling = 2
 
 // The cat has its claws in the end of her quilt, which is this many squares long.

@@ -53,6 +53,12 @@ pub fn Night.sleep(self) -> Size { @minutes_spent(:asleep) }
 pub fn Night.pass_minute(edit self) {
   claim @diary.size == min(old @diary.size + 1, length) and @evening == old @evening
 
+  // She's only written down as asleep on a cozy floor, and never lies on one that would hurt her.
+  claim if old @diary.size < length {
+    degrees = grandmother.warmth_at(@house.floor(), @grandmother.place)
+    (@mood() != :asleep or 28 <= degrees <= 46) and (degrees < 58 or @mood() == :scorched)
+  }
+
   // What has happened stays as it was.
   claim @diary[..old @diary.size] == old @diary
   claim every along in 0..plan.floor_width { @hottest[along] >= (old @hottest)[along] }
