@@ -17,6 +17,9 @@ test "the morning reports the sleep that the same house gives by the rules" {
   sleep_through(tab)
   expect figures(tab) == ["7 h {minutes - 420} min", "cooked"]
   expect tab.texts(css("h2")) == ["“Not bad. I shall tell the neighbors I built it.”"]
+
+  // The white line of her sleep passes through her place at 5:30.
+  expect brightness(tab, (13 + expected.diary[570].place, -3)) > 230
 }
 
 test "a bare floor's paper is black by the fire, and pale by the chimney" {

@@ -1,5 +1,8 @@
 import test_tabs { wait }
-import ../helpers { brightness, figures, lay_fire, open_worksite, point_at, stroke, watch_until }
+import ../helpers {
+  brightness, build_slab, figures, lay_fire, open_worksite, point_at, stroke, watch_until,
+}
+import ../rules/samples
 
 with test_tabs
 
@@ -36,4 +39,24 @@ test "hands are off once the fire is lit" {
   tab.pointer_down()
   wait(500ms)
   expect brightness(tab, (30, 10)) < 35 < brightness(tab, (20, 10))
+}
+
+test "she's drawn where the warmth first arrives, and her sleep is counted from then" {
+  set_time_limit(2m)
+  var expected = Night(:first_frost, samples.slab(4))
+  for _ in 0..140 { expected.pass_minute() }
+  dozed_off = expected.diary.find_where(entry => entry.mood == :asleep) else panic("she's awake")
+
+  tab = open_worksite()
+  build_slab(tab)
+  lay_fire(tab)
+  tab.click("Light the fire")
+  tab.click("Crank faster")
+  watch_until(tab, "9:5")
+
+  // Her dark quilt is at the kitchen's end, and there's only paper where she began.
+  expect brightness(tab, (17, -5)) < 100 and brightness(tab, (33, -2)) > 200
+  watch_until(tab, "10:1")
+  minute = 120 + (figures(tab)[0][3..5].to_int() else panic("the clock has no minutes"))
+  expect figures(tab)[1..3] == ["asleep", "{minute - dozed_off} min"]
 }

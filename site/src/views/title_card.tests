@@ -17,3 +17,25 @@ test "a card stops the night until it has been read, or answered" {
   wait(250ms)
   expect tab.count(css("blockquote")) == 0 and figures(tab)[0] == "10:05 pm"
 }
+
+test "the next grandchild hears different words, at the usual speed" {
+  set_time_limit(2m)
+  tab = open_worksite()
+  tab.click("Light the fire")
+  wait(1s)
+  for step in [
+    "Crank faster",
+    "Skip to dawn",
+    "Next grandchild",
+    "Roll up your sleeves",
+    "Light the fire",
+  ] {
+    tab.click(step)
+  }
+
+  wait(500ms)
+  expect figures(tab)[0] == "8:10 pm"
+  wait(500ms)
+  expect tab.texts(css("blockquote"))
+    == ["“Pine needles, child. In the hearth. It is not a riddle.”"]
+}
