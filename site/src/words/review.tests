@@ -1,12 +1,18 @@
+import ../rules/evening { Evening }
 import ../rules/grid
 import ../rules/plan { Layout }
 import ../rules/samples
 
-fn lesson_of(layout: Layout) -> Text {
-  var tonight = Night(:first_frost, layout)
+fn whole_night(layout: Layout, chosen: Evening = :first_frost) -> Night {
+  var tonight = Night(chosen, layout)
   while not tonight.is_over() { tonight.pass_minute() }
-  lesson(tonight).cut('.').0
+  tonight
 }
+
+fn lesson_of(layout: Layout) -> Text { lesson(whole_night(layout)).cut('.').0 }
+
+fn asks_for_wood(words: Str) -> Bool { words.contains("more wood") or words.contains("more logs") }
+fn asks_for_packing(words: Str) -> Bool { words.contains("up to the floor") }
 
 test "the lesson names the mistake" {
   expect lesson_of(plan.shell) == "Nothing caught"
@@ -18,6 +24,60 @@ test "the lesson names the mistake" {
   expect lesson_of(layout) == "The rice stayed raw"
   layout[grid.at(6, 10)] = :log
   expect lesson_of(layout) == "Much of the wood never burned"
+}
+
+test "a lean winter's builder who followed the chalk isn't asked for more wood, or for packing" {
+  var layout: Layout = copy plan.shell
+  samples.fill(edit layout, :stone, (13, 1), (48, 2))
+  samples.fill(edit layout, :clay, (13, 3), (48, 3))
+  samples.fill(edit layout, :log, (1, 10), (9, 10))
+  samples.fill(edit layout, :log, (1, 9), (8, 9))
+  samples.fill(edit layout, :needles, (1, 7), (7, 8))
+  words = lesson(whole_night(layout, chosen: :lean_winter))
+  expect words.starts_with("The floor was cold at dawn. ")
+  expect not asks_for_wood(words) and not asks_for_packing(words)
+}
+
+test "a packed floor that used the whole woodpile isn't asked for either" {
+  tonight = whole_night(samples.slab(3))
+  words = lesson(tonight)
+  expect tonight.sleep() == 7 * 60 + 24 and words.starts_with("The floor was cold at dawn. ")
+  expect not asks_for_wood(words) and not asks_for_packing(words)
+}
+
+test "a packed floor with logs to spare is asked only for wood" {
+  var layout: Layout = copy plan.shell
+  samples.fill(edit layout, :stone, (13, 1), (48, 3))
+  samples.fill(edit layout, :clay, (13, 4), (48, 4))
+  samples.fill(edit layout, :log, (1, 9), (9, 10))
+  samples.fill(edit layout, :needles, (2, 8), (5, 8))
+  tonight = whole_night(layout)
+  expect tonight.sleep() == 4 * 60 + 2
+  expect asks_for_wood(lesson(tonight)) and not asks_for_packing(lesson(tonight))
+}
+
+test "a gap under the floor, with no logs to spare, is only asked to be packed" {
+  var layout: Layout = samples.bare()
+  samples.fill(edit layout, :stone, (13, 2), (48, 3))
+  samples.fill(edit layout, :clay, (13, 4), (48, 4))
+  tonight = whole_night(layout)
+  expect tonight.sleep() == 5 * 60 + 29
+  expect asks_for_packing(lesson(tonight)) and not asks_for_wood(lesson(tonight))
+}
+
+test "raw rice over the whole woodpile isn't blamed on too few logs" {
+  var layout: Layout = samples.slab(3)
+  samples.fill(edit layout, :clay, (1, 4), (9, 4))
+  tonight = whole_night(layout)
+  expect tonight.sleep() == 4 * 60 + 21
+  expect lesson(tonight).starts_with("The rice stayed raw. ") and not asks_for_wood(lesson(tonight))
+}
+
+test "a corked chimney is called a blocked flue" {
+  var layout: Layout = samples.slab(3)
+  samples.fill(edit layout, :clay, (52, 3), (53, 3))
+  tonight = whole_night(layout)
+  expect tonight.sleep() == 0 and lesson(tonight).starts_with("The flue was blocked. Leave a path")
 }
 
 test "the map names its hottest and coolest places" {
