@@ -1,7 +1,9 @@
+import random
 import ../rules/evening { Evening }
 import ../rules/grid
 import ../rules/plan { Layout }
 import ../rules/samples
+import ../rules/worksite { Tool, Worksite }
 
 fn whole_night(layout: Layout, chosen: Evening = :first_frost) -> Night {
   var tonight = Night(chosen, layout)
@@ -78,6 +80,58 @@ test "a corked chimney is called a blocked flue" {
   samples.fill(edit layout, :clay, (52, 3), (53, 3))
   tonight = whole_night(layout)
   expect tonight.sleep() == 0 and lesson(tonight).starts_with("The flue was blocked. Leave a path")
+}
+
+// Works up from the bottom of a box, for as long as the pile lasts.
+fn work(edit site: Worksite, tool: Tool, from: (Int, Int), to: (Int, Int)) {
+  for row in reverse from.1..=to.1 {
+    for column in from.0..=to.0 {
+      if grid.find(column, row) is some(spot) { site.use_tool(tool, spot) }
+    }
+  }
+}
+
+// A shelf, some stone and a fire, and then a few whims. Each pile is often used up.
+fn any_site(chosen: Evening, seed: u32) -> Worksite {
+  var dice = random.new(seed), site = Worksite(chosen.supplies())
+  shelf = 2 + dice.below(5)
+  work(edit site, :clay, (13, shelf), (48, min(7, shelf + dice.below(3))))
+  work(edit site, :stone, (13, 1 + dice.below(2)), (48, shelf))
+  top_of_fire = 7 + dice.below(4)
+  work(edit site, :logs, (1, top_of_fire), (9, 10))
+  work(edit site, :needles, (1, top_of_fire - 2), (dice.below(10), top_of_fire - 1))
+  for _ in 0..dice.below(4) {
+    (column, row) = (dice.below(5) * dice.below(14), dice.below(11))
+    tool = Tool.all[dice.below(5)]
+    work(edit site, tool, (column, row), (column + dice.below(12), row + dice.below(2)))
+  }
+
+  for _ in 0..grid.rows { site.settle(false) }
+  site
+}
+
+// This reads the words as a builder would, and checks them against the piles on the toolbar.
+test "no house is asked for what it used up, or to close a gap that it didn't leave" (seed: u32) {
+  set_time_limit(2m)
+  for chosen in Evening.all {
+    site = any_site(chosen, seed)
+    words = lesson(whole_night(site.layout, chosen: chosen)).lower_ascii()
+    expect words.cut_text(". ").1 is some(suggestion) and not suggestion.is_blank()
+    for tool in Tool.all {
+      expect site.left_of(tool) != 0 or not requests_for(tool).any(ask => words.contains(ask))
+    }
+
+    has_gap = site.layout[grid.at(13, 1)..=grid.at(48, 1)].has(:air)
+    expect has_gap or not asks_for_packing(words)
+  }
+}
+
+table requests_for(tool: Tool) -> List<Text> {
+  :logs    => ["more wood", "more logs"]
+  :stone   => ["more stone", "thicker stone", "pack stone"]
+  :clay    => ["more clay"]
+  :needles => ["more needles", "more pine needles"]
+  :dig     => []
 }
 
 test "the map names its hottest and coolest places" {
