@@ -50,7 +50,9 @@ pub fn Contest.spend(edit self, ms: Size) {
 
 pub fn Contest.light(edit self) {
   claim if old @stage is :building(site) {
-    @stage is :watching(tonight) and tonight.house.layout == site.layout
+    @stage is :watching(tonight)
+      and tonight.house.layout == site.layout
+      and tonight.built == site.layout
   }
 
   if @stage is :building(site) { @stage = :watching(Night(@evening, site.layout)) }

@@ -67,7 +67,7 @@ pub fn Fire.burn(edit self, edit layout: Layout, edit heats: Heats, is_vented: [
   }
 }
 
-fn ceiling_over(layout: Layout, spot: Spot) -> Spot {
+pub fn ceiling_over(layout: Layout, spot: Spot) -> Spot {
   var highest = spot
   while layout[highest].is_open and grid.beside(highest, :above) is some(above) { highest = above }
   highest

@@ -29,6 +29,8 @@ pub data Entry { place: Place, mood: Mood }
 
 pub type Night {
   pub readonly evening: Evening,
+  // The house as its builder left it, before anything burned or fell.
+  pub readonly built: Layout,
   pub readonly house: House,
   pub readonly grandmother: Grandmother = Grandmother(),
   pub readonly diary: List<Entry> = [],
@@ -40,7 +42,7 @@ pub type Night {
   claim @diary.size <= length
 
 pub fn Night.new(evening: Evening, layout: Layout) -> Night {
-  Night { evening, house: House(layout) }
+  Night { evening, built: layout, house: House(layout) }
 }
 
 pub fn Night.minute(self) -> Size { @diary.size }
@@ -60,7 +62,7 @@ pub fn Night.pass_minute(edit self) {
   }
 
   // What has happened stays as it was.
-  claim @diary[..old @diary.size] == old @diary
+  claim @built == old @built and @diary[..old @diary.size] == old @diary
   claim every along in 0..plan.floor_width { @hottest[along] >= (old @hottest)[along] }
 
   if @is_over() { return }

@@ -11,6 +11,7 @@ pub table Advice | words: Str {
   stone          | "Take stone, and pile it on the shelf, right up to the floor."
   logs           | "Pour logs into the hearth, under the rice pot."
   needles        | "Sprinkle pine needles on the logs, for the match."
+  move_needles   | "Dig up some pine needles, and put them on logs in the hearth."
   ready          | "Light the fire when you dare."
 }
 
@@ -23,14 +24,15 @@ pub fn for_site(site: Worksite) -> Advice {
 
   // Someone who has gone on to the fire is taken to be happy with their floor.
   if amount(layout, :log) > 0 {
-    return if will_catch(layout) { :ready } else { :needles }
+    if will_catch(layout) { return :ready }
+    return if site.left_of(:needles) == 0 { :move_needles } else { :needles }
   }
 
   if site.left_of(:stone) == 0 or gaps_under_floor(layout) <= 4 { return :logs }
   if amount(layout, :clay) < 30 { :shelf } else { :stone }
 }
 
-fn gaps_under_floor(layout: Layout) -> Int {
+pub fn gaps_under_floor(layout: Layout) -> Int {
   first = plan.floor_start + grid.columns
   amount(layout[first..first + plan.floor_width], :air)
 }

@@ -1,5 +1,6 @@
 // What's said about a night once it's over.
 import ../rules/night { Night }
+import ./hints
 
 pub table opinion(sleep: Size) -> Str {
   0         => "I did not sleep. I used the time to think about you."
@@ -10,40 +11,10 @@ pub table opinion(sleep: Size) -> Str {
   else      => "Come here. You may have the persimmon I was hiding."
 }
 
-// The one change that would have helped most.
-pub fn lesson(tonight: Night) -> Str {
-  house = tonight.house
-  unburnt = house.fire.unburnt.sum()
-  too_hot = tonight.minutes_spent(:scorched) + tonight.minutes_spent(:sweltering)
-  if house.is_choked() {
-    return "The flue was blocked. Leave a path from the hearth’s mouth to the chimney."
-  }
-
-  if unburnt == house.laid {
-    return "Nothing caught. The match only lights pine needles in the hearth."
-  }
-
-  if 3 * unburnt > house.laid {
-    return "Much of the wood never burned. Logs must touch the needles, or each other."
-  }
-
-  if tonight.rice() == :raw {
-    return "The rice stayed raw. Burn more logs right under the pot."
-  }
-
-  if too_hot > 30 {
-    return "The floor ran too hot. Try thicker stone where it’s darkest, or fewer logs."
-  }
-
-  if tonight.mood() is :chilly | :freezing {
-    return "The floor was cold at dawn. Burn more wood, and pack stone right up to the floor."
-  }
-
-  if tonight.rice() == :burnt {
-    return "The rice burned. Spread the logs out from under the pot."
-  }
-
-  "She lay awake until the heat arrived. One thin patch of floor would reach her sooner."
+// What went wrong, and a hint that's open to this builder. It may not be the best one.
+pub fn lesson(tonight: Night) -> Text {
+  fault = hints.fault_of(tonight)
+  "{fault.words} {hints.hint_for(fault, tonight).words}"
 }
 
 // A place on the toasted paper that has earned a name.
