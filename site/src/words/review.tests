@@ -1,5 +1,8 @@
 import random
 import ../rules/evening { Evening }
+import ../rules/fire
+import ../rules/flue
+import ../rules/grandmother
 import ../rules/grid
 import ../rules/plan { Layout }
 import ../rules/samples
@@ -82,6 +85,27 @@ test "a corked chimney is called a blocked flue" {
   expect tonight.sleep() == 0 and lesson(tonight).starts_with("The flue was blocked. Leave a path")
 }
 
+test "needles that were walled into the hearth are to be dug free" {
+  var layout: Layout = copy plan.shell
+  layout[grid.at(5, 10)] = :needles
+  samples.fill(edit layout, :clay, (4, 9), (6, 10))
+  expect lesson(whole_night(layout)).starts_with("Nothing caught. Dig the pine needles free")
+}
+
+test "stray needles aren't called unburnt wood" {
+  var layout: Layout = copy plan.shell
+  layout[grid.at(5, 10)] = :needles
+  samples.fill(edit layout, :needles, (20, 10), (26, 10))
+  expect lesson_of(layout) == "The rice stayed raw"
+}
+
+test "a builder whose flue caved in isn't told to leave a path" {
+  var layout: Layout = samples.slab(3)
+  samples.fill(edit layout, :clay, (7, 7), (8, 7))
+  samples.fill(edit layout, :stone, (7, 2), (9, 7))
+  expect lesson(whole_night(layout)).starts_with("The flue was blocked. Something fell into it")
+}
+
 // Works up from the bottom of a box, for as long as the pile lasts.
 fn work(edit site: Worksite, tool: Tool, from: (Int, Int), to: (Int, Int)) {
   for row in reverse from.1..=to.1 {
@@ -121,9 +145,41 @@ test "no house is asked for what it used up, or to close a gap that it didn't le
       expect site.left_of(tool) != 0 or not requests_for(tool).any(ask => words.contains(ask))
     }
 
-    has_gap = site.layout[grid.at(13, 1)..=grid.at(48, 1)].has(:air)
-    expect has_gap or not asks_for_packing(words)
+    expect has_gap(site.layout) or not asks_for_packing(words)
   }
+}
+
+test "what's said of a house is true, and doesn't ask for what was already done" (seed: u32) {
+  set_time_limit(2m)
+  chosen = Evening.all[seed % 3]
+  built = any_site(chosen, seed).layout
+  tonight = whole_night(built, chosen: chosen)
+  (words, dawn) = (lesson(tonight), tonight.house)
+  under_her = grandmother.warmth_at(dawn.floor(), tonight.grandmother.place)
+  for (phrase, is_so) in [
+    ("flue was blocked", dawn.is_choked()),
+    ("Leave a path", not flue.draws(flue.find_vented(built))),
+    ("Something fell", flue.draws(flue.find_vented(built))),
+    ("Nothing caught", dawn.heats.sum() == 0),
+    ("match only lights", not grid.spots.any(spot => fire.takes_match(built, spot))),
+    ("needles free", grid.spots.any(spot => fire.takes_match(built, spot))),
+    ("wood never burned", dawn.layout.has(:log)),
+    ("rice stayed raw", tonight.rice() == :raw),
+    ("rice burned", tonight.rice() == :burnt),
+    ("out from under the pot", grid.spots.any(spot => is_log_below_pot(built, spot))),
+    ("too hot", tonight.hottest.any(degrees => degrees > 46)),
+    ("cold at dawn", under_her < 28),
+    ("until the heat arrived", tonight.diary[0].mood != :asleep and under_her >= 28),
+    ("patch of floor", not has_gap(built)),
+  ] {
+    expect is_so or not words.contains(phrase)
+  }
+}
+
+fn has_gap(built: Layout) -> Bool { built[grid.at(13, 1)..=grid.at(48, 1)].has(:air) }
+
+fn is_log_below_pot(built: Layout, spot: grid.Spot) -> Bool {
+  built[spot] == :log and 3 <= grid.column_of(spot) <= 7
 }
 
 table requests_for(tool: Tool) -> List<Text> {
