@@ -1,5 +1,6 @@
 // What went wrong in a night, and something that its builder could still have done about it.
 import ../rules/fire
+import ../rules/flue
 import ../rules/grid { Spot }
 import ../rules/night { Night }
 import ../rules/plan { Layout }
@@ -22,8 +23,10 @@ pub type Need = spare_logs | spare_stone | spare_clay | gap
 
 pub table Hint   | needs: List<Need>                 | words: Str {
   leave_path     | []                                | "Leave a path from the hearth’s mouth to the chimney."
+  prop_up        | []                                | "Something fell into it, so rest loose stone on clay, away from the fuel."
+  free_needles   | []                                | "Dig the pine needles free, so that air can reach them."
   place_needles  | []                                | "The match only lights pine needles in the hearth."
-  heap_logs      | []                                | "Logs must touch the needles, or each other."
+  heap_logs      | []                                | "Heap the logs close to the needles, where air can reach them."
   uncover_pot    | []                                | "Dig out what’s between the logs and the pot."
   stoke_pot      | [:spare_logs]                     | "Burn more logs right under the pot."
   move_to_pot    | []                                | "Move the fire right under the pot."
@@ -36,16 +39,19 @@ pub table Hint   | needs: List<Need>                 | words: Str {
   narrow_flue    | [:spare_clay]                     | "Narrow a wide part of the flue with more clay, to slow the fire."
   move_clay      | []                                | "Move some clay to narrow a wide part of the flue, and slow the fire."
   move_from_pot  | []                                | "Spread the logs out from under the pot."
-  thin_patch     | []                                | "One thin patch of floor would reach her sooner."
+  fewer_logs     | []                                | "Try fewer logs in the hearth."
+  thin_patch     | []                                | "One thinner patch of floor would reach her sooner."
+  move_to_her    | []                                | "Move some of the fire nearer to her."
 }
 
 // If several things went wrong, this is the first that needs mending.
 pub fn fault_of(tonight: Night) -> Fault {
   house = tonight.house
-  unburnt = house.fire.unburnt.sum()
+  wood = amount(tonight.built, :log) * fire.heat_held_by(:log)
+  logs_left = grid.spots.filter(spot => house.layout[spot] == :log)
   if house.is_choked() { return :blocked_flue }
-  if unburnt == house.laid { return :unlit }
-  if 3 * unburnt > house.laid { return :unburnt_wood }
+  if house.fire.unburnt.sum() == house.laid { return :unlit }
+  if 3 * logs_left.sum(spot => house.fire.unburnt[spot]) > wood { return :unburnt_wood }
   if tonight.rice() == :raw { return :raw_rice }
   if tonight.minutes_spent(:scorched) + tonight.minutes_spent(:sweltering) > 30 { return :too_hot }
   if tonight.mood() is :chilly | :freezing { return :cold_dawn }
@@ -61,18 +67,20 @@ pub fn hint_for(fault: Fault, tonight: Night) -> Hint {
   has_stone = amount(built, :stone) < given.stone
   has_clay = amount(built, :clay) < given.clay
   has_gap = advice.gaps_under_floor(built) > 0
+  logs_below_pot = grid.spots.filter(spot => built[spot] == :log and faces_pot(plan.shell, spot))
   match fault {
-    :blocked_flue => :leave_path
+    :blocked_flue => if flue.draws(flue.find_vented(built)) { :prop_up } else { :leave_path }
+    :unlit if grid.spots.any(spot => fire.takes_match(built, spot)) => :free_needles
     :unlit => :place_needles
     :unburnt_wood => :heap_logs
-    :raw_rice if is_pot_screened(built) => :uncover_pot
+    :raw_rice if logs_below_pot.any(spot => not faces_pot(built, spot)) => :uncover_pot
     :raw_rice => if has_logs { :stoke_pot } else { :move_to_pot }
     :too_hot => if has_stone { :thicken } else { :move_to_scorch }
     :cold_dawn if has_logs => if has_gap and has_stone { :stoke_and_pack } else { :stoke }
     :cold_dawn if has_gap => if has_stone { :pack } else { :raise_stone }
     :cold_dawn => if has_clay { :narrow_flue } else { :move_clay }
-    :burnt_rice => :move_from_pot
-    :slow_start => :thin_patch
+    :burnt_rice => if logs_below_pot.is_empty() { :fewer_logs } else { :move_from_pot }
+    :slow_start => if has_gap { :move_to_her } else { :thin_patch }
   }
 }
 
@@ -86,13 +94,5 @@ spec fn was_left(need: Need, tonight: Night) -> Bool {
   }
 }
 
-// Some log's flame would have reached the pot, but for what was built over it.
-fn is_pot_screened(built: Layout) -> Bool {
-  grid.spots.any(spot => {
-    built[spot] == :log and is_under_pot(plan.shell, spot) and not is_under_pot(built, spot)
-  })
-}
-
-fn is_under_pot(layout: Layout, spot: Spot) -> Bool {
-  layout[fire.ceiling_over(layout, spot)] == :pot
-}
+// Nothing solid lies between this square and the pot above it.
+fn faces_pot(layout: Layout, spot: Spot) -> Bool { layout[fire.ceiling_over(layout, spot)] == :pot }

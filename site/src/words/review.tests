@@ -106,6 +106,22 @@ test "a builder whose flue caved in isn't told to leave a path" {
   expect lesson(whole_night(layout)).starts_with("The flue was blocked. Something fell into it")
 }
 
+test "stone and logs that were all put in the wrong place are to be moved" {
+  var layout: Layout = samples.bare()
+  samples.fill(edit layout, :stone, (13, 8), (48, 10))
+  samples.fill(edit layout, :stone, (15, 7), (46, 7))
+  samples.fill(edit layout, :stone, (25, 6), (34, 6))
+  tonight = whole_night(layout)
+  expect lesson(tonight) == "The floor was cold at dawn. Move the stone right up to the floor."
+  expect hints.hint_for(:too_hot, tonight).words.starts_with("Move some stone")
+
+  layout = plan.shell
+  samples.fill(edit layout, :log, (10, 9), (24, 10))
+  samples.fill(edit layout, :clay, (8, 9), (9, 10))
+  samples.fill(edit layout, :needles, (9, 8), (22, 8))
+  expect lesson(whole_night(layout)) == "The rice stayed raw. Move the fire right under the pot."
+}
+
 // Works up from the bottom of a box, for as long as the pile lasts.
 fn work(edit site: Worksite, tool: Tool, from: (Int, Int), to: (Int, Int)) {
   for row in reverse from.1..=to.1 {
