@@ -1,4 +1,4 @@
-import test_tabs { css }
+import test_tabs { BrowserTab, css }
 import ../helpers { brightness, build_slab, figures, lay_fire, open_worksite, sleep_through }
 import ../rules/night { Night }
 import ../rules/samples
@@ -30,4 +30,38 @@ test "a bare floor's paper is black by the fire, and pale by the chimney" {
   expect brightness(tab, (17, -9)) < 50 and brightness(tab, (48, -14)) > 160
   expect tab.attribute(css("#film"), "aria-label") is some(label) and label.contains("Mount Cinder")
   expect tab.has_text(css(".opinion"), "The floor ran too hot.")
+}
+
+// Here one of the picture's pixels is one of the screen's.
+fn open_full_size() -> BrowserTab {
+  tab = open_worksite()
+  tab.resize(1296, 900)
+  expect tab.bounding_box(css("#film")).width == 1280.0
+  tab
+}
+
+fn shade(tab: BrowserTab, x: Int, y: Int) -> Int { tab.color_at(css("#film"), F64(x), F64(y)).r }
+
+fn x_of(along: Int) -> Int { 321 + 22 * along }
+
+// The heights of the first and last hours, read off their ticks as a builder would.
+type Hours { dusk: Int, dawn: Int }
+
+fn Hours.new(tab: BrowserTab) -> Hours {
+  ticks = List.filled_by(435, y => y).filter(y => shade(tab, 1109, y) > 100)
+  Hours { dusk: ticks[0], dawn: ticks[ticks.size - 1] }
+}
+
+fn Hours.y_at(self, minute: Int) -> Int { @dusk + ((@dawn - @dusk) * minute + 300) / 600 }
+
+test "Mount Cinder had cooled by 1 am, so neither it nor its scorch is drawn at that hour" {
+  set_time_limit(2m)
+  tab = open_full_size()
+  lay_fire(tab)
+  sleep_through(tab)
+  expect figures(tab)[0] == "3 h 29 min"
+  hours = Hours(tab)
+  for along in 0..4 {
+    expect shade(tab, x_of(along), hours.y_at(300)) == shade(tab, x_of(35), hours.y_at(20))
+  }
 }
