@@ -1,6 +1,9 @@
 import test_tabs { BrowserTab, css }
-import ../helpers { brightness, build_slab, figures, lay_fire, open_worksite, sleep_through }
+import ../helpers {
+  brightness, build_slab, figures, lay_fire, open_worksite, sleep_through, stroke,
+}
 import ../rules/night { Night }
+import ../rules/plan { Layout }
 import ../rules/samples
 
 with test_tabs
@@ -63,5 +66,46 @@ test "Mount Cinder had cooled by 1 am, so neither it nor its scorch is drawn at 
   hours = Hours(tab)
   for along in 0..4 {
     expect shade(tab, x_of(along), hours.y_at(300)) == shade(tab, x_of(35), hours.y_at(20))
+  }
+}
+
+// Between them these have frost, scorches, both landmarks, and sleep that's whole and broken.
+type Build = empty | bare | three_layers | hungry
+
+// Builds a house on the page, and returns the same one for the rules.
+fn build(tab: BrowserTab, kind: Build) -> Layout {
+  if kind == :empty { return plan.shell }
+  lay_fire(tab)
+  if kind == :bare { return samples.bare() }
+  stroke(tab, "Clay", (13, 4), (48, 4))
+  for row in [3, 1] { stroke(tab, "Stone", (13, row), (48, row)) }
+  var layout: Layout = samples.slab(3)
+  if kind == :hungry {
+    stroke(tab, "Clay", (1, 4), (9, 4))
+    samples.fill(edit layout, :clay, (1, 4), (9, 4))
+  }
+
+  layout
+}
+
+test "all that's drawn beside the hours is where she was then" {
+  set_time_limit(2m)
+  tab = open_full_size()
+  var tonight = Night(:first_frost, build(tab, each(Build.all)))
+  while not tonight.is_over() { tonight.pass_minute() }
+  sleep_through(tab)
+  hours = Hours(tab)
+  blank = shade(tab, x_of(35), hours.y_at(20))
+  for minute in 22..590 by 15 {
+    (y, now) = (hours.y_at(minute), tonight.diary[minute])
+
+    // Her line is as thick as some twenty minutes, and a pixel is as tall as three or four.
+    nearby = tonight.diary[minute - 12..=minute + 12]
+    for along in 0..plan.floor_width {
+      if nearby.any(entry => entry.place == along) { continue }
+      expect (shade(tab, x_of(along), y) - blank).abs() < 20
+    }
+
+    if nearby.all(entry => entry.mood == :asleep) { expect shade(tab, x_of(now.place), y) > 230 }
   }
 }
