@@ -1,35 +1,33 @@
 // The oiled paper in the morning, seen from above. It lines up with the stonework that toasted it.
+// It shows the hottest that each square got, whenever that was, so it has no hours.
 import browser
 import math { tau }
 import ../rules/grandmother { Floor }
-import ../rules/night { Entry, Night }
-import ../words/phrases
 import ../words/review
 import ./frame { floor_x }
 import ./ink { Pen, line, wobble }
 import ./room
 
 pub const left = 310.0
-pub const top = 30.0
+const top = 242.0
 pub const width = 792.0
-pub const height = 396.0
+const height = 190.0
 
 const middle = top + height / 2.0
 
-pub fn draw(pen: Pen, tonight: Night) {
+pub fn draw(pen: Pen, hottest: Floor) {
   sheet = ink.box(left, top, width, height)
   pen.save()
   pen.clip(Path2D(sheet))
   ink.fill(pen, sheet, room.paper_tone(0))
-  for level in 46..160 by 6 { draw_scorch(pen, tonight.hottest, level) }
-  draw_frost(pen, tonight.hottest)
+  for level in 46..160 by 6 { draw_scorch(pen, hottest, level) }
+  draw_frost(pen, hottest)
   for seam in 1..6 {
     offset = 132.0 * F64(seam)
     line(pen, "M{left + offset} {top}v{height}M{left} {top + offset}h{width}", 4.0, opacity: 0.07)
   }
 
   pen.restore()
-  draw_route(pen, tonight.diary)
 }
 
 // One contour of the scorch mark. It's widest where the floor got furthest past this level.
@@ -39,7 +37,7 @@ fn draw_scorch(pen: Pen, hottest: Floor, level: Int) {
     along = (step / 3).clamp(0, hottest.size - 2)
     past = F64(step) / 3.0 - F64(along)
     degrees = F64(hottest[along]) * (1.0 - past) + F64(hottest[along + 1]) * past
-    reach = 215.0 * (1.0 - (-max(0.0, degrees - F64(level)) / 40.0).exp()).pow(0.55)
+    reach = 0.55 * height * (1.0 - (-max(0.0, degrees - F64(level)) / 40.0).exp()).pow(0.55)
     x = floor_x(along) + past * frame.square
     upper.push("{x} {middle - reach * ragged(step, level)}")
     lower.push("{x} {middle + reach * ragged(step + 400, level)}")
@@ -69,56 +67,16 @@ fn draw_frost(pen: Pen, hottest: Floor) {
   }
 }
 
-// The night runs down the paper, from dusk at the top.
-fn y_at(minute: Int) -> F64 {
-  top + 18.0 + (height - 36.0) * F64(minute) / F64(night.length)
-}
-
-fn draw_route(pen: Pen, diary: [Entry]) {
-  var asleep = "", awake = ""
-  for minute, entry in diary {
-    point = "{floor_x(entry.place)} {y_at(minute)}"
-    awake.add(if minute == 0 { "M{point}" } else { "L{point}" })
-    if entry.mood != :asleep { continue }
-    was_asleep = minute > 0 and diary[minute - 1].mood == :asleep
-    asleep.add(if was_asleep { "L{point}" } else { "M{point}h0" })
-  }
-
-  draw_trail(pen, awake, asleep)
-}
-
-fn draw_trail(pen: Pen, awake: Str, asleep: Str) {
-  pen.set_line_dash([0.1, 10.0])
-  line(pen, awake, 6.0, tone: ink.white)
-  line(pen, awake, 3.5)
-  pen.set_line_dash([])
-  line(pen, asleep, 10.0)
-  line(pen, asleep, 5.0, tone: ink.white)
-}
-
-pub fn draw_labels(pen: Pen, tonight: Night) {
-  for minute in 0..=night.length by 120 {
-    line(pen, "M{left + width} {y_at(minute)}h12", 1.5, tone: 0.8)
-    ink.write(
-      pen,
-      phrases.time_of_night(minute),
-      left + width + 62.0,
-      y_at(minute) + 6.0,
-      20.0,
-      0.85,
-    )
-  }
-
-  for i, landmark in review.landmarks(tonight.hottest) {
+pub fn draw_labels(pen: Pen, hottest: Floor) {
+  for i, landmark in review.landmarks(hottest) {
     x = floor_x(landmark.along)
-    y = middle + 70.0 * F64(i)
+    y = middle + 45.0 * F64(i)
     words = "{landmark.name}, {landmark.degrees}°"
     ink.shape(pen, "M{x} {y - 10.0}l10 17h-20z", ink.white)
     ink.caption(pen, words, x.clamp(left + 165.0, left + width - 165.0), y - 20.0, 26.0)
   }
 
-  draw_trail(pen, "M70 108h50", "M70 80h50")
-  ink.write(pen, "Grandmother’s travels", 155.0, 52.0, 22.0, 0.9)
-  ink.write(pen, "asleep", 172.0, 86.0, 20.0, 0.8)
-  ink.write(pen, "awake", 172.0, 114.0, 20.0, 0.8)
+  for i, words in ["The hottest", "that it got", "all night"] {
+    ink.write(pen, words, left + width + 68.0, middle - 20.0 + 26.0 * F64(i), 20.0, 0.85)
+  }
 }

@@ -19,6 +19,7 @@ import ./room
 import ./scenery
 import ./sky
 import ./smoke { Smoke }
+import ./travels
 
 const cold_floor: Floor = List.filled(plan.floor_width, 0)
 
@@ -89,8 +90,10 @@ pub fn Scene.draw_morning(self, tonight: Night) {
   room.draw_floor(@pen, house.floor(), tonight.hottest)
   room.draw_pot(@pen, 0, @seconds)
   ink.fill(@pen, ink.box(0.0, 0.0, F64(frame.width), frame.grid_top), 0.13)
-  paper.draw(@pen, tonight)
-  paper.draw_labels(@pen, tonight)
+  travels.draw(@pen, tonight.diary)
+  travels.draw_labels(@pen)
+  paper.draw(@pen, tonight.hottest)
+  paper.draw_labels(@pen, tonight.hottest)
 
   face = face_after(tonight.sleep())
   shake = if face == :outraged { 0.3 * (10.0 * @seconds).sin() } else { 0.0 }

@@ -14,7 +14,7 @@ test "the morning reports the sleep that the same house gives by the rules" {
   while not expected.is_over() { expected.pass_minute() }
   minutes = expected.diary.count(entry => entry.mood == :asleep)
 
-  tab = open_worksite()
+  tab = open_full_size()
   build_slab(tab)
   lay_fire(tab)
   sleep_through(tab)
@@ -22,7 +22,7 @@ test "the morning reports the sleep that the same house gives by the rules" {
   expect tab.texts(css("h2")) == ["“Not bad. I shall tell the neighbors I built it.”"]
 
   // The white line of her sleep passes through her place at 5:30.
-  expect brightness(tab, (13 + expected.diary[570].place, -3)) > 230
+  expect shade(tab, x_of(expected.diary[570].place), Hours(tab).y_at(570)) > 230
 }
 
 test "a bare floor's paper is black by the fire, and pale by the chimney" {
@@ -30,7 +30,7 @@ test "a bare floor's paper is black by the fire, and pale by the chimney" {
   tab = open_worksite()
   lay_fire(tab)
   sleep_through(tab)
-  expect brightness(tab, (17, -9)) < 50 and brightness(tab, (48, -14)) > 160
+  expect brightness(tab, (17, -4)) < 50 and brightness(tab, (48, -8)) > 160
   expect tab.attribute(css("#film"), "aria-label") is some(label) and label.contains("Mount Cinder")
   expect tab.has_text(css(".opinion"), "The floor ran too hot.")
 }
@@ -43,7 +43,10 @@ fn open_full_size() -> BrowserTab {
   tab
 }
 
-fn shade(tab: BrowserTab, x: Int, y: Int) -> Int { tab.color_at(css("#film"), F64(x), F64(y)).r }
+// This aims at the pixel's middle, since a point on its edge can round to its neighbor.
+fn shade(tab: BrowserTab, x: Int, y: Int) -> Int {
+  tab.color_at(css("#film"), F64(x) + 0.5, F64(y) + 0.5).r
+}
 
 fn x_of(along: Int) -> Int { 321 + 22 * along }
 
@@ -88,7 +91,7 @@ fn build(tab: BrowserTab, kind: Build) -> Layout {
   layout
 }
 
-test "all that's drawn beside the hours is where she was then" {
+test "all that's drawn beside the hours is where she was then, and whether she slept" {
   set_time_limit(2m)
   tab = open_full_size()
   var tonight = Night(:first_frost, build(tab, each(Build.all)))
@@ -106,6 +109,9 @@ test "all that's drawn beside the hours is where she was then" {
       expect (shade(tab, x_of(along), y) - blank).abs() < 20
     }
 
-    if nearby.all(entry => entry.mood == :asleep) { expect shade(tab, x_of(now.place), y) > 230 }
+    is_asleep = now.mood == :asleep
+    if tonight.diary[minute - 5..=minute + 5].all(entry => (entry.mood == :asleep) == is_asleep) {
+      expect (shade(tab, x_of(now.place), y) > 230) == is_asleep
+    }
   }
 }

@@ -3,6 +3,7 @@ import browser
 import fields
 import extra/data_table
 import ../picture/paper
+import ../picture/travels
 import ../rules/contest { Contest }
 import ../state/game
 import ../state/trailer
@@ -38,8 +39,10 @@ fn pronouncement(played: Contest) -> Text {
 fn draw_paper(canvas: HTMLCanvasElement, turn: Int) {
   pen = canvas.get_context("2d") else return
   pen.scale(0.5, 0.5)
-  pen.translate(-paper.left, -paper.top)
-  paper.draw(pen, game.current.turns[turn].night)
+  pen.translate(-paper.left, -travels.top)
+  tonight = game.current.turns[turn].night
+  travels.draw(pen, tonight.diary)
+  paper.draw(pen, tonight.hottest)
 }
 
 pub view Verdict() {
@@ -67,7 +70,7 @@ pub view Verdict() {
           "turn" => <canvas
             key={row.turn}
             width="396"
-            height="198"
+            height="205"
             role="img"
             aria-label="{row.name}’s toasted paper"
             on.mount={draw_paper(element, row.turn)}

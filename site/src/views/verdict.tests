@@ -34,8 +34,12 @@ test "rivals start afresh, and the one who gives the most sleep wins" {
   expect column(tab, 2) == ["Ada 3", "Sun-hui", "Yeong-ja"]
   expect column(tab, 3) == [best, "0 min", "0 min"]
   expect column(tab, 4) == ["cooked", "raw", "raw"]
-  expect tab.color_at(css("canvas[aria-label^=Ada]"), 10, 40).r < 60
-  expect tab.color_at(css("canvas[aria-label^=Sun]"), 10, 40).r > 150
+  expect tab.color_at(css("canvas[aria-label^=Ada]"), 10, 70).r < 60
+  expect tab.color_at(css("canvas[aria-label^=Sun]"), 10, 70).r > 150
+
+  // Her travels are above the toast, where Ada's scorch leaves no mark at 1 am.
+  expect tab.color_at(css("canvas[aria-label^=Ada]"), 5, 22)
+    == tab.color_at(css("canvas[aria-label^=Sun]"), 5, 22)
 }
 
 test "with no sleep from anyone the cat wins, and a new night forgets it all" {
