@@ -115,3 +115,33 @@ test "all that's drawn beside the hours is where she was then, and whether she s
     }
   }
 }
+
+// Marks stand on the paper's middle line. This follows the white from one, up or down, until it
+// widens into a slip, and says whether there's lettering on that.
+fn is_joined_to_name(tab: BrowserTab, along: Int, step: Int) -> Bool {
+  inward = if along < 18 { 1 } else { -1 }
+  var y = 337
+  while shade(tab, x_of(along), y) > 230 {
+    if [40, 80].all(across => shade(tab, x_of(along) + inward * across, y) > 230) {
+      row = List.filled_by(80, across => shade(tab, x_of(along) + inward * across, y + 16 * step))
+      return 5 < row.count(level => level < 100) < 50
+    }
+
+    y += step
+  }
+
+  false
+}
+
+test "both names of three layers are joined to their marks, below her route" {
+  set_time_limit(2m)
+  tab = open_full_size()
+  _ = build(tab, :three_layers)
+  sleep_through(tab)
+  expect tab.attribute(css("#film"), "aria-label")
+    == "The toasted paper: The Toasted Hills, 69°; The Pleasant Plains, 39°"
+  expect is_joined_to_name(tab, 0, -1) and is_joined_to_name(tab, 35, 1)
+  expect tab.texts(css(".opinion p")) == [
+    "The floor was cold at dawn. Narrow a wide part of the flue with more clay, to slow the fire.",
+  ]
+}
