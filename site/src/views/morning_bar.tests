@@ -145,3 +145,14 @@ test "both names of three layers are joined to their marks, below her route" {
     "The floor was cold at dawn. Narrow a wide part of the flue with more clay, to slow the fire.",
   ]
 }
+
+test "every landmark is joined to its name" {
+  set_time_limit(2m)
+  tab = open_full_size()
+  var tonight = Night(:first_frost, build(tab, each(Build.all)))
+  while not tonight.is_over() { tonight.pass_minute() }
+  sleep_through(tab)
+  for landmark in review.landmarks(tonight.hottest) {
+    expect [-1, 1].any(step => is_joined_to_name(tab, landmark.along, step))
+  }
+}
