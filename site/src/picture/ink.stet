@@ -79,6 +79,11 @@ pub fn caption(pen: Pen, words: Str, x: F64, y: F64, size: F64) {
   write(pen, words, x, y, size, white)
 }
 
+pub fn width_of(pen: Pen, words: Str, size: F64) -> F64 {
+  set_type(pen, size)
+  pen.measure_text(words).width
+}
+
 fn set_type(pen: Pen, size: F64) {
   pen.font = "italic 600 {size.round()}px Georgia, 'Liberation Serif', serif"
   pen.text_align = :center

@@ -3,7 +3,7 @@
 import browser
 import math { tau }
 import ../rules/grandmother { Floor }
-import ../words/review
+import ../words/review { Landmark }
 import ./frame { floor_x }
 import ./ink { Pen, line, wobble }
 import ./room
@@ -14,6 +14,7 @@ pub const width = 792.0
 const height = 190.0
 
 const middle = top + height / 2.0
+const name_size = 24.0
 
 pub fn draw(pen: Pen, hottest: Floor) {
   sheet = ink.box(left, top, width, height)
@@ -68,15 +69,26 @@ fn draw_frost(pen: Pen, hottest: Floor) {
 }
 
 pub fn draw_labels(pen: Pen, hottest: Floor) {
+  // One name goes above its mark and the other below, so they can't overlap.
   for i, landmark in review.landmarks(hottest) {
-    x = floor_x(landmark.along)
-    y = middle + 45.0 * F64(i)
-    words = "{landmark.name}, {landmark.degrees}°"
-    ink.shape(pen, "M{x} {y - 10.0}l10 17h-20z", ink.white)
-    ink.caption(pen, words, x.clamp(left + 165.0, left + width - 165.0), y - 20.0, 26.0)
+    draw_landmark(pen, landmark, if i == 0 { middle - 52.0 } else { middle + 52.0 })
   }
 
   for i, words in ["The hottest", "that it got", "all night"] {
     ink.write(pen, words, left + width + 68.0, middle - 20.0 + 26.0 * F64(i), 20.0, 0.85)
   }
+}
+
+// The name is on a slip, with a post that joins it to its mark.
+fn draw_landmark(pen: Pen, landmark: Landmark, slip_y: F64) {
+  x = floor_x(landmark.along)
+  words = "{landmark.name}, {landmark.degrees}°"
+  half = ink.width_of(pen, words, name_size) / 2.0 + 12.0
+  slip_x = x.clamp(left + half + 4.0, left + width - half - 4.0)
+  post = "M{x} {middle}V{slip_y}"
+  line(pen, post, 7.0)
+  ink.shape(pen, ink.box(slip_x - half, slip_y - 17.0, 2.0 * half, 34.0), ink.white)
+  ink.shape(pen, "M{x} {middle - 10.0}l10 17h-20z", ink.white)
+  line(pen, post, 3.0, tone: ink.white)
+  ink.write(pen, words, slip_x, slip_y + 8.0, name_size, ink.black)
 }

@@ -66,6 +66,7 @@ test "Mount Cinder had cooled by 1 am, so neither it nor its scorch is drawn at 
   lay_fire(tab)
   sleep_through(tab)
   expect figures(tab)[0] == "3 h 29 min"
+  expect tab.name_of(css("#film")).contains("Mount Cinder, 140°") and is_joined_to_name(tab, 1, -1)
   hours = Hours(tab)
   for along in 0..4 {
     expect shade(tab, x_of(along), hours.y_at(300)) == shade(tab, x_of(35), hours.y_at(20))
