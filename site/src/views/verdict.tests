@@ -69,3 +69,15 @@ test "equal fires share the prize" {
   tab.click("Hear the verdict")
   expect tab.texts(css("h2")) == ["“Sun-hui and Twin may share the persimmon.”"]
 }
+
+test "a small paper is whole, on a screen of any size" {
+  set_time_limit(2m)
+  tab = open_worksite()
+  sleep_through(tab)
+  tab.click("Hear the verdict")
+  for (width, height) in [(390, 800), (844, 390), (768, 1024), (1280, 800), (1920, 1080)] {
+    tab.resize(width, height)
+    (sheet, cell) = (tab.bounding_box(css("td canvas")), tab.bounding_box(css("td:has(canvas)")))
+    expect sheet.width > 80.0 and cell.x <= sheet.x and sheet.x + sheet.width <= cell.x + cell.width
+  }
+}
