@@ -119,7 +119,7 @@
 
 .standings { width: min(100%, 50rem); font-variant-numeric: lining-nums }
 .standings td { font-size: max(0.8rem, 1.8cqw); vertical-align: middle }
-.standings canvas { display: block; width: 15cqw; min-width: 15cqw; height: auto; margin-left: auto }
+.standings canvas { display: block; width: 15cqw; max-width: 100%; height: auto; margin-left: auto }
 
 .fret { position: absolute; width: 4.5cqw; fill: none; stroke: currentColor; stroke-width: 1.6 }
 .fret[data-corner="0"] { top: 0.8cqw; left: 0.8cqw }

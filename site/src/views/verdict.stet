@@ -47,11 +47,11 @@ fn draw_paper(canvas: HTMLCanvasElement, turn: Int) {
 
 pub view Verdict() {
   live columns = [
-    data_table.column("rank", "Place"),
+    data_table.column("rank", "Place", width: 100),
     data_table.column("name", "Name"),
     data_table.column("sleep", "Sleep"),
     data_table.column("rice", "Rice"),
-    data_table.column("turn", "Floor", sortable: false),
+    data_table.column("turn", "Floor", sortable: false, width: 200),
   ]
   live results = data_table.table(
     standings(game.current),
