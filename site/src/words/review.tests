@@ -16,7 +16,7 @@ fn whole_night(layout: Layout, chosen: Evening = :first_frost) -> Night {
 
 fn lesson_of(layout: Layout) -> Text { lesson(whole_night(layout)).cut('.').0 }
 
-fn asks_for_wood(words: Str) -> Bool { words.contains("more wood") or words.contains("more logs") }
+fn asks_for_wood(words: Str) -> Bool { asks_for(:logs, words) }
 fn asks_for_packing(words: Str) -> Bool { words.contains("up to the floor") }
 
 test "the lesson names the mistake" {
@@ -157,9 +157,7 @@ test "no house is asked for what it used up, or to close a gap that it didn't le
     site = any_site(chosen, seed)
     words = lesson(whole_night(site.layout, chosen: chosen)).lower_ascii()
     expect words.cut_text(". ").1 is some(suggestion) and not suggestion.is_blank()
-    for tool in Tool.all {
-      expect site.left_of(tool) != 0 or not requests_for(tool).any(ask => words.contains(ask))
-    }
+    for tool in Tool.all { expect site.left_of(tool) != 0 or not asks_for(tool, words) }
 
     expect has_gap(site.layout) or not asks_for_packing(words)
   }
@@ -191,6 +189,18 @@ test "what's said of a house is true, and doesn't ask for what was already done"
     expect is_so or not words.contains(phrase)
   }
 }
+
+// The claim on `hint_for` goes by these lists.
+test "every hint lists what its words ask for" {
+  hint = each(hints.Hint.all)
+  words = hint.words.lower_ascii()
+  expect asks_for(:logs, words) == hint.needs.has(:spare_logs)
+  expect asks_for(:stone, words) == hint.needs.has(:spare_stone)
+  expect asks_for(:clay, words) == hint.needs.has(:spare_clay)
+  expect asks_for_packing(words) == hint.needs.has(:gap) and not asks_for(:needles, words)
+}
+
+fn asks_for(tool: Tool, words: Str) -> Bool { requests_for(tool).any(ask => words.contains(ask)) }
 
 fn has_gap(built: Layout) -> Bool { built[grid.at(13, 1)..=grid.at(48, 1)].has(:air) }
 
