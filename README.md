@@ -19,18 +19,27 @@ experimental, and it has only been tried in Chromium.
 Keys 1 to 5 pick a material. While the picture has the focus, the arrow keys move your hand, and
 holding Space builds. The note in the corner calls a pianist.
 
-## Questions that the brief left open
+## The morning
 
-- **What does "thick stone stays warm longer" compare?** Here it's slabs that began equally warm.
-  A small fire under a great deal of stone may never get the floor warm at all.
-- **How does the rice count?** It counts through her sleep. From ten o'clock, raw rice wakes her for
-  half of each hour. Burnt rice keeps her up for 45 minutes.
-- **When does the minute start?** It starts at the builder's first touch, and waits while the tab is
-  hidden. The fire can be lit early.
-- **Who wins a tie?** They share the win. If nobody gave her any sleep, she prefers the cat.
+- **The advice is a hint,** and may not be the best one. It names one thing that went wrong, and
+  suggests something that this builder could still have done. It asks for more of a material only if
+  some was left on its pile, and for stone up to the floor only if a square right under the floor was
+  empty when the fire was lit. Otherwise it suggests moving something, or taking it out.
+- **The toasted paper has no hours.** It shows the hottest that each square got, whenever that was,
+  and lines up with the stonework under it. Each place name is on a slip that's joined to its mark.
+  The cutaway below, with its degrees, is the house at dawn.
+- **Her travels have the hours,** on a slate above the paper. Nothing else is drawn there. The
+  verdict's small papers are laid out in the same way.
 
 ## Other rules
 
+- "Thick stone stays warm longer" compares slabs that began equally warm. A small fire under a great
+  deal of stone may never get the floor warm at all.
+- The rice counts through her sleep. From ten o'clock, raw rice wakes her for half of each hour.
+  Burnt rice keeps her up for 45 minutes.
+- The minute starts at the builder's first touch, and waits while the tab is hidden. The fire can be
+  lit early.
+- Those who tie share the win. If nobody gave her any sleep, she prefers the cat.
 - The night runs from 8 pm to 6 am, and has no luck in it. She sleeps where the floor is from 28° to
   46°, even while she rolls. From 58° she gets up and hops on her wooden pillow.
 - The match lights only needles that are in the hearth. Fire spreads to fuel that touches it.
@@ -43,7 +52,8 @@ holding Space builds. The note in the corner calls a pianist.
 
 ## What's proved
 
-The claims are in [site/src/rules](site/src/rules), and are about calls that return.
+The claims are in [site/src/rules](site/src/rules) and [hints.stet](site/src/words/hints.stet), and
+are about calls that return.
 
 - **Heat comes only from fuel that burns.** The house starts cold, and in no minute does it gain
   more heat than its fuel gives up. Every unit that was laid is unburnt, in the house, or counted
@@ -65,13 +75,17 @@ The claims are in [site/src/rules](site/src/rules), and are about calls that ret
   the time is up or the fire is lit. The winners are exactly those with the most sleep. Adding up
   the sleep, and timing the minute, are only tested.
 - **Falling makes nothing and loses nothing.**
+- **The morning's hint never needs logs, stone or clay that the builder used up, or a gap that they
+  didn't leave.** Each hint has a list of what it needs. That the list matches its words, and that the
+  advice is true of the house, are only tested.
 
 ## What's only tested
 
 The rest is tested: how things pile and stick, where the draft carries heat, how fast fuel catches and
 burns, the rice, her remarks, and the page. The page's tests play whole turns in Chromium, and read
-back its figures, its standings and pixels of the picture. The lettering on the canvas, such as the
-floor's degrees, was only checked by eye. The piano is run by a test, but nobody has listened to it.
+back its figures, its standings and pixels of the picture. For four houses, they compare what's drawn
+beside the hours with her diary, and follow each mark to its name. What the lettering on the canvas
+says was only checked by eye. The piano is run by a test, but nobody has listened to it.
 
 ## The code
 
