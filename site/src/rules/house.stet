@@ -88,9 +88,16 @@ pub fn House.pull(self) -> F64 {
   if @flames() > 0 { 1.0 } else { idle_pull }
 }
 
-pub fn House.degrees_at(self, spot: Spot) -> Int { heat.degrees(@layout[spot], @heats[spot]) }
+pub fn House.degrees_at(self, spot: Spot) -> Int {
+  claim if not @layout[spot].is_open { result == @heats[spot] / heat.per_degree }
+
+  heat.degrees(@layout[spot], @heats[spot])
+}
 
 // The degrees along the floor, from the kitchen's end to the chimney's.
 pub fn House.floor(self) -> List<Size> {
+  claim result.size == plan.floor_width
+  claim every along, degrees in result { degrees == @degrees_at(plan.floor_start + along) }
+
   List.filled_by(plan.floor_width, along => @degrees_at(plan.floor_start + along))
 }

@@ -42,6 +42,10 @@ pub type Night {
   claim @diary.size <= length
 
 pub fn Night.new(evening: Evening, layout: Layout) -> Night {
+  claim result.diary.is_empty() and result.house.heats.sum() == 0
+  claim result.rice() == :raw and result.minutes_burnt == 0
+  claim every degrees in result.hottest { degrees == 0 }
+
   Night { evening, built: layout, house: House(layout) }
 }
 
@@ -50,7 +54,12 @@ pub fn Night.is_over(self) -> Bool { @diary.size == length }
 pub fn Night.rice(self) -> Rice { rice_at(@rice_points) }
 pub fn Night.mood(self) -> Mood { @diary.last()?.mood else :freezing }
 pub fn Night.minutes_spent(self, mood: Mood) -> Size { @diary.count(entry => entry.mood == mood) }
-pub fn Night.sleep(self) -> Size { @minutes_spent(:asleep) }
+
+pub fn Night.sleep(self) -> Size {
+  claim result == @diary.count(entry => entry.mood == :asleep)
+
+  @minutes_spent(:asleep)
+}
 
 pub fn Night.pass_minute(edit self) {
   claim @diary.size == min(old @diary.size + 1, length) and @evening == old @evening
@@ -61,7 +70,41 @@ pub fn Night.pass_minute(edit self) {
     (@mood() != :asleep or 28 <= degrees <= 46) and (degrees < 58 or @mood() == :scorched)
   }
 
+  // She sleeps whenever she's cozy and the kitchen lets her, and each such minute counts once.
+  claim if old @diary.size < length {
+    (minute, degrees) = (old @diary.size, degrees_under(@house, @grandmother.place))
+    sleeps = 28 <= degrees <= 46 and not @is_kept_up(minute)
+    @diary[minute].place == @grandmother.place
+      and (@diary[minute].mood == :asleep) == sleeps
+      and (@diary[minute].mood == :scorched) == (degrees >= 58)
+      and @sleep() == old @sleep() + (if sleeps { 1 } else { 0 })
+  }
+
+  // The house has one minute of this evening's weather, and she rolls on the floor that it leaves.
+  claim if old @diary.size < length {
+    House.pass_minute.calls.size == 1 and Grandmother.roll.calls.size == 1
+  }
+
+  claim before House.pass_minute(_, snugness) { snugness == (old @evening).snugness }
+  claim every Grandmother.roll(her, floor) returned _ {
+    her == @grandmother and floor == @house.floor()
+  }
+
+  // Rice never uncooks, and its smell is timed from the minute that it burns.
+  claim Int(@rice()) >= Int(old @rice())
+  claim if old @diary.size < length {
+    @minutes_burnt == old @minutes_burnt + (if @rice() == :burnt { 1 } else { 0 })
+  }
+
+  // The paper is toasted by the floor's own heat, and by nothing else.
+  claim if old @diary.size < length {
+    every along in 0..plan.floor_width {
+      @hottest[along] == max((old @hottest)[along], @house.floor()[along])
+    }
+  }
+
   // What has happened stays as it was.
+  claim if old @diary.size == length { identical(self, old self) }
   claim @built == old @built and @diary[..old @diary.size] == old @diary
   claim every along in 0..plan.floor_width { @hottest[along] >= (old @hottest)[along] }
 
@@ -75,10 +118,27 @@ pub fn Night.pass_minute(edit self) {
 
   @grandmother.roll(floor)
   place = @grandmother.place
+  prove grandmother.warmth_at(floor, place) == degrees_under(@house, place)
+  prove (@kitchen_trouble() != :no_trouble) == @is_kept_up(@diary.size)
   @diary.push(Entry {
     place,
     mood: mood_for(grandmother.warmth_at(floor, place), @kitchen_trouble()),
   })
+}
+
+// The mean of the five squares of floor that she covers.
+spec fn degrees_under(lit: House, place: Place) -> Int {
+  middle = plan.floor_start + place
+  (
+    lit.degrees_at(middle - 2) + lit.degrees_at(middle - 1) + lit.degrees_at(middle)
+      + lit.degrees_at(middle + 1) + lit.degrees_at(middle + 2)
+  ) / 5
+}
+
+// From ten o'clock, raw rice wakes her for half of each hour. Burnt rice keeps her up for 45
+// minutes.
+spec fn Night.is_kept_up(self, minute: Int) -> Bool {
+  (@rice() == :raw and minute >= 120 and minute % 60 < 30) or 1 <= @minutes_burnt <= 45
 }
 
 // With no supper, her stomach wakes her for the first half of each hour.
