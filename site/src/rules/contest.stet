@@ -2,6 +2,7 @@
 import ./evening { Evening }
 import ./grid { Spot }
 import ./night { Night }
+import ./plan
 import ./worksite { Tool, Worksite }
 
 pub type Stage = calling | building(Worksite) | watching(Night) | morning | verdict
@@ -20,10 +21,32 @@ pub type Contest {
   claim if @stage is :watching(tonight) { tonight.evening == @evening }
   claim every turn in @turns { turn.night.evening == @evening and turn.night.is_over() }
   claim if @stage is :morning | :verdict { not @turns.is_empty() }
+  // A finished turn never changes, whatever is done later.
+  claim every method {
+    @evening == old @evening
+      and @turns.size >= old @turns.size
+      and every i, turn in old @turns { identical(@turns[i], turn) }
+  }
+  // Only the passing of time changes a night once it's lit, or adds a turn.
+  claim every method except [pass_minute] {
+    @turns.size == old @turns.size and (old @stage is not :watching(_) or identical(self, old self))
+  }
+  // A turn keeps its builder's name.
+  claim every method { old @stage is :calling or @builder == old @builder }
 
 pub fn Contest.new(evening: Evening) -> Contest { Contest { evening } }
 
 pub fn Contest.start_turn(edit self, name: Str) {
+  // Everyone begins with an empty house and a whole minute, and can't begin again.
+  claim if old @stage is :calling {
+    @builder == name
+      and @stage is :building(site)
+      and site.layout == plan.shell
+      and site.ms_left == 60_000
+  } else {
+    identical(self, old self)
+  }
+
   if @stage is not :calling { return }
   @builder = name
   @stage = :building(Worksite(@evening.supplies()))
@@ -43,6 +66,13 @@ pub fn Contest.settle(edit self, is_clay_held: Bool) {
 // The fire is lit as soon as the builder's minute is up.
 pub fn Contest.spend(edit self, ms: Size) {
   claim if @stage is :building(site) { site.ms_left > 0 }
+  claim if old @stage is :building(before) {
+    if ms < before.ms_left {
+      @stage is :building(site) and site.ms_left == before.ms_left - ms
+    } else {
+      @stage is :watching(tonight) and tonight.built == before.layout
+    }
+  }
 
   if edit @stage is :building(site) { site.spend(ms) }
   if @stage is :building(site) and site.is_over() { @light() }
@@ -53,17 +83,38 @@ pub fn Contest.light(edit self) {
     @stage is :watching(tonight)
       and tonight.house.layout == site.layout
       and tonight.built == site.layout
+      and tonight.diary.is_empty()
   }
 
   if @stage is :building(site) { @stage = :watching(Night(@evening, site.layout)) }
 }
 
 pub fn Contest.pass_minute(edit self) {
+  // The night that was watched is the one that's judged, under its builder's name.
+  claim if old @stage is :watching(before) {
+    later = a_minute_later(before)
+    if later.diary.size < 600 {
+      @stage is :watching(tonight) and identical(tonight, later) and @turns.size == old @turns.size
+    } else {
+      @stage is :morning
+        and @turns.size == old @turns.size + 1
+        and identical(@turns[old @turns.size], Turn { name: @builder, night: later })
+    }
+  } else {
+    identical(self, old self)
+  }
+
   if edit @stage is :watching(tonight) { tonight.pass_minute() }
   if @stage is :watching(tonight) and tonight.is_over() {
     @turns.push(Turn { name: @builder, night: tonight })
     @stage = :morning
   }
+}
+
+spec fn a_minute_later(tonight: Night) -> Night {
+  var later = tonight
+  later.pass_minute()
+  later
 }
 
 pub fn Contest.call_next(edit self) {

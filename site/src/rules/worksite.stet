@@ -28,6 +28,8 @@ pub type Worksite {
   claim every spot in 0..grid.size {
     if plan.shell[spot].is_fixed { @layout[spot] == plan.shell[spot] }
   }
+  // Nobody is given more time, or more supplies, along the way.
+  claim every method { @ms_left <= old @ms_left and @supplies == old @supplies }
 
 pub fn amount(layout: [Material], material: Material) -> Int {
   layout.count(other => other == material)
@@ -57,6 +59,16 @@ pub fn Worksite.use_tool(edit self, tool: Tool, spot: Spot) {
   claim if old @ms_left == 0 { identical(self, old self) }
   claim every other in 0..grid.size { other == spot or @layout[other] == (old @layout)[other] }
   claim @ms_left == old @ms_left
+
+  // Nobody is refused what they still have, while there's time and room for it.
+  spec was = (old @layout)[spot]
+  spec can_work = if (old self).left_of(tool) is some(left) {
+    left > 0 and was == :air
+  } else {
+    not was.is_fixed
+  }
+
+  claim @layout[spot] == if old @ms_left > 0 and can_work { tool.leaves } else { was }
 
   if @is_over() or @layout[spot].is_fixed { return }
   if @left_of(tool) is some(left) and (left == 0 or @layout[spot] != :air) { return }
