@@ -29,7 +29,12 @@ pub fn warmth_at(floor: Floor, place: Place) -> Int {
   (floor[place - 2] + floor[place - 1] + floor[place] + floor[place + 1] + floor[place + 2]) / 5
 }
 
-fn discomfort(floor: Floor, place: Place) -> Int { (warmth_at(floor, place) - ideal_degrees).abs() }
+fn discomfort(floor: Floor, place: Place) -> Int {
+  // So any cozy place is better than any that isn't.
+  claim (result <= 9) == (28 <= warmth_at(floor, place) <= 46)
+
+  (warmth_at(floor, place) - ideal_degrees).abs()
+}
 
 pub fn feel_at(floor: Floor, place: Place) -> Feel { feel_of(warmth_at(floor, place)) }
 
@@ -57,14 +62,94 @@ pub fn Grandmother.roll(edit self, floor: Floor) {
     }
   }
 
+  // She lies still only if nowhere that she can get to is 2° better, however far off it is.
+  claim (@place == start) == every goal: Place {
+    if can_reach(floor, start, goal) { discomfort(floor, goal) > discomfort(floor, start) - 2 }
+  }
+
+  claim if @place != start {
+    any goal: Place {
+      is_best(floor, start, goal) and goal != start and (goal > start) == (@place > start)
+    }
+  }
+
+  // If both ways are as good, she takes the chimney's.
+  claim every goal: Place {
+    if @place < start and is_best(floor, start, goal) { goal < start }
+  }
+
+  // She doesn't stay on a scorching place if she can get to one from 18° to 56°.
+  claim every goal: Place {
+    if warmth_at(floor, start) >= 58
+        and 18 <= warmth_at(floor, goal) <= 56
+        and can_reach(floor, start, goal) {
+      @place != start
+    }
+  }
+
+  // The cat moves only when the quilt is taut, and then a square at a time.
+  claim @cat == if (@place - old @cat).abs() <= 4 { old @cat } else { old @cat + @place - start }
+
   // She never rolls off a floor that she can bear, and onto one that scorches.
   claim if feel_at(floor, @place) == :scorching { feel_at(floor, start) == :scorching }
 
   left = discomfort(floor, best_toward(floor, @place, -1))
   right = discomfort(floor, best_toward(floor, @place, 1))
   if min(left, right) > discomfort(floor, @place) - worth_rolling { return }
+  spec chosen = if left < right {
+    best_toward(floor, start, -1)
+  } else {
+    best_toward(floor, start, 1)
+  }
+
+  prove is_best(floor, start, chosen) and discomfort(floor, chosen) < discomfort(floor, start)
+  prove chosen != start and (chosen < start) == (left < right)
   @place += if left < right { -1 } else { 1 }
   @cat = Int(@cat).clamp(@place - tow_length, @place + tow_length)
+}
+
+// On a floor that isn't changing she never turns back, so she can't dither on a scorching stretch.
+pub proof fn never_dithers(her: Grandmother, floor: Floor) {
+  spec once = rolled(her, floor)
+  claim if once.place != her.place { rolled(once, floor).place != her.place }
+
+  (from, to) = (her.place, once.place)
+  if to != from {
+    prove (to - from).abs() == 1 and can_reach(floor, from, to)
+    prove every goal: Place {
+      if can_reach(floor, to, goal) { can_reach(floor, from, goal) }
+    }
+
+    prove every goal: Place {
+      if can_reach(floor, from, goal) and goal != from and (goal > from) == (to > from) {
+        can_reach(floor, to, goal)
+      }
+    }
+  }
+}
+
+spec fn rolled(her: Grandmother, floor: Floor) -> Grandmother {
+  var later = her
+  later.roll(floor)
+  later
+}
+
+// No step of the way leads from a bearable place onto a scorching one.
+spec fn can_reach(floor: Floor, from: Place, to: Place) -> Bool {
+  every place: Place {
+    (if from < place <= to {
+      warmth_at(floor, place) < 58 or warmth_at(floor, place - 1) >= 58
+    })
+      and (if to <= place < from {
+        warmth_at(floor, place) < 58 or warmth_at(floor, place + 1) >= 58
+      })
+  }
+}
+
+spec fn is_best(floor: Floor, from: Place, goal: Place) -> Bool {
+  can_reach(floor, from, goal) and every other: Place {
+    if can_reach(floor, from, other) { discomfort(floor, goal) <= discomfort(floor, other) }
+  }
 }
 
 // She crosses a scorching stretch only if she's on it already.
@@ -73,13 +158,23 @@ fn dares(floor: Floor, from: Place, to: Place) -> Bool {
 }
 
 fn best_toward(floor: Floor, start: Place, step: Int) -> Place {
-  claim is_fair_choice(floor, start, step, result)
+  require step == 1 or step == -1
+  claim can_reach(floor, start, result) and is_toward(start, step, result)
+  claim every other: Place {
+    if is_toward(start, step, other) and can_reach(floor, start, other) {
+      discomfort(floor, result) <= discomfort(floor, other)
+    }
+  }
 
   var best = start, here = start
   while Place.of(here + step) is some(next) and dares(floor, here, next) {
-    invariant (here == start and best == start) or is_fair_choice(floor, start, step, best)
-    invariant here == start
-      or (Place.of(start + step) is some(first) and dares(floor, start, first))
+    invariant can_reach(floor, start, here) and is_toward(start, step, here)
+    invariant can_reach(floor, start, best) and is_toward(start, step, best)
+    invariant every other: Place {
+      if is_toward(start, step, other) and is_toward(other, step, here) {
+        discomfort(floor, best) <= discomfort(floor, other)
+      }
+    }
 
     if discomfort(floor, next) < discomfort(floor, best) { best = next }
     here = next
@@ -88,11 +183,6 @@ fn best_toward(floor: Floor, start: Place, step: Int) -> Place {
   best
 }
 
-// The choice is at least as good as the first step, or is to stay if she can't take that step.
-spec fn is_fair_choice(floor: Floor, start: Place, step: Int, choice: Place) -> Bool {
-  if Place.of(start + step) is some(first) and dares(floor, start, first) {
-    return discomfort(floor, choice) <= discomfort(floor, first)
-  }
-
-  choice == start
+spec fn is_toward(from: Place, step: Int, to: Place) -> Bool {
+  if step > 0 { to >= from } else { to <= from }
 }

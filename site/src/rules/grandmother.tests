@@ -26,3 +26,27 @@ test "she stays put on an even floor" {
 test "she's cozy from 28° to 46°" {
   expect [27, 28, 46, 47].map(feel_of) == [:chilly, :cozy, :cozy, :sweltering]
 }
+
+type Scorch = Int where 58 <= it <= 400
+type Coziness = Int where 28 <= it <= 46
+
+test "she crosses a scorching floor to its one cozy patch, wherever it is" (
+  haven: Place,
+  there: Coziness,
+  elsewhere: Scorch,
+) {
+  floor: Floor = List.filled_by(36, along => if (along - haven).abs() <= 2 {
+    Int(there)
+  } else {
+    Int(elsewhere)
+  })
+
+  // She may stop short of it, where the floor is better still, or only one degree worse.
+  expect (warmth_at(floor, settles(along => floor[along]).0) - 37).abs() <= (there - 37).abs() + 1
+}
+
+test "she rolls off 58° toward 56°, but would rather hop than move for one degree, or to freeze" {
+  expect settles(along => if along < 5 { 56 } else { 58 }).0 == 6
+  expect settles(along => if along < 5 { 57 } else { 58 }).0 == 20
+  expect settles(along => if along == 20 { 290 } else { 0 }).0 == 20
+}
