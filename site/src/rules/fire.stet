@@ -22,8 +22,19 @@ const flame_share = 5
 // For each square, the heat that's still locked in its fuel, and how much flame it has had.
 pub data Fire { unburnt: Heats, kindling: List<Size> }
 
+// Every log and heap of needles has some fuel left, but no more than a new one. Nothing else has
+// any.
+pub spec fn Fire.fits(self, layout: Layout) -> Bool {
+  @kindling.size == grid.size and every spot: Spot {
+    (@unburnt[spot] > 0) == (layout[spot] is :needles | :log)
+      and @unburnt[spot] <= heat_held_by(layout[spot])
+  }
+}
+
 // Lays the fire, and puts a match to the needles that are in the hearth.
 pub fn Fire.new(layout: Layout) -> Fire {
+  claim result.fits(layout)
+
   Fire {
     unburnt: layout.map(heat_held_by),
     kindling: grid.spots.map(spot => {
@@ -48,9 +59,17 @@ pub fn Fire.is_alight(self, layout: Layout, spot: Spot) -> Bool {
 
 // Burns for a minute, on some part of a full draft. Fuel that's used up leaves an empty square.
 pub fn Fire.burn(edit self, edit layout: Layout, edit heats: Heats, is_vented: [Bool], air: F64) {
+  proved require @fits(layout)
+  claim @fits(layout)
   claim heats.sum() - (old heats).sum() == (old @unburnt).sum() - @unburnt.sum()
   claim @unburnt.sum() <= (old @unburnt).sum()
   claim every spot: Spot { is_vented[spot] or @unburnt[spot] == (old @unburnt)[spot] }
+
+  // Nothing but fuel is burnt away.
+  claim every spot: Spot {
+    layout[spot] == (old layout)[spot]
+      or (layout[spot] == :air and (old layout)[spot] is :needles | :log)
+  }
 
   burning = grid.spots.filter(spot => is_vented[spot] and @is_alight(layout, spot))
   for spot in burning {

@@ -13,9 +13,14 @@ pub fn settle(edit layout: Layout, is_clay_held: Bool = false) -> List<Fall> {
     if (old layout)[spot].is_fixed { layout[spot] == (old layout)[spot] }
   }
 
+  // The falls that it returns are all that happened.
+  claim every spot: Spot { layout[spot] == (old layout)[origin(result, spot)] }
+
   is_stuck = find_stuck_clay(layout)
   var falls = List<Fall>()
   for from in reverse 0..grid.size {
+    invariant every spot: Spot { layout[spot] == (old layout)[origin(falls, spot)] }
+
     material = layout[from]
     if material == :air or material.is_fixed { continue }
     if material == :clay and (is_clay_held or is_stuck[from]) { continue }
@@ -26,6 +31,25 @@ pub fn settle(edit layout: Layout, is_clay_held: Bool = false) -> List<Fall> {
   }
 
   falls
+}
+
+// Where the thing at this spot was before these falls.
+pub spec fn origin(falls: [Fall], spot: Spot) -> Spot {
+  Fall { from, to } = falls.last() else return spot
+  origin(falls[..falls.size - 1], if spot == to { from } else if spot == from { to } else { spot })
+}
+
+// Moves an amount that each square has, such as its heat, along with whatever fell.
+pub fn bring_along(edit amounts: List<Size>, falls: [Fall]) {
+  require amounts.size == grid.size
+  claim amounts.size == grid.size and amounts.sum() == (old amounts).sum()
+  claim every spot: Spot { amounts[spot] == (old amounts)[origin(falls, spot)] }
+
+  for done, fall in falls {
+    invariant every spot: Spot { amounts[spot] == (old amounts)[origin(falls[..done], spot)] }
+
+    amounts.swap(fall.from, fall.to)
+  }
 }
 
 fn landing(layout: Layout, from: Spot) -> Spot? {

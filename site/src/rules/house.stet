@@ -26,6 +26,8 @@ pub type House {
 }
   // Heat comes only from fuel, and every unit of it is somewhere.
   claim @laid == @fire.unburnt.sum() + @heats.sum() + @wasted + @used
+  // Unburnt fuel is in logs and needles, and nowhere else.
+  claim @fire.fits(@layout)
 
 pub fn House.new(layout: Layout) -> House {
   claim result.laid == layout.sum(material => fire.heat_held_by(material))
@@ -54,6 +56,11 @@ pub fn House.pass_minute(edit self, snugness: Resistance) {
     any spot in plan.mouth { flue.reaches_chimney(old @layout, spot) }
   }
 
+  // The house itself neither burns nor falls.
+  claim every spot: Spot {
+    if (old @layout)[spot].is_fixed { @layout[spot] == (old @layout)[spot] }
+  }
+
   // Stone that was piled on the fuel falls as it burns, so the flue can change during the night.
   is_vented = flue.find_vented(@layout)
   if is_vented != @draft.is_vented { @draft = Draft(is_vented) }
@@ -66,11 +73,26 @@ pub fn House.pass_minute(edit self, snugness: Resistance) {
   @wasted += @draft.carry(edit @heats, pull)
   heat.conduct(edit @heats, @layout)
   @used += heat.give_off(edit @heats, @layout, snugness)
-  for fall in gravity.settle(edit @layout) {
-    @heats.swap(fall.from, fall.to)
-    @fire.unburnt.swap(fall.from, fall.to)
-    @fire.kindling.swap(fall.from, fall.to)
+  @let_fall()
+}
+
+fn House.let_fall(edit self) {
+  claim @heats.sum() == (old @heats).sum() and @fuel_left() == old @fuel_left()
+
+  // Whatever falls takes its heat, its fuel and its flame with it.
+  claim every spot: Spot {
+    any from: Spot {
+      @layout[spot] == (old @layout)[from]
+        and @heats[spot] == (old @heats)[from]
+        and @fire.unburnt[spot] == (old @fire).unburnt[from]
+        and @fire.kindling[spot] == (old @fire).kindling[from]
+    }
   }
+
+  falls = gravity.settle(edit @layout)
+  gravity.bring_along(edit @heats, falls)
+  gravity.bring_along(edit @fire.unburnt, falls)
+  gravity.bring_along(edit @fire.kindling, falls)
 }
 
 spec fn House.fuel_left(self) -> Int { @fire.unburnt.sum() }
