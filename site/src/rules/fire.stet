@@ -19,6 +19,11 @@ table fuel_in(material: Material) -> Fuel? {
 // One part in this many of a fire's heat goes to whatever is over it. The rest is in its smoke.
 const flame_share = 5
 
+// On the weakest draft, fuel lasts no more than this many times as long. No flue that was tried
+// comes near that, but it shows that a fire does burn, without relying on the draft's floating
+// point.
+const most_slowing = 10
+
 // For each square, the heat that's still locked in its fuel, and how much flame it has had.
 pub data Fire { unburnt: Heats, kindling: List<Size> }
 
@@ -34,10 +39,13 @@ pub spec fn Fire.fits(self, layout: Layout) -> Bool {
 // Lays the fire, and puts a match to the needles that are in the hearth.
 pub fn Fire.new(layout: Layout) -> Fire {
   claim result.fits(layout)
+  claim every spot: Spot {
+    result.is_alight(layout, spot) == (layout[spot] == :needles and grid.column_of(spot) < 10)
+  }
 
   Fire {
     unburnt: layout.map(heat_held_by),
-    kindling: grid.spots.map(spot => {
+    kindling: List.filled_by(grid.size, spot => {
       if takes_match(layout, spot) { Fuel.needles.catches_at } else { 0 }
     }),
   }
@@ -65,25 +73,81 @@ pub fn Fire.burn(edit self, edit layout: Layout, edit heats: Heats, is_vented: [
   claim @unburnt.sum() <= (old @unburnt).sum()
   claim every spot: Spot { is_vented[spot] or @unburnt[spot] == (old @unburnt)[spot] }
 
+  // Whatever is alight and has a way out burns, at a tenth of its usual pace or more. Nothing else
+  // does.
+  claim every spot: Spot {
+    had = (old @unburnt)[spot]
+    if is_vented[spot] and (old self).is_alight(old layout, spot) {
+      @unburnt[spot] <= max(0, had - slowest_pace((old layout)[spot]))
+    } else {
+      @unburnt[spot] == had
+    }
+  }
+
+  // Flame licks all the fuel that it touches, and no other. What has caught stays alight.
+  claim every near: Spot { @kindling[near] >= (old @kindling)[near] }
+  claim every near: Spot {
+    if @unburnt[near] > 0 {
+      (@kindling[near] > (old @kindling)[near]) == any spot: Spot {
+        grid.touch(spot, near) and @unburnt[spot] < (old @unburnt)[spot]
+      }
+    }
+  }
+
   // Nothing but fuel is burnt away.
   claim every spot: Spot {
     layout[spot] == (old layout)[spot]
       or (layout[spot] == :air and (old layout)[spot] is :needles | :log)
   }
 
-  burning = grid.spots.filter(spot => is_vented[spot] and @is_alight(layout, spot))
-  for spot in burning {
+  is_burning = List.filled_by(grid.size, spot => is_vented[spot] and @is_alight(layout, spot))
+  for spot in 0..grid.size {
+    invariant every other: Spot {
+      (had, was) = ((old @unburnt)[other], (old layout)[other])
+      if other < spot and is_burning[other] {
+        @unburnt[other] <= max(0, had - slowest_pace(was))
+      } else {
+        @unburnt[other] == had and layout[other] == was
+      }
+    }
+
+    invariant every near: Spot {
+      if @unburnt[near] > 0 {
+        (@kindling[near] > (old @kindling)[near]) == any other: Spot {
+          other < spot and is_burning[other] and grid.touch(other, near)
+        }
+      }
+    }
+
+    if not is_burning[spot] { continue }
     fuel = fuel_in(layout[spot]) else panic("only fuel can be alight")
-    burnt = (air * F64(fuel.holds / fuel.minutes)).to_int_clamped(0, @unburnt[spot])
+    usual = fuel.holds / fuel.minutes
+    burnt = min((air * F64(usual)).to_int_clamped(low: usual / most_slowing), @unburnt[spot])
     @unburnt[spot] -= burnt
     heats[ceiling_over(layout, spot)] += burnt / flame_share
     heats[spot] += burnt - burnt / flame_share
-    for near in grid.around(spot) {
-      if @unburnt[near] > 0 { @kindling[near] += fuel.flame }
-    }
-
+    @lick(spot, fuel)
     if @unburnt[spot] == 0 { layout[spot] = :air }
   }
+
+  prove every spot: Spot { is_burning[spot] == (@unburnt[spot] < (old @unburnt)[spot]) }
+}
+
+fn Fire.lick(edit self, spot: Spot, fuel: Fuel) {
+  proved require @kindling.size == grid.size
+  claim @kindling.size == grid.size and @unburnt == old @unburnt
+  claim every near: Spot {
+    gained = @kindling[near] - (old @kindling)[near]
+    if grid.touch(spot, near) and @unburnt[near] > 0 { gained > 0 } else { gained == 0 }
+  }
+
+  for near in grid.around(spot) {
+    if @unburnt[near] > 0 { @kindling[near] += fuel.flame }
+  }
+}
+
+spec fn slowest_pace(material: Material) -> Int {
+  heat_held_by(material) / (if material == :log { 1200 } else { 100 })
 }
 
 pub fn ceiling_over(layout: Layout, spot: Spot) -> Spot {

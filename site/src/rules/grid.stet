@@ -38,8 +38,14 @@ pub fn neighbors(spot: Spot) -> List<Spot> {
   Side.all.filter_map(side => beside(spot, side))
 }
 
+pub spec fn touch(a: Spot, b: Spot) -> Bool {
+  (column_of(a) - column_of(b)).abs() <= 1 and (row_of(a) - row_of(b)).abs() <= 1
+}
+
 // A square and all that touch it, even by a corner.
 pub fn around(spot: Spot) -> List<Spot> {
+  claim every other: Spot { result.has(other) == touch(spot, other) }
+
   var found = List<Spot>()
   for down in -1..=1 {
     for across in -1..=1 {

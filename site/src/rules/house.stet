@@ -32,6 +32,9 @@ pub type House {
 pub fn House.new(layout: Layout) -> House {
   claim result.laid == layout.sum(material => fire.heat_held_by(material))
   claim result.heats.sum() == 0 and result.layout == layout
+  claim every spot: Spot {
+    result.fire.is_alight(layout, spot) == fire.takes_match(layout, spot)
+  }
 
   lit = Fire(layout)
   House {
@@ -56,6 +59,9 @@ pub fn House.pass_minute(edit self, snugness: Resistance) {
     any spot in plan.mouth { flue.reaches_chimney(old @layout, spot) }
   }
 
+  // With an open flue, a lit fire does burn. Nothing else uses up fuel.
+  claim (@fuel_left() < old @fuel_left()) == any spot: Spot { (old self).can_burn(spot) }
+
   // The house itself neither burns nor falls.
   claim every spot: Spot {
     if (old @layout)[spot].is_fixed { @layout[spot] == (old @layout)[spot] }
@@ -66,14 +72,32 @@ pub fn House.pass_minute(edit self, snugness: Resistance) {
   if is_vented != @draft.is_vented { @draft = Draft(is_vented) }
 
   pull = @pull()
-  if flue.draws(is_vented) {
-    @fire.burn(edit @layout, edit @heats, is_vented, (@draft.intake() / full_intake).sqrt())
-  }
-
+  @burn(is_vented)
   @wasted += @draft.carry(edit @heats, pull)
   heat.conduct(edit @heats, @layout)
   @used += heat.give_off(edit @heats, @layout, snugness)
   @let_fall()
+}
+
+fn House.burn(edit self, is_vented: [Bool]) {
+  proved require is_vented.size == grid.size
+  proved require every spot: Spot { is_vented[spot] == flue.reaches_chimney(@layout, spot) }
+  claim every spot: Spot {
+    (@fire.unburnt[spot] < (old @fire).unburnt[spot]) == (old self).can_burn(spot)
+  }
+
+  claim (@fuel_left() < old @fuel_left()) == any spot: Spot { (old self).can_burn(spot) }
+
+  if flue.draws(is_vented) {
+    @fire.burn(edit @layout, edit @heats, is_vented, (@draft.intake() / full_intake).sqrt())
+  }
+}
+
+// It's alight, its smoke can get out, and so can the air that comes in at the mouth.
+spec fn House.can_burn(self, spot: Spot) -> Bool {
+  @fire.is_alight(@layout, spot)
+    and flue.reaches_chimney(@layout, spot)
+    and any inlet in plan.mouth { flue.reaches_chimney(@layout, inlet) }
 }
 
 fn House.let_fall(edit self) {

@@ -1,3 +1,4 @@
+import random
 import ./samples
 import ./worksite
 
@@ -19,6 +20,48 @@ test "a plug in the chimney chokes the fire" {
   samples.fill(edit layout, :clay, (52, 3), (53, 3))
   house = after(30, layout)
   expect house.is_choked() and house.flames() == 0 and house.heats == heat.cold
+}
+
+// Walls hang from the floor and rise from the ground in turn, and each leaves a gap of one square.
+fn zigzag(walls: Int) -> Layout {
+  var layout: Layout = samples.bare()
+  for wall in 0..walls {
+    column = 14 + 2 * wall
+    samples.fill(edit layout, :clay, (column, 1 + wall % 2), (column, 9 + wall % 2))
+  }
+
+  layout
+}
+
+// How much of their usual 12,000 units the four heaps of needles give up in the first minute.
+fn percent_of_usual_pace(layout: Layout) -> Int {
+  house = after(1, layout)
+  100 * (house.laid - house.fire.unburnt.sum()) / (4 * 12_000)
+}
+
+test "the more a flue winds, the slower its fire, but the heat still reaches the floor" {
+  paces = [0, 1, 2, 4, 8, 17].map(walls => percent_of_usual_pace(zigzag(walls)))
+  expect 100 <= paces[0] <= 120 and 20 <= paces[5] <= 30
+  for i in 1..paces.size { expect paces[i] < paces[i - 1] }
+  expect after(180, zigzag(17)).floor()[0] > 0
+}
+
+// The claims only promise a tenth, which they'd keep even if the draft had died.
+test "any way through a maze of clay draws well enough for a fifth of the usual pace" (seed: u32) {
+  set_time_limit(2m)
+  var dice = random.new(seed), layout: Layout = samples.bare(), order: List<Spot> = copy grid.spots
+  dice.shuffle(edit order)
+  for daubs in order.chunks(4) {
+    var daubed: Layout = layout
+    for spot in daubs {
+      if layout[spot] == :air { daubed[spot] = :clay }
+    }
+
+    is_vented = flue.find_vented(daubed)
+    if flue.draws(is_vented) and is_vented[grid.at(2, 7)] { layout = daubed }
+  }
+
+  expect 20 <= percent_of_usual_pace(layout) < 100
 }
 
 test "stone that falls during the night can choke the fire" {
