@@ -1,6 +1,6 @@
 // How heat soaks from square to square. It's counted in whole units above the cold of the night,
 // so that every unit can be accounted for.
-import ./grid { Side, Spot }
+import ./grid { Column, Row, Side, Spot }
 import ./plan { Layout, Material }
 
 // This many units warm one square of stone by a degree.
@@ -46,34 +46,126 @@ table resistance_between(first: Material, second: Material, side: Side) -> Resis
   _                        | _                        | _      => stone_resistance
 }
 
-data Contact { first: Spot, second: Spot, side: Side }
-
 // Squares trade with one neighbor at a time, in alternate rows and then in alternate columns. So
 // no trade can overshoot, and heat travels equally fast in each direction.
-const contacts: List<Contact> =
-  every_other(:below, 0) + every_other(:below, 1) + every_other(:right, 0) + every_other(:right, 1)
+table Round    | side: Side | step: Int    | parity: Int {
+  even_rows    | :below     | grid.columns | 0
+  odd_rows     | :below     | grid.columns | 1
+  even_columns | :right     | 1            | 0
+  odd_columns  | :right     | 1            | 1
+}
 
-fn every_other(side: Side, parity: Int) -> List<Contact> {
-  grid.spots.filter_map(first => {
-    position = if side == :below { grid.row_of(first) } else { grid.column_of(first) }
-    if position % 2 != parity { return none }
-    Contact { first, second: try grid.beside(first, side), side }
-  })
+// Whether this square trades with the one that's a step further on.
+fn Round.leads(self, column: Column, row: Row) -> Bool {
+  if @side == :below { return row % 2 == @parity and row < grid.rows - 1 }
+  column % 2 == @parity and column < grid.columns - 1
 }
 
 // Lets heat soak through the house for a minute.
 pub fn conduct(edit heats: Heats, layout: Layout) {
   claim heats.sum() == (old heats).sum()
 
-  for contact in contacts {
-    Contact { first, second, side } = contact
-    passed = flow(
-      temperature(layout[first], heats[first]),
-      temperature(layout[second], heats[second]),
-      resistance_between(layout[first], layout[second], side),
-    )
-    heats[first] -= passed
-    heats[second] += passed
+  // Heat never runs uphill, so no square gets hotter than the hottest was.
+  claim every limit: Size {
+    if is_within(limit, old heats, layout) { is_within(limit, heats, layout) }
+  }
+
+  trade(edit heats, layout, :even_rows)
+  trade(edit heats, layout, :odd_rows)
+  trade(edit heats, layout, :even_columns)
+  trade(edit heats, layout, :odd_columns)
+}
+
+pub spec fn is_within(limit: Int, heats: Heats, layout: Layout) -> Bool {
+  every spot: Spot { exact_temperature(layout[spot], heats[spot]) <= limit }
+}
+
+fn trade(edit heats: Heats, layout: Layout, round: Round) {
+  claim heats.sum() == (old heats).sum()
+  claim every spot: Spot { heats[spot] == traded(old heats, layout, round, spot) }
+  claim every limit: Size {
+    if is_within(limit, old heats, layout) { is_within(limit, heats, layout) }
+  } by {
+    prove every spot: Spot { exact_temperature(layout[spot], heats[spot]) <= limit } by {
+      never_overshoots(limit, old heats, layout, round, spot)
+    }
+  }
+
+  for row in 0..grid.rows {
+    invariant is_traded_before(row * grid.columns, heats, old heats, layout, round)
+
+    for column in 0..grid.columns {
+      invariant is_traded_before(row * grid.columns + column, heats, old heats, layout, round)
+
+      first = grid.at(column, row)
+      prove round.leads(column, row) == is_leader(round, first)
+      if not round.leads(column, row) { continue }
+      prove leader_of(round, first) == first and leader_of(round, first + round.step) == first by {
+        cases round
+      }
+
+      prove heats[first] == (old heats)[first]
+        and heats[first + round.step] == (old heats)[first + round.step]
+      second = first + round.step
+      amount = flow(
+        temperature(layout[first], heats[first]),
+        temperature(layout[second], heats[second]),
+        resistance_between(layout[first], layout[second], round.side),
+      )
+      prove amount == passed(layout[first], heats[first], layout[second], heats[second], round.side)
+      heats[first] -= amount
+      heats[second] += amount
+      prove heats[first] == traded(old heats, layout, round, first)
+      prove heats[first + round.step] == traded(old heats, layout, round, first + round.step)
+    }
+  }
+}
+
+spec fn exact_temperature(material: Material, heat: Int) -> Int {
+  if material.is_open { heat * air_lightness } else { heat }
+}
+
+spec fn passed(from: Material, from_heat: Int, to: Material, to_heat: Int, side: Side) -> Int {
+  (exact_temperature(from, from_heat) - exact_temperature(to, to_heat))
+    / resistance_between(from, to, side)
+}
+
+spec fn is_leader(round: Round, spot: Spot) -> Bool {
+  claim if result { spot + round.step < grid.size }
+
+  round.leads(grid.column_of(spot), grid.row_of(spot))
+}
+
+// The first square of the pair that this one is in.
+spec fn leader_of(round: Round, spot: Spot) -> Spot? {
+  if is_leader(round, spot) { return spot }
+  first = try Spot.of(spot - round.step)
+  if is_leader(round, first) { first } else { none }
+}
+
+// A square's heat after one round of trades.
+spec fn traded(heats: Heats, layout: Layout, round: Round, spot: Spot) -> Int {
+  first = leader_of(round, spot) else return heats[spot]
+  amount = passed(
+    layout[first],
+    heats[first],
+    layout[first + round.step],
+    heats[first + round.step],
+    round.side,
+  )
+  if spot == first { heats[spot] - amount } else { heats[spot] + amount }
+}
+
+spec fn is_traded_before(
+  next: Int,
+  heats: Heats,
+  before: Heats,
+  layout: Layout,
+  round: Round,
+) -> Bool {
+  every spot: Spot {
+    is_done = leader_of(round, spot) is some(first) and first < next
+    heats[spot] == if is_done { traded(before, layout, round, spot) } else { before[spot] }
   }
 }
 
@@ -82,9 +174,17 @@ const pot_resistance = 24
 // Lets the floor warm the room, and the pot steam, for a minute. Returns the heat that they lose.
 pub fn give_off(edit heats: Heats, layout: Layout, snugness: Resistance) -> Size {
   claim heats.sum() + result == (old heats).sum()
+  claim every spot: Spot {
+    had = (old heats)[spot]
+    match layout[spot] {
+      :floor => heats[spot] == had - had / snugness
+      :pot => heats[spot] == had - had / pot_resistance
+      else => heats[spot] == had
+    }
+  }
 
   var total: Size = 0
-  for spot in grid.spots {
+  for spot in 0..grid.size {
     resistance = match layout[spot] {
       :floor => snugness
       :pot => pot_resistance
@@ -97,4 +197,21 @@ pub fn give_off(edit heats: Heats, layout: Layout, snugness: Resistance) -> Size
   }
 
   total
+}
+
+proof fn never_overshoots(limit: Int, heats: Heats, layout: Layout, round: Round, spot: Spot) {
+  require is_within(limit, heats, layout)
+  claim exact_temperature(layout[spot], traded(heats, layout, round, spot)) <= limit
+
+  if leader_of(round, spot) is some(first) {
+    second = first + round.step
+    pair_evens_out(layout[first], heats[first], layout[second], heats[second], round.side)
+  }
+}
+
+proof fn pair_evens_out(a: Material, a_heat: Int, b: Material, b_heat: Int, side: Side) {
+  spec amount = passed(a, a_heat, b, b_heat, side)
+  spec hotter = max(exact_temperature(a, a_heat), exact_temperature(b, b_heat))
+  claim exact_temperature(a, a_heat - amount) <= hotter
+    and exact_temperature(b, b_heat + amount) <= hotter
 }
