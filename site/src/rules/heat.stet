@@ -3,6 +3,8 @@
 import ./grid { Column, Row, Side, Spot }
 import ./plan { Layout, Material }
 
+part proofs/heat
+
 // This many units warm one square of stone by a degree.
 pub const per_degree = 1000
 
@@ -64,6 +66,7 @@ fn Round.leads(self, column: Column, row: Row) -> Bool {
 // Lets heat soak through the house for a minute.
 pub fn conduct(edit heats: Heats, layout: Layout) {
   claim heats.sum() == (old heats).sum()
+  claim heats == conducted(old heats, layout)
 
   // Heat never runs uphill, so no square gets hotter than the hottest was.
   claim every limit: Size {
@@ -83,6 +86,7 @@ pub spec fn is_within(limit: Int, heats: Heats, layout: Layout) -> Bool {
 fn trade(edit heats: Heats, layout: Layout, round: Round) {
   claim heats.sum() == (old heats).sum()
   claim every spot: Spot { heats[spot] == traded(old heats, layout, round, spot) }
+  claim heats == after_round(old heats, layout, round)
   claim every limit: Size {
     if is_within(limit, old heats, layout) { is_within(limit, heats, layout) }
   } by {
@@ -144,7 +148,9 @@ spec fn leader_of(round: Round, spot: Spot) -> Spot? {
 }
 
 // A square's heat after one round of trades.
-spec fn traded(heats: Heats, layout: Layout, round: Round, spot: Spot) -> Int {
+spec fn traded(heats: [Int], layout: Layout, round: Round, spot: Spot) -> Int {
+  require heats.size == grid.size
+
   first = leader_of(round, spot) else return heats[spot]
   amount = passed(
     layout[first],
@@ -154,6 +160,24 @@ spec fn traded(heats: Heats, layout: Layout, round: Round, spot: Spot) -> Int {
     round.side,
   )
   if spot == first { heats[spot] - amount } else { heats[spot] + amount }
+}
+
+spec fn after_round(heats: [Int], layout: Layout, round: Round) -> [Int] {
+  opaque
+
+  require heats.size == grid.size
+  claim result.size == grid.size
+  claim every spot: Spot { result[spot] == traded(heats, layout, round, spot) }
+
+  range_list(0, grid.size).map(spot => traded(heats, layout, round, spot))
+}
+
+pub spec fn conducted(heats: [Int], layout: Layout) -> [Int] {
+  require heats.size == grid.size
+  claim result.size == grid.size
+
+  by_rows = after_round(after_round(heats, layout, :even_rows), layout, :odd_rows)
+  after_round(after_round(by_rows, layout, :even_columns), layout, :odd_columns)
 }
 
 spec fn is_traded_before(
@@ -175,12 +199,7 @@ const pot_resistance = 24
 pub fn give_off(edit heats: Heats, layout: Layout, snugness: Resistance) -> Size {
   claim heats.sum() + result == (old heats).sum()
   claim every spot: Spot {
-    had = (old heats)[spot]
-    match layout[spot] {
-      :floor => heats[spot] == had - had / snugness
-      :pot => heats[spot] == had - had / pot_resistance
-      else => heats[spot] == had
-    }
+    heats[spot] == kept(layout[spot], (old heats)[spot], snugness)
   }
 
   var total: Size = 0
@@ -199,19 +218,23 @@ pub fn give_off(edit heats: Heats, layout: Layout, snugness: Resistance) -> Size
   total
 }
 
-proof fn never_overshoots(limit: Int, heats: Heats, layout: Layout, round: Round, spot: Spot) {
-  require is_within(limit, heats, layout)
-  claim exact_temperature(layout[spot], traded(heats, layout, round, spot)) <= limit
-
-  if leader_of(round, spot) is some(first) {
-    second = first + round.step
-    pair_evens_out(layout[first], heats[first], layout[second], heats[second], round.side)
+pub spec fn kept(material: Material, heat: Int, snugness: Resistance) -> Int {
+  match material {
+    :floor => heat - heat / snugness
+    :pot => heat - heat / pot_resistance
+    else => heat
   }
 }
 
-proof fn pair_evens_out(a: Material, a_heat: Int, b: Material, b_heat: Int, side: Side) {
-  spec amount = passed(a, a_heat, b, b_heat, side)
-  spec hotter = max(exact_temperature(a, a_heat), exact_temperature(b, b_heat))
-  claim exact_temperature(a, a_heat - amount) <= hotter
-    and exact_temperature(b, b_heat + amount) <= hotter
+// What `conduct` and then `give_off` leave in each square.
+pub spec fn soaked(heats: [Int], layout: Layout, snugness: Resistance) -> [Int] {
+  opaque
+
+  require heats.size == grid.size
+  claim result.size == grid.size
+  claim every spot: Spot {
+    result[spot] == kept(layout[spot], conducted(heats, layout)[spot], snugness)
+  }
+
+  range_list(0, grid.size).map(spot => kept(layout[spot], conducted(heats, layout)[spot], snugness))
 }

@@ -67,6 +67,11 @@ pub fn House.pass_minute(edit self, snugness: Resistance) {
     if (old @layout)[spot].is_fixed { @layout[spot] == (old @layout)[spot] }
   }
 
+  // Each minute, heat soaks once in the weather that's given, and things fall once.
+  claim House.soak.calls.size == 1 and House.let_fall.calls.size == 1
+  claim before House.soak(_, weather) { weather == snugness }
+  claim never uses heat.conduct except [House.soak]
+
   // Stone that was piled on the fuel falls as it burns, so the flue can change during the night.
   is_vented = flue.find_vented(@layout)
   if is_vented != @draft.is_vented { @draft = Draft(is_vented) }
@@ -74,8 +79,7 @@ pub fn House.pass_minute(edit self, snugness: Resistance) {
   pull = @pull()
   @burn(is_vented)
   @wasted += @draft.carry(edit @heats, pull)
-  heat.conduct(edit @heats, @layout)
-  @used += heat.give_off(edit @heats, @layout, snugness)
+  @soak(snugness)
   @let_fall()
 }
 
@@ -98,6 +102,14 @@ spec fn House.can_burn(self, spot: Spot) -> Bool {
   @fire.is_alight(@layout, spot)
     and flue.reaches_chimney(@layout, spot)
     and any inlet in plan.mouth { flue.reaches_chimney(@layout, inlet) }
+}
+
+fn House.soak(edit self, snugness: Resistance) {
+  // This is the step that thick_stone.stet reasons about.
+  claim @heats == heat.soaked(old @heats, @layout, snugness)
+
+  heat.conduct(edit @heats, @layout)
+  @used += heat.give_off(edit @heats, @layout, snugness)
 }
 
 fn House.let_fall(edit self) {
