@@ -71,6 +71,8 @@ pub fn conduct(edit heats: Heats, layout: Layout) {
   // Heat never runs uphill, so no square gets hotter than the hottest was.
   claim every limit: Size {
     if is_within(limit, old heats, layout) { is_within(limit, heats, layout) }
+  } by {
+    stays_within(limit, old heats, layout)
   }
 
   trade(edit heats, layout, :even_rows)
@@ -79,21 +81,15 @@ pub fn conduct(edit heats: Heats, layout: Layout) {
   trade(edit heats, layout, :odd_columns)
 }
 
-pub spec fn is_within(limit: Int, heats: Heats, layout: Layout) -> Bool {
-  every spot: Spot { exact_temperature(layout[spot], heats[spot]) <= limit }
+pub spec fn is_within(limit: Int, heats: [Int], layout: Layout) -> Bool {
+  heats.size == grid.size
+    and every spot: Spot { exact_temperature(layout[spot], heats[spot]) <= limit }
 }
 
 fn trade(edit heats: Heats, layout: Layout, round: Round) {
   claim heats.sum() == (old heats).sum()
   claim every spot: Spot { heats[spot] == traded(old heats, layout, round, spot) }
   claim heats == after_round(old heats, layout, round)
-  claim every limit: Size {
-    if is_within(limit, old heats, layout) { is_within(limit, heats, layout) }
-  } by {
-    prove every spot: Spot { exact_temperature(layout[spot], heats[spot]) <= limit } by {
-      never_overshoots(limit, old heats, layout, round, spot)
-    }
-  }
 
   for row in 0..grid.rows {
     invariant is_traded_before(row * grid.columns, heats, old heats, layout, round)
