@@ -1,4 +1,5 @@
 import random
+import ./evening { Evening }
 import ./samples
 import ./worksite
 
@@ -89,6 +90,38 @@ test "over the same fire, a thicker slab is hottest later, and is warmer at dawn
     hottest_at = history.find(history.max() else 0) else 0
     expect hottest_at > previous.0 and history[599] > previous.1
     previous = (hottest_at, history[599])
+  }
+}
+
+// The same floor as `samples.slab`, over so many logs and four heaps of needles.
+fn slab_over(logs: Int, layers: Int) -> Layout {
+  var layout: Layout =
+    samples.slab(layers).map(material => if material.is_open { :air } else { material })
+  for i in 0..logs + 4 {
+    layout[grid.at(1 + i % 9, 10 - i / 9)] = if i < logs { :log } else { :needles }
+  }
+
+  layout
+}
+
+test "on each night, over fires of all sizes, each layer warms later and is warmer at dawn" {
+  set_time_limit(2m)
+  chosen = each(Evening.all)
+  (logs, is_narrowed) = (each(3, chosen.logs / 2, chosen.logs), each(false, true))
+  var previous = (0, 0, 0)
+  for layers in 0..=5 {
+    var layout: Layout = slab_over(logs, layers)
+    if is_narrowed { samples.fill(edit layout, :clay, (52, 1), (52, 5)) }
+    var house = House(layout), history = List<Int>()
+    for _ in 0..600 {
+      house.pass_minute(chosen.snugness)
+      history.push(house.heats[13..49].sum() / 36)
+    }
+
+    felt_at = history.find_where(mean => mean >= 3 * heat.per_degree) else 0
+    hottest_at = history.find(history.max() else 0) else 0
+    expect felt_at > previous.0 and hottest_at > previous.1 and history[599] > previous.2
+    previous = (felt_at, hottest_at, history[599])
   }
 }
 
