@@ -17,18 +17,26 @@ pub type Draft {
   // Each square comes after all of those that blow into it.
   downstream: List<Spot>,
 }
+  // Air only moves between squares that share an edge, and that both have a way out.
+  claim @is_vented.size == grid.size and @currents.size == grid.size
+  claim every from: Spot {
+    every current in @currents[from] {
+      @is_vented[from] and @is_vented[current.to] and grid.share_edge(from, current.to)
+    }
+  }
 
 const mouth_pressure = 70.0
 
 pub fn Draft.new(is_vented: [Bool]) -> Draft {
+  require is_vented.size == grid.size
   claim result.is_vented == is_vented
 
-  ways = grid.spots.map(spot => {
+  ways = List.filled_by(grid.size, spot => {
     grid.neighbors(spot).filter(near => is_vented[spot] and is_vented[near])
   })
 
   pressure = if flue.draws(is_vented) { find_pressure(ways) } else { List.filled(grid.size, 0.0) }
-  currents = grid.spots.map(spot => {
+  currents = List.filled_by(grid.size, spot => {
     lower = ways[spot].filter(to => pressure[to] < pressure[spot])
     lower.map(to => Current { to, amount: pressure[spot] - pressure[to] })
   })
@@ -64,6 +72,7 @@ pub fn Draft.leaving(self, spot: Spot) -> F64 { @currents[spot].sum(current => c
 // Blows for a minute, at some part of its full strength. Returns the heat that goes up the chimney.
 pub fn Draft.carry(self, edit heats: Heats, strength: F64) -> Size {
   claim heats.sum() + result == (old heats).sum()
+  claim every spot: Spot { @is_vented[spot] or heats[spot] == (old heats)[spot] }
 
   for from in @downstream {
     // The heat is shared between the squareful of air that stays and all that passes through.
