@@ -69,6 +69,12 @@ fn draw_frost(pen: Pen, hottest: Floor) {
 }
 
 pub fn draw_labels(pen: Pen, hottest: Floor) {
+  // Each of the paper's landmarks is drawn, once.
+  claim draw_landmark.calls.size == review.landmarks(hottest).size
+  claim before draw_landmark(_, landmark, _) {
+    review.landmarks(hottest).get(draw_landmark.calls.size) == landmark
+  }
+
   // One name goes above its mark and the other below, so they can't overlap.
   for i, landmark in review.landmarks(hottest) {
     draw_landmark(pen, landmark, if i == 0 { middle - 52.0 } else { middle + 52.0 })
@@ -81,6 +87,9 @@ pub fn draw_labels(pen: Pen, hottest: Floor) {
 
 // The name is on a slip, with a post that joins it to its mark.
 fn draw_landmark(pen: Pen, landmark: Landmark, slip_y: F64) {
+  claim ink.write.calls.size == 1
+  claim before ink.write(_, words, _, _, _, _) { words == "{landmark.name}, {landmark.degrees}°" }
+
   x = floor_x(landmark.along)
   words = "{landmark.name}, {landmark.degrees}°"
   half = ink.width_of(pen, words, name_size) / 2.0 + 12.0

@@ -13,6 +13,9 @@ pub fn paper_tone(hottest: Int) -> F64 {
 
 // The paper is seen in perspective, with the edge of the slabs in front of it.
 pub fn draw_floor(pen: Pen, degrees: Floor, hottest: Floor) {
+  claim draw_degrees.calls.size == 1
+  claim before draw_degrees(_, shown) { shown == degrees }
+
   for along, peak in hottest {
     front = frame.floor_x(along) - square / 2.0
     strip =
@@ -28,6 +31,17 @@ pub fn draw_floor(pen: Pen, degrees: Floor, hottest: Floor) {
 
   line(pen, "M333 401H1079", 1.0, opacity: 0.3)
   line(pen, "M310 440L350 372H1062L1102 440v22H310v-22H1102", 2.5)
+  draw_degrees(pen, degrees)
+}
+
+fn draw_degrees(pen: Pen, degrees: Floor) {
+  // Every fifth square is marked with its own degrees.
+  claim ink.write.calls.size == 7
+  claim before ink.write(_, words, x, _, _, _) {
+    along = 2 + 5 * ink.write.calls.size
+    along < degrees.size and words == "{degrees[along]}°" and identical(x, frame.floor_x(along))
+  }
+
   for along in 2..degrees.size by 5 {
     figures = if degrees[along] > 24 { ink.black } else { 0.85 }
     ink.write(pen, "{degrees[along]}°", frame.floor_x(along), 457.0, 17.0, figures)

@@ -69,6 +69,10 @@ pub fn Scene.draw_building(self, site: Worksite, hand: Spot?) {
 }
 
 pub fn Scene.draw_night(edit self, tonight: Night) {
+  claim room.draw_floor.calls.size == 1
+  claim before room.draw_floor(_, degrees, _) { degrees == tonight.house.floor() }
+  claim before room.draw_clock(_, minute, _) { minute == tonight.diary.size }
+
   house = tonight.house
   @smoke.advance(house, @frame_seconds)
   @actors.follow(tonight.grandmother, @frame_seconds)
@@ -84,6 +88,12 @@ pub fn Scene.draw_night(edit self, tonight: Night) {
 }
 
 pub fn Scene.draw_morning(self, tonight: Night) {
+  // The cutaway has the degrees at dawn, and the paper has the hottest of the night.
+  claim room.draw_floor.calls.size == 1
+  claim before room.draw_floor(_, degrees, _) { degrees == tonight.house.floor() }
+  claim paper.draw_labels.calls.size == 1 and travels.draw_labels.calls.size == 1
+  claim before paper.draw_labels(_, hottest) { hottest == tonight.hottest }
+
   house = tonight.house
   @pen.draw_image(@backdrop.canvas, 0, 0, frame.width, frame.height)
   materials.draw(@pen, house.layout, house)

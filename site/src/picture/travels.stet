@@ -49,13 +49,26 @@ fn draw_awake(pen: Pen, path: Str) {
 
 fn draw_asleep(pen: Pen, path: Str) { line(pen, path, 5.0, tone: ink.white) }
 
-pub fn draw_labels(pen: Pen) {
+fn draw_hours(pen: Pen) {
+  // Each time is beside the minute that it names, on the same scale as her route.
+  claim ink.write.calls.size == 6
+  claim before ink.write(_, words, _, y, _, _) {
+    tick = ink.write.calls.size
+    ["8:00 pm", "10:00 pm", "12:00 am", "2:00 am", "4:00 am", "6:00 am"].get(tick) == words
+      and identical(y, y_at(120 * tick) + 6.0)
+  }
+
   for minute in 0..=night.length by 120 {
     y = y_at(minute)
     line(pen, "M{left + width} {y}h12", 1.5, tone: 0.8)
     ink.write(pen, phrases.time_of_night(minute), left + width + 62.0, y + 6.0, 20.0, 0.85)
   }
+}
 
+pub fn draw_labels(pen: Pen) {
+  claim draw_hours.calls.size == 1
+
+  draw_hours(pen)
   ink.write(pen, "Grandmother’s travels", 155.0, 52.0, 22.0, 0.9)
   draw_asleep(pen, "M70 80h50")
   ink.write(pen, "asleep", 172.0, 86.0, 20.0, 0.8)

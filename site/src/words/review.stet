@@ -31,6 +31,21 @@ table name_for(degrees: Int) -> Str {
 
 // The hottest place, and the coolest if that's any different.
 pub fn landmarks(hottest: [Size]) -> List<Landmark> {
+  claim every place in result {
+    hottest.get(place.along) == place.degrees and place.name == name_for(place.degrees)
+  }
+
+  claim result.size <= 2 and result.is_empty() == hottest.is_empty()
+  claim every degrees in hottest {
+    result.first() is some(first)
+      and degrees <= first.degrees
+      and if result.get(1) is some(second) {
+        degrees >= second.degrees and second.name != first.name
+      } else {
+        name_for(degrees) == first.name
+      }
+  }
+
   places = List.filled_by(hottest.size, along => {
     Landmark { name: name_for(hottest[along]), along, degrees: hottest[along] }
   })

@@ -223,3 +223,16 @@ test "the map names its hottest and coolest places" {
   ]
   expect landmarks([30, 40]).size == 1
 }
+
+test "a place's name changes where her feelings do, and once more at 90°" {
+  for (name, from, to) in [
+    ("The Frozen Wastes", 0, 14),
+    ("Cape Goosebump", 15, 27),
+    ("The Pleasant Plains", 28, 46),
+    ("Dumpling Bay", 47, 57),
+    ("The Toasted Hills", 58, 89),
+    ("Mount Cinder", 90, 999),
+  ] {
+    expect name_for(from) == name and name_for(to) == name
+  }
+}
