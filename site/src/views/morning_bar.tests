@@ -157,3 +157,51 @@ test "every landmark is joined to its name" {
     expect [-1, 1].any(step => is_joined_to_name(tab, landmark.along, step))
   }
 }
+
+// The claims on the lettering stop at `ink.write`. The tests below look at what it leaves on the
+// canvas, in ways that don't depend on the machine's fonts.
+
+// How far from x each pixel of pale lettering is, along one line of the picture.
+fn strokes(tab: BrowserTab, x: Int, y: Int, reach: Int) -> List<Int> {
+  List.filled_by(2 * reach, i => i - reach).filter(across => shade(tab, x + across, y) > 150)
+}
+
+fn breadth(found: [Int]) -> Int { (found.max() else 0) - (found.min() else 0) }
+
+test "each tick has a different hour beside it, and ten and twelve o'clock are the longest" {
+  set_time_limit(2m)
+  tab = open_full_size()
+  sleep_through(tab)
+  hours = Hours(tab)
+  times = List.filled_by(6, tick => strokes(tab, 1164, hours.y_at(120 * tick) + 2, 48))
+  expect Set.of(times).size == 6
+  for short in [0, 3, 4, 5] {
+    expect 40 < breadth(times[short]) < min(breadth(times[1]), breadth(times[2]))
+  }
+}
+
+test "the second morning's floor is lettered with its own degrees, in one figure or two" {
+  set_time_limit(2m)
+  tab = open_full_size()
+  sleep_through(tab)
+  zero = breadth_of_degrees(tab, 2)
+  expect zero > 6
+  tab.click("Next grandchild")
+  tab.click("Roll up your sleeves")
+  var layout: Layout = build(tab, :bare)
+  stroke(tab, "Clay", (13, 1), (28, 1))
+  samples.fill(edit layout, :clay, (13, 1), (28, 1))
+  var tonight = Night(:first_frost, layout)
+  while not tonight.is_over() { tonight.pass_minute() }
+  sleep_through(tab)
+
+  marked = [2, 7, 12, 17, 22, 27, 32]
+  has_two_figures = marked.map(along => tonight.house.floor()[along] >= 10)
+  expect has_two_figures.has(true) and has_two_figures.has(false)
+  expect marked.map(along => breadth_of_degrees(tab, along) > zero + 3) == has_two_figures
+  expect tab.name_of(css("#film")).contains(", {tonight.hottest.max() else 0}°;")
+}
+
+fn breadth_of_degrees(tab: BrowserTab, along: Int) -> Int {
+  breadth([448, 454].flat_map(y => strokes(tab, x_of(along), y, 18)))
+}
