@@ -39,6 +39,28 @@ test "the minute starts at the first touch, and ends in the middle of a stroke" 
   expect tab.count(role(:timer)) == 0
 }
 
+test "the minute waits while the tab is hidden" {
+  set_time_limit(2m)
+  tab = open_worksite()
+  stroke(tab, "Clay", (20, 10), (20, 10))
+  wait(5.25s)
+  expect tab.texts(role(:timer)) == ["55"]
+  tab.hide()
+  wait(5m)
+  tab.show()
+  wait(1s)
+  expect tab.texts(role(:timer)) == ["54"]
+}
+
+test "a reload begins a new contest" {
+  set_time_limit(2m)
+  tab = open_worksite()
+  helpers.sleep_through(tab)
+  tab.reload()
+  tab.click("Start the picture")
+  expect tab.texts(css("h2")) == ["Enter grandchild no. 1"]
+}
+
 test "a held hand keeps pouring, and a canceled touch stops it" {
   set_time_limit(2m)
   tab = open_worksite()
