@@ -31,6 +31,12 @@ pub type Contest {
   claim every method except [pass_minute] {
     @turns.size == old @turns.size and (old @stage is not :watching(_) or identical(self, old self))
   }
+  // A builder can't win time back, or leave without lighting the fire.
+  claim every method {
+    if old @stage is :building(before) {
+      @stage is :watching(_) or (@stage is :building(site) and site.ms_left <= before.ms_left)
+    }
+  }
   // A turn keeps its builder's name.
   claim every method { old @stage is :calling or @builder == old @builder }
 

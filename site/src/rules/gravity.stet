@@ -13,6 +13,8 @@ pub fn settle(edit layout: Layout, is_clay_held: Bool = false) -> List<Fall> {
     if (old layout)[spot].is_fixed { layout[spot] == (old layout)[spot] }
   }
 
+  claim every spot in 0..grid.size { layout[spot].is_fixed == (old layout)[spot].is_fixed }
+
   // The falls that it returns are all that happened.
   claim every spot: Spot { layout[spot] == (old layout)[origin(result, spot)] }
 

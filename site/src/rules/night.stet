@@ -86,6 +86,7 @@ pub fn Night.pass_minute(edit self) {
   }
 
   claim before House.pass_minute(_, snugness) { snugness == (old @evening).snugness }
+  claim every House.pass_minute(lit, _) returned _ { identical(lit, @house) }
   claim every Grandmother.roll(her, floor) returned _ {
     her == @grandmother and floor == @house.floor()
   }

@@ -28,6 +28,8 @@ pub type Worksite {
   claim every spot in 0..grid.size {
     if plan.shell[spot].is_fixed { @layout[spot] == plan.shell[spot] }
   }
+  // Nor does anyone add to it.
+  claim every spot in 0..grid.size { @layout[spot].is_fixed == plan.shell[spot].is_fixed }
   // Nobody is given more time, or more supplies, along the way.
   claim every method { @ms_left <= old @ms_left and @supplies == old @supplies }
 
