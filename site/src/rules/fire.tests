@@ -30,6 +30,11 @@ test "fire spreads from log to log, but doesn't jump a gap" {
   expect left_after(300, [:needles, :log, :log, :air, :log]) == [:air, :air, :air, :air, :log]
 }
 
+test "a log catches after half an hour beside another" {
+  expect left_after(157, [:needles, :log, :log]) == [:air, :air, :log]
+  expect left_after(158, [:needles, :log, :log]) == [:air, :air, :air]
+}
+
 test "the match lights neither logs nor needles outside the hearth" {
   expect left_after(300, [:log]) == [:log]
   expect left_after(300, [:needles], column: 30) == [:needles]

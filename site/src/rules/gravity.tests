@@ -32,6 +32,19 @@ test "clay that touches nothing falls once it's let go" {
   expect grid.line(grid.at(20, 10), grid.at(25, 10)).all(spot => layout[spot] == :clay)
 }
 
+test "a lump of clay rests on whatever is under any part of it" {
+  var layout: Layout = copy plan.shell
+  layout[grid.at(20, 10)] = each(Material.stone, Material.log, Material.needles)
+  put(edit layout, :clay, grid.at(20, 9), grid.at(25, 9))
+  expect settle(edit layout).is_empty()
+}
+
+test "a slanting shelf holds together by its corners" {
+  var layout: Layout = copy plan.shell
+  put(edit layout, :clay, grid.at(13, 3), grid.at(18, 8))
+  expect settle(edit layout).is_empty()
+}
+
 fn heap_height(material: Material) -> Int {
   var layout: Layout = copy plan.shell
   for _ in 0..16 {

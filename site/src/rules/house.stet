@@ -62,6 +62,11 @@ pub fn House.pass_minute(edit self, snugness: Resistance) {
   // With an open flue, a lit fire does burn. Nothing else uses up fuel.
   claim (@fuel_left() < old @fuel_left()) == any spot: Spot { (old self).can_burn(spot) }
 
+  // The minute's draft follows the flue as it then was, however that has changed.
+  claim every spot: Spot {
+    @draft.is_vented[spot] == flue.reaches_chimney(old @layout, spot)
+  }
+
   // The house itself neither burns nor falls.
   claim every spot: Spot {
     if (old @layout)[spot].is_fixed { @layout[spot] == (old @layout)[spot] }

@@ -23,6 +23,15 @@ test "a plug in the chimney chokes the fire" {
   expect house.is_choked() and house.flames() == 0 and house.heats == heat.cold
 }
 
+test "needles that are walled in show no flame, though the rest of the fire does" {
+  var layout: Layout = copy plan.shell
+  layout[grid.at(2, 10)] = :needles
+  layout[grid.at(7, 10)] = :needles
+  samples.fill(edit layout, :clay, (6, 9), (8, 10))
+  house = after(1, layout)
+  expect grid.spots.filter(spot => house.is_burning_at(spot)) == [grid.at(2, 10)]
+}
+
 // Walls hang from the floor and rise from the ground in turn, and each leaves a gap of one square.
 fn zigzag(walls: Int) -> Layout {
   var layout: Layout = samples.bare()

@@ -23,14 +23,27 @@ test "over thick stone, the same fire reaches her late, and lasts until dawn" {
   expect night.sleep() > 7 * 60 and night.mood() == :asleep and night.rice() == :cooked
 }
 
-test "a fire heaped right under the pot burns the rice" {
+fn heap_under_pot() -> Layout {
   var layout: Layout = copy plan.shell
   samples.fill(edit layout, :clay, (1, 5), (2, 5))
   samples.fill(edit layout, :clay, (1, 8), (2, 10))
   samples.fill(edit layout, :clay, (8, 8), (9, 10))
   samples.fill(edit layout, :log, (3, 6), (7, 10))
   samples.fill(edit layout, :needles, (3, 5), (7, 5))
-  expect whole_night(layout).rice() == :burnt
+  layout
+}
+
+test "a fire heaped right under the pot burns the rice" {
+  expect whole_night(heap_under_pot()).rice() == :burnt
+}
+
+test "the rice cooks by the pot's degrees over 25°: 1,500 in all to cook, and 9,000 to burn" {
+  var night = Night(:first_frost, heap_under_pot()), total = 0
+  while not night.is_over() {
+    night.pass_minute()
+    total += max(0, night.house.degrees_at(plan.pot_center) - 25)
+    expect (night.rice() == :raw) == (total < 1500) and (night.rice() == :burnt) == (total >= 9000)
+  }
 }
 
 test "a fire that misses the pot leaves her hungry for half of each cozy hour" {
