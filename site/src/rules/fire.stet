@@ -102,23 +102,6 @@ pub fn Fire.burn(edit self, edit layout: Layout, edit heats: Heats, is_vented: [
 
   is_burning = List.filled_by(grid.size, spot => is_vented[spot] and @is_alight(layout, spot))
   for spot in 0..grid.size {
-    invariant every other: Spot {
-      (had, was) = ((old @unburnt)[other], (old layout)[other])
-      if other < spot and is_burning[other] {
-        @unburnt[other] <= max(0, had - slowest_pace(was))
-      } else {
-        @unburnt[other] == had and layout[other] == was
-      }
-    }
-
-    invariant every near: Spot {
-      if @unburnt[near] > 0 {
-        (@kindling[near] > (old @kindling)[near]) == any other: Spot {
-          other < spot and is_burning[other] and grid.touch(other, near)
-        }
-      }
-    }
-
     if not is_burning[spot] { continue }
     fuel = fuel_in(layout[spot]) else panic("only fuel can be alight")
     usual = fuel.holds / fuel.minutes

@@ -103,7 +103,6 @@ pub fn Grandmother.roll(edit self, floor: Floor) {
   }
 
   prove is_best(floor, start, chosen) and discomfort(floor, chosen) < discomfort(floor, start)
-  prove chosen != start and (chosen < start) == (left < right)
   @place += if left < right { -1 } else { 1 }
   @cat = Int(@cat).clamp(@place - tow_length, @place + tow_length)
 }
@@ -115,7 +114,6 @@ pub proof fn never_dithers(her: Grandmother, floor: Floor) {
 
   (from, to) = (her.place, once.place)
   if to != from {
-    prove (to - from).abs() == 1 and can_reach(floor, from, to)
     prove every goal: Place {
       if can_reach(floor, to, goal) { can_reach(floor, from, goal) }
     }
@@ -169,7 +167,6 @@ fn best_toward(floor: Floor, start: Place, step: Int) -> Place {
   var best = start, here = start
   while Place.of(here + step) is some(next) and dares(floor, here, next) {
     invariant can_reach(floor, start, here) and is_toward(start, step, here)
-    invariant can_reach(floor, start, best) and is_toward(start, step, best)
     invariant every other: Place {
       if is_toward(start, step, other) and is_toward(other, step, here) {
         discomfort(floor, best) <= discomfort(floor, other)

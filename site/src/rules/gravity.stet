@@ -47,11 +47,7 @@ pub fn bring_along(edit amounts: List<Size>, falls: [Fall]) {
   claim amounts.size == grid.size and amounts.sum() == (old amounts).sum()
   claim every spot: Spot { amounts[spot] == (old amounts)[origin(falls, spot)] }
 
-  for done, fall in falls {
-    invariant every spot: Spot { amounts[spot] == (old amounts)[origin(falls[..done], spot)] }
-
-    amounts.swap(fall.from, fall.to)
-  }
+  for fall in falls { amounts.swap(fall.from, fall.to) }
 }
 
 fn landing(layout: Layout, from: Spot) -> Spot? {

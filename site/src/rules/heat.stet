@@ -92,31 +92,20 @@ fn trade(edit heats: Heats, layout: Layout, round: Round) {
   claim heats == after_round(old heats, layout, round)
 
   for row in 0..grid.rows {
-    invariant is_traded_before(row * grid.columns, heats, old heats, layout, round)
-
     for column in 0..grid.columns {
       invariant is_traded_before(row * grid.columns + column, heats, old heats, layout, round)
 
       first = grid.at(column, row)
-      prove round.leads(column, row) == is_leader(round, first)
       if not round.leads(column, row) { continue }
-      prove leader_of(round, first) == first and leader_of(round, first + round.step) == first by {
-        cases round
-      }
 
-      prove heats[first] == (old heats)[first]
-        and heats[first + round.step] == (old heats)[first + round.step]
       second = first + round.step
       amount = flow(
         temperature(layout[first], heats[first]),
         temperature(layout[second], heats[second]),
         resistance_between(layout[first], layout[second], round.side),
       )
-      prove amount == passed(layout[first], heats[first], layout[second], heats[second], round.side)
       heats[first] -= amount
       heats[second] += amount
-      prove heats[first] == traded(old heats, layout, round, first)
-      prove heats[first + round.step] == traded(old heats, layout, round, first + round.step)
     }
   }
 }

@@ -102,7 +102,7 @@ fn House.burn(edit self, is_vented: [Bool]) {
   }
 }
 
-// It's alight, its smoke can get out, and so can the air that comes in at the mouth.
+// The fuel is alight, its smoke can get out, and so can the air that comes in at the mouth.
 spec fn House.can_burn(self, spot: Spot) -> Bool {
   @fire.is_alight(@layout, spot)
     and flue.reaches_chimney(@layout, spot)

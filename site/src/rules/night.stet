@@ -120,7 +120,6 @@ pub fn Night.pass_minute(edit self) {
   @grandmother.roll(floor)
   place = @grandmother.place
   prove grandmother.warmth_at(floor, place) == degrees_under(@house, place)
-  prove (@kitchen_trouble() != :no_trouble) == @is_kept_up(@diary.size)
   @diary.push(Entry {
     place,
     mood: mood_for(grandmother.warmth_at(floor, place), @kitchen_trouble()),

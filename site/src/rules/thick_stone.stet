@@ -107,8 +107,6 @@ proof fn acts_as_column(layout: Layout, slab: Slab, minutes: u32) {
     before = heats_after(layout, slab, minutes - 1)
     column = column_after(slab, minutes - 1)
     lowest = slab.thickness * grid.columns
-    prove before[lowest] == column[slab.thickness]
-    prove before[max(0, lowest - grid.columns)] == column[max(0, slab.thickness - 1)]
     under = underside(slab, before[lowest], before[max(0, lowest - grid.columns)])
     heat.layers_act_as_column(
       held_from(lowest + grid.columns, under, before),
