@@ -42,9 +42,11 @@ holding Space builds. The note in the corner calls a pianist.
 - Those who tie share the win. If nobody gave her any sleep, she prefers the cat.
 - The night runs from 8 pm to 6 am, and has no luck in it. She sleeps where the floor is from 28° to
   46°, even while she rolls. From 58° she gets up and hops on her wooden pillow.
+- She likes 37° best, and only stirs for a place that's at least 2° nearer to that. So at 58° she
+  goes on hopping if all that she can get to is 57°, or 17° and under.
 - The match lights only needles that are in the hearth. Fire spreads to fuel that touches it.
-- A narrow flue slows the fire, and sealing the hearth's mouth chokes it. Smoke passes between logs,
-  but not between the corners of stones.
+- A narrow flue slows the fire, though never below a tenth of its usual pace, and sealing the
+  hearth's mouth chokes it. Smoke passes between logs, but not between the corners of stones.
 - Clay holds if any part of its lump touches the house or rests on something. Everything else falls,
   during the night too. A shelf that stops one square short of a wall is joined to it.
 - Nothing is saved, so a reload begins a new contest.
@@ -52,40 +54,67 @@ holding Space builds. The note in the corner calls a pianist.
 
 ## What's proved
 
-The claims are in [site/src/rules](site/src/rules) and [hints.stet](site/src/words/hints.stet), and
-are about calls that return.
+The claims stand beside the code in [rules/](site/src/rules), [words/](site/src/words) and
+[picture/](site/src/picture), and are about calls that return. Indexes and sums that the compiler
+can't prove safe, such as that a square's heat isn't negative, are checked as the page runs.
 
 - **Heat comes only from fuel that burns.** The house starts cold, and in no minute does it gain
   more heat than its fuel gives up. Every unit that was laid is unburnt, in the house, or counted
-  as having left it.
-- **A blocked flue chokes the fire.** Nothing burns unless open squares lead from the hearth's mouth
-  to the chimney's top. The search for such paths finds all of them and no others. That a fire with
-  an open flue does burn is only tested.
-- **Thick stone is slower both ways, in a single column.** Over the same steady heat a thicker slab
-  is never ahead of a thinner one, and from the same warmth it's never the cooler. The proof is about
-  a model of one column that uses the game's formula for passing heat. That the whole house behaves
-  like this, and that the thicker slab is strictly later, is only tested.
-- **Grandmother comes to no harm.** She only rolls toward a more comfortable place, and never from a
-  bearable place onto a scorching one. She doesn't lie still beside a cozy place that's clearly
-  better. She's recorded as up and hopping whenever her place is at 58° or more, and as asleep only
-  from 28° to 46°. The cat is never more than four squares away. Working out the degrees under her
-  is only tested.
-- **The contest is fair.** Everyone is given the same supplies and the same weather, can't build with
-  more than that or alter the house itself, and is judged on a whole night. A tool does nothing once
-  the time is up or the fire is lit. The winners are exactly those with the most sleep. Adding up
-  the sleep, and timing the minute, are only tested.
-- **Falling makes nothing and loses nothing.**
+  as having left it. Heat that soaks through the house makes no square hotter than the hottest was.
+- **A lit fire burns if its flue is open, and chokes if it isn't.** In each minute, a square of fuel
+  burns exactly when it's alight, and open squares lead to the chimney's top both from it and from
+  the hearth's mouth. It then burns at a tenth of its usual pace or more, which is a limit that the
+  code sets. The match lights just the needles in the hearth, and a flame kindles just the fuel that
+  it touches. How soon that catches, and how much the flue slows it, are only tested.
+- **Smoke needs an open path.** The search for such paths finds all of them and no others, afresh
+  each minute, and the draft changes the heat of no other square. That it does carry heat toward
+  the chimney is only tested.
+- **Thick stone is slower both ways, over a steady heat.** These proofs use the very step by which
+  heat soaks through the house each minute and warms the room.
+  - Of two even slabs as wide as the whole grid, the thicker's floor is never ahead when both are
+    heated from cold. If they begin equally warm, and nothing passes through their undersides, it's
+    never the cooler.
+  - In a cold house of any shape, whose stone is kept hot below some depth, a greater depth never
+    warms any square sooner.
+  - With a real fire and its smoke, a clay shelf, and walls that draw heat off as the floor cools,
+    it's only tested. So is "strictly later". The test has up to five layers, on each night, over
+    three sizes of fire and with two flues.
+- **Falling makes nothing and loses nothing.** Whatever falls takes its heat, its fuel and its flame
+  with it. Every log and heap of needles has some fuel left, and nothing else has any. The house
+  itself neither burns nor falls.
+- **Grandmother rolls toward warmth, and away from scorching.** Each minute she rolls one square
+  toward the best place that she can get to, unless that's less than 2° better. So she doesn't stay
+  on a scorching place if she can get to one from 18° to 56°, however far off. She never rolls from
+  a bearable place onto a scorching one, and never turns back on a floor that isn't changing. She's
+  recorded as up and hopping exactly when the five squares under her average 58° or more. The cat
+  is never more than four squares away.
+- **Her sleep is counted fairly.** It starts at nothing, and gains a minute exactly when those squares
+  average from 28° to 46°, and neither hunger nor the smell of burnt rice is keeping her up. When
+  the rice is cooked, and when it burns, are only tested.
+- **The contest is fair.** Everyone is given an empty house, a whole minute, the same supplies and
+  the same weather. A tool works while there's time, room and something on its pile, and not once
+  the fire is lit. Nobody can build with more, win time back, or alter the house itself. Each is
+  judged on the whole of the night that they lit, and a finished turn never changes. The winners
+  are exactly those with the most sleep. That the page passes on the builder's strokes and the real
+  time, and shows the right standings, is only tested.
+- **The canvas's lettering has the right words.** By night and in the morning, each figure on the
+  floor gives the degrees of the square that it's on. The paper names the place that got hottest all
+  night, and the one that stayed coolest unless its name is the same, each with the most degrees
+  that it reached. The hours run from 8 pm to 6 am, in order. These proofs stop at the call of
+  `ink.write`. Which name goes with which degrees, that it's joined to its mark, and that the hours
+  line up with her route, are only tested.
 - **The morning's hint never needs logs, stone or clay that the builder used up, or a gap that they
   didn't leave.** Each hint has a list of what it needs. That the list matches its words, and that the
   advice is true of the house, are only tested.
 
 ## What's only tested
 
-The rest is tested: how things pile and stick, where the draft carries heat, how fast fuel catches and
-burns, the rice, her remarks, and the page. The page's tests play whole turns in Chromium, and read
-back its figures, its standings and pixels of the picture. For four houses, they compare what's drawn
-beside the hours with her diary, and follow each mark to its name. What the lettering on the canvas
-says was only checked by eye. The piano is run by a test, but nobody has listened to it.
+The rest is tested: how things pile and stick, how fast heat soaks through clay, her remarks, and the
+page. The page's tests play whole turns in Chromium, and read back its figures, its standings and
+pixels of the picture. For four houses, they compare what's drawn beside the hours with her diary, and
+follow each mark to its name. They see that the hours and the degrees are drawn, and about how wide
+they are, but can't read them. The wall clock's hands and the canvas's fixed captions were only
+checked by eye. The piano is run by a test, but nobody has listened to it.
 
 ## The code
 
