@@ -1,6 +1,6 @@
 // How heat soaks from square to square. It's counted in whole units above the cold of the night,
 // so that every unit can be accounted for.
-import ./grid { Column, Row, Side, Spot }
+import ./grid { Side, Spot }
 import ./plan { Layout, Material }
 
 part proofs/heat
@@ -57,12 +57,6 @@ table Round    | side: Side | step: Int    | parity: Int {
   odd_columns  | :right     | 1            | 1
 }
 
-// Whether this square trades with the one that's a step further on.
-fn Round.leads(self, column: Column, row: Row) -> Bool {
-  if @side == :below { return row % 2 == @parity and row < grid.rows - 1 }
-  column % 2 == @parity and column < grid.columns - 1
-}
-
 // Lets heat soak through the house for a minute.
 pub fn conduct(edit heats: Heats, layout: Layout) {
   claim heats.sum() == (old heats).sum()
@@ -91,21 +85,32 @@ fn trade(edit heats: Heats, layout: Layout, round: Round) {
   claim every spot: Spot { heats[spot] == traded(old heats, layout, round, spot) }
   claim heats == after_round(old heats, layout, round)
 
+  (side, step, parity) = (round.side, round.step, round.parity)
+  (start, end, stride) = if side == :below {
+    (0, grid.columns, 1)
+  } else {
+    (parity, grid.columns - 1, 2)
+  }
+
   for row in 0..grid.rows {
-    for column in 0..grid.columns {
+    invariant is_traded_before(row * grid.columns, heats, old heats, layout, round)
+
+    if side == :below and (row % 2 != parity or row == grid.rows - 1) { continue }
+    var column = start
+    while column < end {
+      invariant 0 <= column <= grid.columns and (side == :below or column % 2 == parity)
       invariant is_traded_before(row * grid.columns + column, heats, old heats, layout, round)
 
-      first = grid.at(column, row)
-      if not round.leads(column, row) { continue }
-
-      second = first + round.step
+      first = row * grid.columns + column
+      second = first + step
       amount = flow(
         temperature(layout[first], heats[first]),
         temperature(layout[second], heats[second]),
-        resistance_between(layout[first], layout[second], round.side),
+        resistance_between(layout[first], layout[second], side),
       )
       heats[first] -= amount
       heats[second] += amount
+      column += stride
     }
   }
 }
@@ -119,10 +124,13 @@ spec fn passed(from: Material, from_heat: Int, to: Material, to_heat: Int, side:
     / resistance_between(from, to, side)
 }
 
+// Whether this square trades with the one that's a step further on.
 spec fn is_leader(round: Round, spot: Spot) -> Bool {
   claim if result { spot + round.step < grid.size }
 
-  round.leads(grid.column_of(spot), grid.row_of(spot))
+  (column, row) = (grid.column_of(spot), grid.row_of(spot))
+  if round.side == :below { return row % 2 == round.parity and row < grid.rows - 1 }
+  column % 2 == round.parity and column < grid.columns - 1
 }
 
 // The first square of the pair that this one is in.
