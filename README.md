@@ -81,7 +81,7 @@ can't prove safe, such as that a square's heat isn't negative, are checked as th
     three sizes of fire and with two flues.
 - **Falling makes nothing and loses nothing.** Whatever falls takes its heat, its fuel and its flame
   with it. Every log and heap of needles has some fuel left, and nothing else has any. The house
-  itself neither burns nor falls.
+  itself neither burns nor falls. That loose things do fall, and where to, is only tested.
 - **Grandmother rolls toward warmth, and away from scorching.** Each minute she rolls one square
   toward the best place that she can get to, unless that's less than 2° better. So she doesn't stay
   on a scorching place if she can get to one from 18° to 56°, however far off. She never rolls from

@@ -59,10 +59,19 @@ pub fn Contest.start_turn(edit self, name: Str) {
 }
 
 pub fn Contest.use_tool(edit self, tool: Tool, spot: Spot) {
-  // Once the fire is lit, hands are off.
+  // Once the fire is lit, hands are off. Until then, each touch reaches the worksite.
   claim if old @stage is not :building(_) { identical(self, old self) }
+  claim if old @stage is :building(before) {
+    @stage is :building(site) and site == worked(before, tool, spot)
+  }
 
   if edit @stage is :building(site) { site.use_tool(tool, spot) }
+}
+
+spec fn worked(site: Worksite, tool: Tool, spot: Spot) -> Worksite {
+  var later = site
+  later.use_tool(tool, spot)
+  later
 }
 
 pub fn Contest.settle(edit self, is_clay_held: Bool) {
