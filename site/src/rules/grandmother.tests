@@ -50,3 +50,13 @@ test "she rolls off 58° toward 56°, but would rather hop than move for one deg
   expect settles(along => if along < 5 { 57 } else { 58 }).0 == 20
   expect settles(along => if along == 20 { 290 } else { 0 }).0 == 20
 }
+
+test "she doesn't lie awake one degree short of a place where she'd sleep" {
+  expect settles(along => if along < 5 { 28 } else { 27 }).0 == 2
+  expect settles(along => if along < 5 { 46 } else { 47 }).0 == 6
+}
+
+test "she gets off a scorching place, even for one degree, or to freeze" {
+  expect settles(along => if along < 5 { 57 } else { 58 }).0 == 6
+  expect settles(along => if along == 20 { 290 } else { 0 }).0 == 23
+}
