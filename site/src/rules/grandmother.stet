@@ -78,12 +78,17 @@ pub fn Grandmother.roll(edit self, floor: Floor) {
     if @place < start and is_best(floor, start, goal) { goal < start }
   }
 
-  // She doesn't stay on a scorching place if she can get to one from 18° to 56°.
+  // She doesn't lie awake if she can get to anywhere that she'd sleep.
   claim every goal: Place {
-    if warmth_at(floor, start) >= 58
-        and 18 <= warmth_at(floor, goal) <= 56
-        and can_reach(floor, start, goal) {
-      @place != start
+    if @place == start and 28 <= warmth_at(floor, goal) <= 46 and can_reach(floor, start, goal) {
+      28 <= warmth_at(floor, start) <= 46
+    }
+  }
+
+  // She doesn't stay on a scorching place if she can get to any that isn't.
+  claim every goal: Place {
+    if @place == start and warmth_at(floor, goal) < 58 and can_reach(floor, start, goal) {
+      warmth_at(floor, start) < 58
     }
   }
 
