@@ -42,8 +42,8 @@ holding Space builds. The note in the corner calls a pianist.
 - Those who tie share the win. If nobody gave her any sleep, she prefers the cat.
 - The night runs from 8 pm to 6 am, and has no luck in it. She sleeps where the floor is from 28° to
   46°, even while she rolls. From 58° she gets up and hops on her wooden pillow.
-- She likes 37° best, and only stirs for a place that's at least 2° nearer to that. So at 58° she
-  goes on hopping if all that she can get to is 57°, or 17° and under.
+- She likes 37° best. She'll always roll to get to sleep or to stop hopping, but otherwise only for
+  a place that's at least 2° nearer to that. She won't cross a scorching stretch to get there.
 - The match lights only needles that are in the hearth. Fire spreads to fuel that touches it.
 - A narrow flue slows the fire, though never below a tenth of its usual pace, and sealing the
   hearth's mouth chokes it. Smoke passes between logs, but not between the corners of stones.
@@ -83,11 +83,12 @@ can't prove safe, such as that a square's heat isn't negative, are checked as th
   with it. Every log and heap of needles has some fuel left, and nothing else has any. The house
   itself neither burns nor falls. That loose things do fall, and where to, is only tested.
 - **Grandmother rolls toward warmth, and away from scorching.** Each minute she rolls one square
-  toward the best place that she can get to, unless that's less than 2° better. So she doesn't stay
-  on a scorching place if she can get to one from 18° to 56°, however far off. She never rolls from
-  a bearable place onto a scorching one, and never turns back on a floor that isn't changing. She's
-  recorded as up and hopping exactly when the five squares under her average 58° or more. The cat
-  is never more than four squares away.
+  toward the best place that she can get to, unless that's only a degree better and changes nothing.
+  She never lies still on a place that's too cold or hot for sleep if she can get to a cozy one, or
+  on a scorching one if she can get to any other, however far off. She never rolls from a bearable
+  place onto a scorching one, and never turns back on a floor that isn't changing. She's recorded as
+  up and hopping exactly when the five squares under her average 58° or more. The cat is never more
+  than four squares away.
 - **Her sleep is counted fairly.** It starts at nothing, and gains a minute exactly when those squares
   average from 28° to 46°, and neither hunger nor the smell of burnt rice is keeping her up. When
   the rice is cooked, and when it burns, are only tested.

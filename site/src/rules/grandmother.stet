@@ -29,11 +29,20 @@ pub fn warmth_at(floor: Floor, place: Place) -> Int {
   (floor[place - 2] + floor[place - 1] + floor[place] + floor[place + 1] + floor[place + 2]) / 5
 }
 
+// Lying awake counts for this many degrees more, and hopping for more than any cold. So it's always
+// worth her while to get away from either.
+table grievance(feel: Feel) -> Int {
+  :cozy      => 0
+  :scorching => 50
+  else       => 10
+}
+
 fn discomfort(floor: Floor, place: Place) -> Int {
   // So any cozy place is better than any that isn't.
   claim (result <= 9) == (28 <= warmth_at(floor, place) <= 46)
 
-  (warmth_at(floor, place) - ideal_degrees).abs()
+  degrees = warmth_at(floor, place)
+  (degrees - ideal_degrees).abs() + grievance(feel_of(degrees))
 }
 
 pub fn feel_at(floor: Floor, place: Place) -> Feel { feel_of(warmth_at(floor, place)) }

@@ -45,10 +45,9 @@ test "she crosses a scorching floor to its one cozy patch, wherever it is" (
   expect (warmth_at(floor, settles(along => floor[along]).0) - 37).abs() <= (there - 37).abs() + 1
 }
 
-test "she rolls off 58° toward 56°, but would rather hop than move for one degree, or to freeze" {
-  expect settles(along => if along < 5 { 56 } else { 58 }).0 == 6
-  expect settles(along => if along < 5 { 57 } else { 58 }).0 == 20
-  expect settles(along => if along == 20 { 290 } else { 0 }).0 == 20
+test "she stirs for two degrees, but not for one that would leave her feeling the same" {
+  expect settles(along => if along < 5 { 32 } else { 30 }).0 == 4
+  expect settles(along => if along < 5 { 31 } else { 30 }).0 == 20
 }
 
 test "she doesn't lie awake one degree short of a place where she'd sleep" {
@@ -57,6 +56,7 @@ test "she doesn't lie awake one degree short of a place where she'd sleep" {
 }
 
 test "she gets off a scorching place, even for one degree, or to freeze" {
+  expect settles(along => if along < 5 { 56 } else { 58 }).0 == 6
   expect settles(along => if along < 5 { 57 } else { 58 }).0 == 6
   expect settles(along => if along == 20 { 290 } else { 0 }).0 == 23
 }

@@ -65,7 +65,7 @@ test "Mount Cinder had cooled by 1 am, so neither it nor its scorch is drawn at 
   tab = open_full_size()
   lay_fire(tab)
   sleep_through(tab)
-  expect figures(tab)[0] == "3 h 29 min"
+  expect figures(tab)[0] == "3 h 33 min"
   expect tab.name_of(css("#film")).contains("Mount Cinder, 140°") and is_joined_to_name(tab, 1, -1)
   hours = Hours(tab)
   for along in 0..4 {

@@ -46,7 +46,7 @@ test "a lean winter's builder who followed the chalk isn't asked for more wood, 
 test "a packed floor that used the whole woodpile isn't asked for either" {
   tonight = whole_night(samples.slab(3))
   words = lesson(tonight)
-  expect tonight.sleep() == 7 * 60 + 24 and words.starts_with("The floor was cold at dawn. ")
+  expect tonight.sleep() == 7 * 60 + 36 and words.starts_with("The floor was cold at dawn. ")
   expect not asks_for_wood(words) and not asks_for_packing(words)
 }
 
@@ -57,7 +57,7 @@ test "a packed floor with logs to spare is asked only for wood" {
   samples.fill(edit layout, :log, (1, 9), (9, 10))
   samples.fill(edit layout, :needles, (2, 8), (5, 8))
   tonight = whole_night(layout)
-  expect tonight.sleep() == 4 * 60 + 2
+  expect tonight.sleep() == 4 * 60 + 8
   expect asks_for_wood(lesson(tonight)) and not asks_for_packing(lesson(tonight))
 }
 
@@ -66,7 +66,7 @@ test "a gap under the floor, with no logs to spare, is only asked to be packed" 
   samples.fill(edit layout, :stone, (13, 2), (48, 3))
   samples.fill(edit layout, :clay, (13, 4), (48, 4))
   tonight = whole_night(layout)
-  expect tonight.sleep() == 5 * 60 + 29
+  expect tonight.sleep() == 5 * 60 + 37
   expect asks_for_packing(lesson(tonight)) and not asks_for_wood(lesson(tonight))
 }
 
