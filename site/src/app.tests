@@ -94,6 +94,19 @@ test "a double click on the match doesn't skip the night" {
   expect helpers.figures(tab)[0] == "8:10 pm"
 }
 
+test "a double click on the sleeves doesn't start the minute, or daub any clay" {
+  set_time_limit(2m)
+  tab = helpers.open_page()
+  tab.click("Start the picture")
+  tab.double_click("Roll up your sleeves")
+  wait(2s)
+  expect tab.texts(role(:timer)) == ["60"] and piles(tab).starts_with("100 left")
+
+  // A later press on the same place is meant.
+  tab.pointer_down()
+  expect piles(tab).starts_with("99 left")
+}
+
 test "every screen fits a phone" {
   set_time_limit(2m)
   tab = helpers.open_page()
