@@ -1,4 +1,4 @@
-import test_tabs { css, role, wait }
+import test_tabs { BrowserTab, css, role, wait }
 import ./helpers { brightness, on_screen, open_worksite, piles, point_at, stroke }
 
 with test_tabs
@@ -105,6 +105,43 @@ test "a double click on the sleeves doesn't start the minute, or daub any clay" 
   // A later press on the same place is meant.
   tab.pointer_down()
   expect piles(tab).starts_with("99 left")
+}
+
+// What the page shows after each button that changes the scene.
+fn scenes(width: Int, height: Int, press: fn(BrowserTab, Str)) -> List<Text> {
+  tab = helpers.open_page()
+  tab.resize(width, height)
+  var shown = List<Text>()
+  for button in [
+    "Start the picture",
+    "Roll up your sleeves",
+    "Light the fire",
+    "Yes, Grandmother",
+    "Skip to dawn",
+    "Hear the verdict",
+    "Another challenger",
+    "Roll up your sleeves",
+    "Light the fire",
+    "Skip to dawn",
+    "Next grandchild",
+    "Nobody else? Hear the verdict",
+    "A new night",
+  ] {
+    press(tab, button)
+    wait(1s)
+    shown.push(tab.screen())
+  }
+
+  tab.close()
+  shown
+}
+
+test "wherever a button changes the scene, a double click does just what one click does" {
+  set_time_limit(4m)
+  (width, height) = each((1280, 800), (844, 390), (390, 800))
+  twice = scenes(width, height, (tab, button) => tab.double_click(button))
+  once = scenes(width, height, (tab, button) => tab.click(button))
+  for i, scene in once { expect twice[i] == scene }
 }
 
 test "every screen fits a phone" {
