@@ -128,6 +128,9 @@ fn scenes(width: Int, height: Int, press: fn(BrowserTab, Str)) -> List<Text> {
     "A new night",
   ] {
     press(tab, button)
+
+    // Otherwise a tip would show for whatever has come under the pointer, unless a press hid it.
+    tab.hover("Piano")
     wait(1s)
     shown.push(tab.screen())
   }

@@ -1,4 +1,5 @@
 // The card that calls the next grandchild to the hearth.
+import ../state/double_click
 import ../state/game
 import ../state/hand
 import ../state/playback
@@ -36,7 +37,7 @@ pub view Calling() {
       <label>
         "Your name" <input value={edit @name} placeholder={@usual_name} maxlength="16" autofocus/>
       </label>
-      <button class="primary">"Roll up your sleeves"</button>
+      <button class="primary" on.click={double_click.note(event)}>"Roll up your sleeves"</button>
     </form>
     if @number > 1 {
       <button class="ghost" on.click={game.judge()}>"Nobody else? Hear the verdict"</button>

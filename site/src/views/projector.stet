@@ -3,6 +3,7 @@ import browser
 import ../picture/frame
 import ../picture/scene { Scene }
 import ../rules/grid { Side }
+import ../state/double_click
 import ../state/game
 import ../state/hand
 import ../state/playback
@@ -88,7 +89,7 @@ pub view Projector() {
   var pointer: Int? = none
 
   fn grab(event: PointerEvent) {
-    if event.button != 0 or @pointer is not none { return }
+    if event.button != 0 or @pointer is not none or double_click.is_second_half(event) { return }
     @pointer = event.id
     aim(event)
     hand.press()
