@@ -27,3 +27,10 @@ test "a shelf that stops just short of the walls reaches them" {
   stroke(tab, "Clay", (14, 5), (47, 5))
   expect helpers.piles(tab).starts_with("64 left")
 }
+
+test "a baffle behind the throat leaves the way over it open" {
+  set_time_limit(2m)
+  tab = open_worksite()
+  stroke(tab, "Clay", (14, 10), (14, 6))
+  expect helpers.piles(tab).starts_with("95 left") and tab.has_text(css(".advice"), "Drag clay")
+}
