@@ -1,6 +1,6 @@
 // The builder's hand, which a pointer or the keyboard moves.
 import ../rules/grid { Side, Spot }
-import ../rules/plan
+import ../rules/shelf
 import ../rules/worksite { Tool }
 import ./game
 
@@ -80,14 +80,8 @@ fn work_at(target: Spot) {
   if @tool == :clay { close_gap(target) }
 }
 
-// A shelf that stops one square short of a wall was meant to reach it. Stone would otherwise pour
-// through the gap, and block the flue.
 fn close_gap(daub: Spot) {
-  if plan.shell[grid.at(grid.column_of(daub), 0)] != :floor { return }
-  for side in [Side.left, Side.right] {
-    gap = grid.beside(daub, side) else continue
-    if grid.beside(gap, side) is some(beyond) and plan.shell[beyond] == :wall {
-      game.use_tool(:clay, gap)
-    }
+  if game.current.stage is :building(site) and shelf.joint(site.layout, daub) is some(gap) {
+    game.use_tool(:clay, gap)
   }
 }
