@@ -1,7 +1,7 @@
 // A shelf that stops one square short of a wall was meant to reach it. Stone would otherwise pour
 // through the gap, and block the flue.
 import ./flue
-import ./grid { Side, Spot }
+import ./grid { Spot }
 import ./plan { Layout }
 
 // The gap to fill with clay, now that this daub has been made.
@@ -9,13 +9,32 @@ pub fn joint(layout: Layout, daub: Spot) -> Spot? {
   // Clay that the builder didn't ask for never takes the smoke's last way out.
   claim if result is some(gap) and draws(layout) { draws(with_clay(layout, gap)) }
 
-  if plan.shell[grid.at(grid.column_of(daub), 0)] != :floor { return none }
-  for side in [Side.left, Side.right] {
-    gap = grid.beside(daub, side) else continue
-    if grid.beside(gap, side) is some(beyond) and plan.shell[beyond] == :wall { return gap }
+  is_by_kitchen = grid.column_of(daub) < plan.floor_start + plan.floor_width / 2
+  inward = if is_by_kitchen { 1 } else { -1 }
+  column = if is_by_kitchen { plan.floor_start } else { plan.floor_start + plan.floor_width - 1 }
+  for row in 0..grid.rows {
+    gap = grid.at(column, row)
+    if layout[gap] != :air or layout[gap - inward] != :wall { continue }
+    if not is_shelf_end(layout, gap + inward, inward, daub) { continue }
+    if draws(with_clay(layout, gap)) or not draws(layout) { return gap }
   }
 
   none
+}
+
+// Clay is only a shelf if it runs across three columns, since an upright baffle may wobble over
+// two. The daub has to be in those, so that a gap which was dug on purpose stays open.
+fn is_shelf_end(layout: Layout, end: Spot, inward: Int, daub: Spot) -> Bool {
+  layout[end] == :clay and clay_after(layout, end, inward).any(second => {
+    clay_after(layout, second, inward).any(third => [end, second, third].has(daub))
+  })
+}
+
+// The clay in the next column that touches this square.
+fn clay_after(layout: Layout, spot: Spot, inward: Int) -> List<Spot> {
+  grid.around(spot).filter(near => {
+    grid.column_of(near) == grid.column_of(spot) + inward and layout[near] == :clay
+  })
 }
 
 fn draws(layout: Layout) -> Bool { flue.draws(flue.find_vented(layout)) }
