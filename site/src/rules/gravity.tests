@@ -59,3 +59,13 @@ test "stone heaps more steeply than needles" {
   expect heap_height(:needles) == 4
   expect heap_height(:stone) == 5
 }
+
+test "a shelf can't rest on a log that it's carrying" {
+  var layout: Layout = copy plan.shell
+  put(edit layout, :clay, grid.at(21, 5), grid.at(30, 5))
+  put(edit layout, :clay, grid.at(28, 4), grid.at(29, 3))
+  layout[grid.at(29, 4)] = :log
+  come_to_rest(edit layout)
+  expect grid.line(grid.at(21, 10), grid.at(30, 10)).all(spot => layout[spot] == :clay)
+  expect layout.find(:log) == grid.at(29, 9)
+}
