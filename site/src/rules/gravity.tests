@@ -1,3 +1,4 @@
+import random
 import ./plan { Material }
 
 fn put(edit layout: Layout, material: Material, from: Spot, to: Spot) {
@@ -68,4 +69,30 @@ test "a shelf can't rest on a log that it's carrying" {
   come_to_rest(edit layout)
   expect grid.line(grid.at(21, 10), grid.at(30, 10)).all(spot => layout[spot] == :clay)
   expect layout.find(:log) == grid.at(29, 9)
+}
+
+// Whether a chain of things that touch leads from this square to the house.
+fn is_joined_to_house(layout: Layout, start: Spot) -> Bool {
+  var seen = Set<Spot>(), to_visit: List<Spot> = [start]
+  while to_visit.pop() is some(spot) {
+    if layout[spot].is_fixed { return true }
+    if layout[spot] != :air and seen.add(spot) { to_visit.extend(grid.around(spot)) }
+  }
+
+  false
+}
+
+test "whatever jumble is let go, none of it is left hanging in the air" (seed: u32) {
+  set_time_limit(2m)
+  var dice = random.new(seed), layout: Layout = copy plan.shell
+  choices = [Material.clay, :clay, :clay, :stone, :log, :needles]
+  for _ in 0..dice.below(60) {
+    layout[grid.at(20 + dice.below(10), 2 + dice.below(6))] = choices[dice.below(choices.size)]
+  }
+
+  come_to_rest(edit layout)
+  for spot in grid.spots {
+    expect layout[spot] == :air or is_joined_to_house(layout, spot)
+    if layout[spot] is :stone | :log | :needles { expect layout[spot + grid.columns] != :air }
+  }
 }
