@@ -47,8 +47,8 @@ holding Space builds. The note in the corner calls a pianist.
 - The match lights only needles that are in the hearth. Fire spreads to fuel that touches it.
 - A narrow flue slows the fire, though never below a tenth of its usual pace, and sealing the
   hearth's mouth chokes it. Smoke passes between logs, but not between the corners of stones.
-- Clay holds if any part of its lump touches the house or rests on something. Everything else falls,
-  during the night too.
+- Clay holds if any part of its lump touches the house, or rests on something that the house holds
+  up. Everything else falls, during the night too.
 - A shelf that stops one square short of a wall is joined to it, unless that would block the flue.
   Clay counts as a shelf once it runs across three columns, so an upright baffle is left alone.
 - Nothing is saved, so a reload begins a new contest.

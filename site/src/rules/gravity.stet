@@ -18,14 +18,14 @@ pub fn settle(edit layout: Layout, is_clay_held: Bool = false) -> List<Fall> {
   // The falls that it returns are all that happened.
   claim every spot: Spot { layout[spot] == (old layout)[origin(result, spot)] }
 
-  is_stuck = find_stuck_clay(layout)
+  is_supported = find_supported(layout)
   var falls = List<Fall>()
   for from in reverse 0..grid.size {
     invariant every spot: Spot { layout[spot] == (old layout)[origin(falls, spot)] }
 
     material = layout[from]
     if material == :air or material.is_fixed { continue }
-    if material == :clay and (is_clay_held or is_stuck[from]) { continue }
+    if material == :clay and (is_clay_held or is_supported[from]) { continue }
 
     to = landing(layout, from) else continue
     layout.swap(from, to)
@@ -74,23 +74,23 @@ fn air_beside(layout: Layout, spot: Spot, side: Side) -> Spot? {
   if layout[near] == :air { near } else { none }
 }
 
-// A lump of clay holds, however far it reaches, if any part of it has a grip.
-fn find_stuck_clay(layout: Layout) -> List<Bool> {
-  var is_stuck = List.filled_by(grid.size, spot => layout[spot] == :clay and has_grip(layout, spot))
-  var to_visit = grid.spots.filter(spot => is_stuck[spot])
+// Works outward from the house, so that nothing can be held up by its own load.
+fn find_supported(layout: Layout) -> List<Bool> {
+  var is_supported = layout.map(material => material.is_fixed)
+  var to_visit = grid.spots.filter(spot => is_supported[spot])
   while to_visit.pop() is some(spot) {
     for near in grid.around(spot) {
-      if layout[near] != :clay or is_stuck[near] { continue }
-      is_stuck[near] = true
-      to_visit.push(near)
+      if is_supported[near] or layout[near] == :air { continue }
+
+      // Clay grips the house and other clay wherever it touches them. Anything rests on what's
+      // underneath it.
+      grips = layout[near] == :clay and (layout[spot] == :clay or layout[spot].is_fixed)
+      if grips or grid.beside(spot, :above) == near {
+        is_supported[near] = true
+        to_visit.push(near)
+      }
     }
   }
 
-  is_stuck
-}
-
-// Clay grips the house wherever it touches it, and rests on anything else that's underneath.
-fn has_grip(layout: Layout, spot: Spot) -> Bool {
-  if grid.around(spot).any(near => layout[near].is_fixed) { return true }
-  grid.beside(spot, :below) is some(below) and layout[below] is :stone | :log | :needles
+  is_supported
 }
