@@ -10,7 +10,7 @@ fn mark_for(site: Worksite) -> Text {
   match advice.for_site(site) {
     :shelf => "M314 {473.0 + depth}H1098"
     :stone => "M318 470H1094v{depth - 16.0}H318z"
-    :logs | :needles | :move_needles => "M56 606H234V674H56z"
+    :logs | :needles | :move_needles | :uncover => "M56 606H234V674H56z"
     :unblock => "M8 583H170Q230 583 262 627T420 650H980Q1060 650 1100 605T1190 560V446"
     :ready => ""
   }

@@ -1,7 +1,7 @@
 // What a builder might do next. It leads to a fair floor, and leaves the best one to be found.
 import ../rules/fire
 import ../rules/flue
-import ../rules/grid
+import ../rules/grid { Spot }
 import ../rules/plan { Layout }
 import ../rules/worksite { Worksite, amount }
 
@@ -12,6 +12,7 @@ pub table Advice | words: Str {
   logs           | "Pour logs into the hearth, under the rice pot."
   needles        | "Sprinkle pine needles on the logs, for the match."
   move_needles   | "Dig up some pine needles, and put them on logs in the hearth."
+  uncover        | "Dig the needles and logs free, so that air can reach them."
   ready          | "Light the fire when you dare."
 }
 
@@ -20,11 +21,14 @@ pub fn layers_for(site: Worksite) -> Int { min(4, site.supplies.stone / plan.flo
 
 pub fn for_site(site: Worksite) -> Advice {
   layout = site.layout
-  if not flue.draws(flue.find_vented(layout)) { return :unblock }
+  is_vented = flue.find_vented(layout)
+  if not flue.draws(is_vented) { return :unblock }
 
   // Someone who has gone on to the fire is taken to be happy with their floor.
   if amount(layout, :log) > 0 {
-    if will_catch(layout) { return :ready }
+    pairs = needles_by_logs(layout)
+    if pairs.any(((needles, log)) => is_vented[needles] and is_vented[log]) { return :ready }
+    if not pairs.is_empty() { return :uncover }
     return if site.left_of(:needles) == 0 { :move_needles } else { :needles }
   }
 
@@ -37,8 +41,9 @@ pub fn gaps_under_floor(layout: Layout) -> Int {
   amount(layout[first..first + plan.floor_width], :air)
 }
 
-fn will_catch(layout: Layout) -> Bool {
-  grid.spots.any(spot => {
-    fire.takes_match(layout, spot) and grid.around(spot).any(near => layout[near] == :log)
+// Each heap of needles that takes the match, paired with each log that it touches.
+fn needles_by_logs(layout: Layout) -> List<(Spot, Spot)> {
+  grid.spots.filter(spot => fire.takes_match(layout, spot)).flat_map(needles => {
+    grid.around(needles).filter(near => layout[near] == :log).map(log => (needles, log))
   })
 }
