@@ -86,6 +86,15 @@ test "the keyboard can build" {
   expect piles(tab) == "96 left, 150 left, 27 left, 14 left"
 }
 
+test "the keyboard builds if Space is held before the first arrow" {
+  set_time_limit(2m)
+  tab = open_worksite()
+  tab.key_down("space")
+  for _ in 0..3 { tab.press("right") }
+  tab.key_up("space")
+  expect piles(tab) == "96 left, 150 left, 27 left, 14 left"
+}
+
 test "a double click on the match doesn't skip the night" {
   set_time_limit(2m)
   tab = open_worksite()
