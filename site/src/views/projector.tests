@@ -1,4 +1,4 @@
-import test_tabs { BrowserTab, css, wait }
+import test_tabs { BrowserTab, css, role, wait }
 import ../helpers { brightness, on_screen, open_worksite, piles, point_at, stroke }
 
 with test_tabs
@@ -53,4 +53,21 @@ test "logs poured from just above the pot land in the hearth, but the sky takes 
   stroke(tab, "Logs", (5, -1), (5, -1))
   wait(1s)
   expect piles(tab) == "100 left, 150 left, 26 left, 14 left" and brightness(tab, (5, 10)) > 70
+}
+
+type Beginning = untouched | arrow_key | pointer_in_sky | pointer_under_floor
+
+test "Space builds and starts the minute, however the hand was left" {
+  set_time_limit(2m)
+  tab = open_worksite()
+  match each(Beginning.all) {
+    :untouched => {}
+    :arrow_key => tab.press("down")
+    :pointer_in_sky => point_at(tab, (20, -12))
+    :pointer_under_floor => point_at(tab, (20, 5))
+  }
+
+  tab.press("space")
+  wait(1.25s)
+  expect piles(tab).starts_with("99 left") and tab.texts(role(:timer)) == ["59"]
 }
