@@ -10,6 +10,9 @@ const beat_ms = 40
 // Fuel is poured more slowly than it falls, so that it can be counted out.
 const beats_per_handful = 3
 
+// The keyboard's hand first appears where a shelf would begin.
+const keyboard_start: Spot = grid.at(13, 5)
+
 pub var tool = Tool.clay
 pub var spot: Spot? = none
 pub var is_pressed = false
@@ -49,9 +52,13 @@ pub fn move_to(target: Spot?) {
   @spot = target
 }
 
-// The keyboard's hand first appears where a shelf would begin.
 pub fn step(side: Side) {
-  move_to(if @spot is some(from) { grid.beside(from, side) else from } else { grid.at(13, 5) })
+  move_to(if @spot is some(from) { grid.beside(from, side) else from } else { keyboard_start })
+}
+
+pub fn press_by_key() {
+  if @spot is none { move_to(keyboard_start) }
+  press()
 }
 
 pub fn advance(ms: Size) {

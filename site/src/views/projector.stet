@@ -123,7 +123,7 @@ pub view Projector() {
       if side_for(event.key) is some(side) {
         hand.step(side)
       } else if event.key == " " {
-        hand.press()
+        hand.press_by_key()
       } else {
         return
       }
