@@ -52,11 +52,12 @@ test "the minute waits while the tab is hidden" {
   expect tab.texts(role(:timer)) == ["54"]
 }
 
-test "a reload begins a new contest" {
+test "a reload asks first, and then begins a new contest" {
   set_time_limit(2m)
   tab = open_worksite()
   helpers.sleep_through(tab)
   tab.reload()
+  expect tab.browser_messages() == ["Leave site?"]
   tab.click("Start the picture")
   expect tab.texts(css("h2")) == ["Enter grandchild no. 1"]
 }

@@ -56,6 +56,14 @@ test "with no sleep from anyone the cat wins, and a new night forgets it all" {
   expect tab.texts(css("h2")) == ["Enter grandchild no. 1"]
 }
 
+test "the standings can be had back until the new night is started" {
+  set_time_limit(2m)
+  tab = open_worksite()
+  sleep_through(tab)
+  for step in ["Hear the verdict", "A new night", "Back to the verdict"] { tab.click(step) }
+  expect column(tab, 2) == ["Sun-hui"]
+}
+
 test "equal fires share the prize" {
   set_time_limit(2m)
   tab = open_worksite()
