@@ -62,6 +62,30 @@ test "a reload asks first, and then begins a new contest" {
   expect tab.texts(css("h2")) == ["Enter grandchild no. 1"]
 }
 
+test "the browser asks before leaving exactly when there's a house or a turn to lose" {
+  set_time_limit(4m)
+  steps = [
+    ("Start the picture", false),
+    ("Roll up your sleeves", true),
+    ("Light the fire", true),
+    ("Skip to dawn", true),
+    ("Next grandchild", true),
+    ("Nobody else? Hear the verdict", true),
+    ("A new night", true),
+    ("Start the picture", false),
+  ]
+
+  last = each(0..steps.size)
+  tab = helpers.open_page()
+  for (button, _) in steps[..=last] {
+    tab.click(button)
+    wait(500ms)
+  }
+
+  tab.reload()
+  expect tab.browser_messages().has("Leave site?") == steps[last].1
+}
+
 test "a held hand keeps pouring, and a canceled touch stops it" {
   set_time_limit(2m)
   tab = open_worksite()
