@@ -51,7 +51,8 @@ holding Space builds. The note in the corner calls a pianist.
   up. Everything else falls, during the night too.
 - A shelf that stops one square short of a wall is joined to it, unless that would block the flue.
   Clay counts as a shelf once it runs across three columns, so an upright baffle is left alone.
-- Nothing is saved, so a reload begins a new contest.
+- Nothing is saved, so a reload begins a new contest. The browser asks first, once a turn has begun.
+  After "A new night", the old verdict can be had back until the picture is started.
 - The film's flicker, dust and iris are left out for anyone whose device asks for less motion.
 
 ## What's proved

@@ -1,10 +1,18 @@
 // The contest that's being played. Its own rules decide which of these requests take effect.
+import router
 import ../rules/contest { Contest }
 import ../rules/evening { Evening }
 import ../rules/grid { Spot }
 import ../rules/worksite { Tool }
 
 pub var current = Contest(:first_frost)
+
+// Nothing is saved, so leaving would lose every turn.
+task warn_before_leaving {
+  run while @current.stage is not :calling or not @current.turns.is_empty()
+
+  await router.ask_before_leaving("Leave, and lose this contest?")
+}
 
 pub fn start_turn(name: Str) { @current.start_turn(name) }
 pub fn use_tool(tool: Tool, spot: Spot) { @current.use_tool(tool, spot) }

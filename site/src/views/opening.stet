@@ -36,7 +36,12 @@ pub view OpeningBar() {
     <p class="pitch">
       "Build her floor, and light one fire. Whoever gives her the most sleep wins."
     </p>
-    <button class="primary" on.click={begin()}>"Start the picture"</button>
+    <div class="row">
+      if game.current.stage is :verdict {
+        <button on.click={trailer.set_showing(false)}>"Back to the verdict"</button>
+      }
+      <button class="primary" on.click={begin()}>"Start the picture"</button>
+    </div>
     <small class="narrow-only">"The picture is larger if you turn your phone on its side."</small>
   </div>
 }
