@@ -89,3 +89,14 @@ test "a small paper is whole, on a screen of any size" {
     expect sheet.width > 80.0 and cell.x <= sheet.x and sheet.x + sheet.width <= cell.x + cell.width
   }
 }
+
+test "the winner's name can be read in the standings" {
+  set_time_limit(2m)
+  tab = helpers.open_page()
+  tab.click("Start the picture")
+  call(tab, "Margaret Hwang")
+  lay_fire(tab)
+  sleep_through(tab)
+  tab.click("Hear the verdict")
+  expect not tab.overflows_horizontally(css("html, tbody tr > *"))
+}
