@@ -1,4 +1,4 @@
-import test_tabs { BrowserTab, css, role }
+import test_tabs { BrowserTab, css, role, wait }
 import ../helpers { figures, lay_fire, open_worksite, piles, sleep_through }
 
 with test_tabs
@@ -99,4 +99,21 @@ test "the winner's name can be read in the standings" {
   sleep_through(tab)
   tab.click("Hear the verdict")
   expect not tab.overflows_horizontally(css("html, tbody tr > *"))
+}
+
+test "the widest name fits wherever it's shown, on a screen of any size" {
+  set_time_limit(2m)
+  tab = helpers.open_page()
+  tab.click("Start the picture")
+  call(tab, "W".repeat(16))
+  lay_fire(tab)
+  tab.click("Light the fire")
+  wait(500ms)
+  for step in ["Skip to dawn", "Next grandchild", "Nobody else? Hear the verdict"] {
+    tab.click(step)
+    for (width, height) in [(320, 640), (390, 800), (844, 390), (768, 1024), (1920, 1080)] {
+      tab.resize(width, height)
+      expect not tab.overflows_horizontally(css("html, .bar, .title-card, tbody tr > *"))
+    }
+  }
 }
