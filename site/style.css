@@ -106,7 +106,7 @@
   border: max(4px, 0.55cqw) double var(--paper);
 }
 
-.title-card :is(h2, p, blockquote) { margin: 0; text-wrap: balance }
+.title-card :is(h2, p, blockquote) { margin: 0; overflow-wrap: anywhere; text-wrap: balance }
 .title-card h2 { font-size: max(1.5rem, 3.6cqw); font-weight: 400; line-height: 1.1 }
 .title-card blockquote { padding: 0; border: 0; color: inherit; font-style: italic }
 .remark blockquote { font-size: 5cqw; line-height: 1.25; text-shadow: 0 0 0.3em #ffffff66 }
@@ -118,7 +118,8 @@
 .title-card .row { justify-content: center }
 
 .standings { width: min(100%, 50rem); font-variant-numeric: lining-nums }
-.standings td { font-size: max(0.8rem, 1.8cqw); vertical-align: middle }
+.standings :is(th, td) { padding-inline: 0.6rem }
+.standings td { font-size: max(0.8rem, 1.8cqw); overflow-wrap: anywhere; vertical-align: middle; white-space: normal }
 .standings canvas { display: block; width: 15cqw; max-width: 100%; height: auto; margin-left: auto }
 
 .fret { position: absolute; width: 4.5cqw; fill: none; stroke: currentColor; stroke-width: 1.6 }
@@ -158,7 +159,7 @@ button[aria-pressed="true"] { --faded: #333333; background: var(--paper); color:
 
 .figures { display: flex; flex-wrap: wrap; gap: 0.4rem 0.8rem; margin: 0 }
 .figures div { display: grid; min-width: 7.4rem }
-.figures dt { color: var(--faded); font-size: 0.85rem; font-style: italic }
+.figures dt { color: var(--faded); font-size: 0.85rem; font-style: italic; overflow-wrap: anywhere }
 .figures dd { margin: 0; font-size: 1.35rem; font-variant-numeric: lining-nums; line-height: 1.15 }
 
 @media (max-width: 36rem) {
