@@ -12,14 +12,13 @@ pub fn joint(layout: Layout, daub: Spot) -> Spot? {
   is_by_kitchen = grid.column_of(daub) < plan.floor_start + plan.floor_width / 2
   inward = if is_by_kitchen { 1 } else { -1 }
   column = if is_by_kitchen { plan.floor_start } else { plan.floor_start + plan.floor_width - 1 }
-  for row in 0..grid.rows {
-    gap = grid.at(column, row)
-    if layout[gap] != :air or layout[gap - inward] != :wall { continue }
-    if not is_shelf_end(layout, gap + inward, inward, daub) { continue }
-    if draws(with_clay(layout, gap)) or not draws(layout) { return gap }
-  }
+  gap = try List.filled_by(grid.rows, row => grid.at(column, row)).first_where(spot => {
+    layout[spot] == :air
+      and layout[spot - inward] == :wall
+      and is_shelf_end(layout, spot + inward, inward, daub)
+  })
 
-  none
+  if draws(layout) and not draws(with_clay(layout, gap)) { none } else { gap }
 }
 
 // Clay is only a shelf if it runs across three columns, since an upright baffle may wobble over
