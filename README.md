@@ -97,10 +97,14 @@ can't prove safe, such as that a square's heat isn't negative, are checked as th
   the rice is cooked, and when it burns, are only tested.
 - **The contest is fair.** Everyone is given an empty house, a whole minute, the same supplies and
   the same weather. A tool works while there's time, room and something on its pile, and not once
-  the fire is lit. Nobody can build with more, win time back, or alter the house itself. Each is
-  judged on the whole of the night that they lit, and a finished turn never changes. The winners
-  are exactly those with the most sleep. That the page passes on the builder's strokes and the real
-  time, and shows the right standings, is only tested.
+  the fire is lit. Nobody can build with more, win time back, or alter the house itself, and nobody
+  loses time or materials as things fall. Nobody builds without being called, or has a night without
+  a turn at building. Each is judged on the whole of the night that they lit, and a finished turn
+  never changes. The winners are exactly those with the most sleep, and each builder is placed just
+  behind all who gave more. That the page passes on the builder's strokes and the real time, and
+  shows the right standings, is only tested.
+- **Joining a shelf to the wall never blocks an open flue,** since the flue is checked each time.
+  What counts as a shelf is only tested.
 - **The canvas's lettering has the right words.** By night and in the morning, each figure on the
   floor gives the degrees of the square that it's on. The paper names the place that got hottest all
   night, and the one that stayed coolest unless its name is the same, each with the most degrees

@@ -39,8 +39,19 @@ pub type Contest {
   }
   // A turn keeps its builder's name.
   claim every method { old @stage is :calling or @builder == old @builder }
+  // Nobody builds without being called, or has a night without building for it.
+  claim every method except [start_turn] {
+    if @stage is :building(_) { old @stage is :building(_) }
+  }
+  claim every method {
+    if @stage is :watching(_) { old @stage is :building(_) | :watching(_) }
+  }
 
-pub fn Contest.new(evening: Evening) -> Contest { Contest { evening } }
+pub fn Contest.new(evening: Evening) -> Contest {
+  claim result.evening == evening and result.stage is :calling and result.turns.is_empty()
+
+  Contest { evening }
+}
 
 pub fn Contest.start_turn(edit self, name: Str) {
   // Everyone begins with an empty house and a whole minute, and can't begin again.
@@ -75,6 +86,15 @@ spec fn worked(site: Worksite, tool: Tool, spot: Spot) -> Worksite {
 }
 
 pub fn Contest.settle(edit self, is_clay_held: Bool) {
+  // Waiting for things to fall costs the builder nothing.
+  claim if old @stage is :building(before) {
+    @stage is :building(site)
+      and site.ms_left == before.ms_left
+      and is_permutation(site.layout, before.layout)
+  } else {
+    identical(self, old self)
+  }
+
   if edit @stage is :building(site) { site.settle(is_clay_held) }
 }
 
@@ -83,9 +103,14 @@ pub fn Contest.spend(edit self, ms: Size) {
   claim if @stage is :building(site) { site.ms_left > 0 }
   claim if old @stage is :building(before) {
     if ms < before.ms_left {
-      @stage is :building(site) and site.ms_left == before.ms_left - ms
+      @stage is :building(site)
+        and site.ms_left == before.ms_left - ms
+        and site.layout == before.layout
     } else {
-      @stage is :watching(tonight) and tonight.built == before.layout
+      @stage is :watching(tonight)
+        and tonight.built == before.layout
+        and tonight.house.layout == before.layout
+        and tonight.diary.is_empty()
     }
   }
 
@@ -133,16 +158,29 @@ spec fn a_minute_later(tonight: Night) -> Night {
 }
 
 pub fn Contest.call_next(edit self) {
+  claim if old @stage is :morning | :verdict {
+    @stage is :calling
+  } else {
+    identical(self, old self)
+  }
+
   if @stage is :morning | :verdict { @stage = :calling }
 }
 
 pub fn Contest.judge(edit self) {
+  claim if old @stage is :calling | :morning and old @turns.size > 0 {
+    @stage is :verdict
+  } else {
+    identical(self, old self)
+  }
+
   if @stage is :calling | :morning and not @turns.is_empty() { @stage = :verdict }
 }
 
 // The winner's rank is 1. Those who tie share a rank.
 pub fn rank(turns: [Turn], turn: Turn) -> Int {
   claim (result == 1) == every other in turns { other.night.sleep() <= turn.night.sleep() }
+  claim result - 1 == turns.count(other => turn.night.sleep() < other.night.sleep())
 
   1 + turns.count(other => other.night.sleep() > turn.night.sleep())
 }

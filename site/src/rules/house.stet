@@ -72,7 +72,9 @@ pub fn House.pass_minute(edit self, snugness: Resistance) {
     if (old @layout)[spot].is_fixed { @layout[spot] == (old @layout)[spot] }
   }
 
-  // Each minute, heat soaks once in the weather that's given, and things fall once.
+  // Each minute, the fire burns, the draft blows, heat soaks in the weather that's given, and
+  // things fall, once each.
+  claim House.burn.calls.size == 1 and Draft.carry.calls.size == 1
   claim House.soak.calls.size == 1 and House.let_fall.calls.size == 1
   claim before House.soak(_, weather) { weather == snugness }
   claim never uses heat.conduct except [House.soak]
