@@ -121,8 +121,8 @@ The rest is tested: how things pile and stick, how fast heat soaks through clay,
 page. The page's tests play whole turns in Chromium, and read back its figures, its standings and
 pixels of the picture. For four houses, they compare what's drawn beside the hours with her diary, and
 follow each mark to its name. They see that the hours and the degrees are drawn, and about how wide
-they are, but can't read them. The wall clock's hands and the canvas's fixed captions were only
-checked by eye. The piano is run by a test, but nobody has listened to it.
+they are, but can't read them. They read the wall clock's hands at three times. The canvas's fixed
+captions were only checked by eye. The piano is run by a test, but nobody has listened to it.
 
 ## The code
 

@@ -43,3 +43,13 @@ test "stone passes on a tenth of the difference in a minute, and clay a thirtiet
   conduct(edit heats, layout)
   expect heats[grid.at(20, 4)] == passed and heats[grid.at(20, 5)] == 30 - passed
 }
+
+test "clay and stone pass each other a twentieth, whichever is on top" {
+  (upper, lower) = each((Material.stone, Material.clay), (Material.clay, Material.stone))
+  var layout: Layout = List.filled(grid.size, Material.wall), heats: Heats = copy cold
+  layout[grid.at(20, 4)] = upper
+  layout[grid.at(20, 5)] = lower
+  heats[grid.at(20, 5)] = 600
+  conduct(edit heats, layout)
+  expect heats[grid.at(20, 4)] == 30 and heats[grid.at(20, 5)] == 570
+}

@@ -16,6 +16,12 @@ test "the floor is hottest at the fire's end" {
   expect floor[3] > floor[18] > floor[33] > 0
 }
 
+test "once the fire is out, the chimney takes only a percent or so of the heat by dawn" {
+  (embers, dawn) = (after(300, samples.slab(4)), after(600, samples.slab(4)))
+  expect embers.flames() == 0
+  expect 5 <= 1000 * (dawn.wasted - embers.wasted) / embers.heats.sum() <= 20
+}
+
 test "a plug in the chimney chokes the fire" {
   var layout: Layout = samples.bare()
   samples.fill(edit layout, :clay, (52, 3), (53, 3))

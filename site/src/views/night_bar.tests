@@ -1,4 +1,5 @@
-import test_tabs { wait }
+import math { tau }
+import test_tabs { BrowserTab, css, wait }
 import ../helpers {
   brightness, build_slab, figures, lay_fire, open_worksite, point_at, stroke, watch_until,
 }
@@ -59,4 +60,29 @@ test "she's drawn where the warmth first arrives, and her sleep is counted from 
   watch_until(tab, "10:1")
   minute = 120 + (figures(tab)[0][3..5].to_int() else panic("the clock has no minutes"))
   expect figures(tab)[1..3] == ["asleep", "{minute - dozed_off} min"]
+}
+
+// The numerals that a hand of the wall clock points at, this far from its middle.
+fn numerals(tab: BrowserTab, reach: F64) -> List<Int> {
+  scale = tab.bounding_box(css("#film")).width / 1280.0
+  List.filled_by(12, i => i + 1).filter(numeral => {
+    angle = tau * F64(numeral) / 12.0
+    (x, y) = (895.0 + reach * angle.sin(), 252.0 - reach * angle.cos())
+    tab.color_at(css("#film"), x * scale, y * scale).r < 120
+  })
+}
+
+// Her "brrr" drifts over the dial now and then, but not at these times.
+test "the wall clock tells the time of night" {
+  set_time_limit(2m)
+  tab = open_worksite()
+  tab.click("Light the fire")
+  for (time, long_hand, both) in [
+    ("8:05", 1, [1, 8]),
+    ("9:55", 11, [10, 11]),
+    ("1:15", 3, [1, 3]),
+  ] {
+    watch_until(tab, time)
+    expect numerals(tab, 14.5) == [long_hand] and numerals(tab, 9.0) == both
+  }
 }
