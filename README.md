@@ -7,6 +7,25 @@ Grandmother. Whoever gives her the most sleep wins.
 Run `stet run`, and open the address that it prints. It's written in Stet, whose pages are
 experimental, and it has only been tried in Chromium.
 
+## Questions for the owner
+
+- **Should thick stone stay warm longer even over a small fire?** Here that means that it cools more
+  slowly. With 11 logs on First Frost, a bare floor is last 28° at 11:14 pm, one layer at 11:08, and
+  two layers never get there. To promise more, thick stone would need heat that no fuel gave it.
+- **Must the rice be cooked to win?** It counts only through her sleep, so a builder whose rice was
+  raw or burnt can win. It could rule them out instead.
+- **Should one very hot square get her up?** She feels the mean of the five under her, so she can lie
+  on one of 71°. She could hop by the hottest instead, which would lower some scores.
+- **Should a contest be saved?** The browser asks before leaving, but a phone that discards the tab
+  doesn't. Finished turns could be kept, though a reload would then let a builder retry a bad one.
+- **Should the minute go by the real clock?** It waits while the tab is hidden, and runs slow below
+  four frames a second, at half speed for two. Otherwise a phone call would cost a builder their turn.
+- **May two turns have the same name?** They may, so that someone can try again, but the verdict
+  can't then tell two cousins of one name apart. A repeated name could be numbered.
+- **Should a late cave-in be the morning's lesson?** A flue that's blocked at dawn is always named
+  first, even if 99% of the fuel had burnt and she slept eight hours. It could give way to whatever
+  cost her most.
+
 ## How to play
 
 1. Choose a night, and give your name.
@@ -84,7 +103,8 @@ can't prove safe, such as that a square's heat isn't negative, are checked as th
     three sizes of fire and with two flues.
 - **Falling makes nothing and loses nothing.** Whatever falls takes its heat, its fuel and its flame
   with it. Every log and heap of needles has some fuel left, and nothing else has any. The house
-  itself neither burns nor falls. That loose things do fall, and where to, is only tested.
+  itself neither burns nor falls. That loose things do fall, where to, and that no clay is left
+  hanging in the air, are only tested.
 - **Grandmother rolls toward warmth, and away from scorching.** Each minute she rolls one square
   toward the best place that she can get to, unless that's only a degree better and changes nothing.
   She never lies still on a place that's too cold or hot for sleep if she can get to a cozy one, or
