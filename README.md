@@ -7,25 +7,6 @@ Grandmother. Whoever gives her the most sleep wins.
 Run `stet run`, and open the address that it prints. It's written in Stet, whose pages are
 experimental, and it has only been tried in Chromium.
 
-## Questions for the owner
-
-- **Should thick stone stay warm longer even over a small fire?** Here that means that it cools more
-  slowly. With 11 logs on First Frost, a bare floor is last 28° at 11:14 pm, one layer at 11:08, and
-  two layers never get there. To promise more, thick stone would need heat that no fuel gave it.
-- **Must the rice be cooked to win?** It counts only through her sleep, so a builder whose rice was
-  raw or burnt can win. It could rule them out instead.
-- **Should one very hot square get her up?** She feels the mean of the five under her, so she can lie
-  on one of 71°. She could hop by the hottest instead, which would lower some scores.
-- **Should a contest be saved?** The browser asks before leaving, but a phone that discards the tab
-  doesn't. Finished turns could be kept, though a reload would then let a builder retry a bad one.
-- **Should the minute go by the real clock?** It waits while the tab is hidden, and runs slow below
-  four frames a second, at half speed for two. Otherwise a phone call would cost a builder their turn.
-- **May two turns have the same name?** They may, so that someone can try again, but the verdict
-  can't then tell two cousins of one name apart. A repeated name could be numbered.
-- **Should a late cave-in be the morning's lesson?** A flue that's blocked at dawn is always named
-  first, even if 99% of the fuel had burnt and she slept eight hours. It could give way to whatever
-  cost her most.
-
 ## How to play
 
 1. Choose a night, and give your name.
@@ -52,15 +33,15 @@ holding Space builds. The note in the corner calls a pianist.
 
 ## Other rules
 
-- "Thick stone stays warm longer" compares slabs that began equally warm. A small fire under a great
-  deal of stone may never get the floor warm at all.
-- The rice counts through her sleep. From ten o'clock, raw rice wakes her for half of each hour.
-  Burnt rice keeps her up for 45 minutes.
-- The minute starts at the builder's first touch, and waits while the tab is hidden. The fire can be
-  lit early.
+- "Thick stone stays warm longer" means that it cools more slowly. A small fire may never warm it.
+- Raw or burnt rice only costs sleep, and doesn't rule out a win. From ten o'clock, raw rice wakes her
+  for half of each hour. Burnt rice keeps her up for 45 minutes.
+- The minute starts at the builder's first touch. It waits in a hidden tab, and runs slow on a device
+  that can't draw four frames a second. The fire can be lit early.
 - Those who tie share the win. If nobody gave her any sleep, she prefers the cat.
 - The night runs from 8 pm to 6 am, and has no luck in it. She sleeps where the floor is from 28° to
   46°, even while she rolls. From 58° she gets up and hops on her wooden pillow.
+- She feels the mean of the five squares under her, so one very hot square may not get her up.
 - She likes 37° best. She'll always roll to get to sleep or to stop hopping, but otherwise only for
   a place that's at least 2° nearer to that. She won't cross a scorching stretch to get there.
 - The match lights only needles that are in the hearth. Fire spreads to fuel that touches it.
@@ -70,7 +51,7 @@ holding Space builds. The note in the corner calls a pianist.
   up. Everything else falls, during the night too.
 - A shelf that stops one square short of a wall is joined to it, unless that would block the flue.
   Clay counts as a shelf once it runs across three columns, so an upright baffle is left alone.
-- Nothing is saved, so a reload begins a new contest. The browser asks first, once a turn has begun.
+- Contests aren't saved, so a reload begins a new one. The browser asks first, once a turn has begun.
   After "A new night", the old verdict can be had back until the picture is started.
 - The film's flicker, dust and iris are left out for anyone whose device asks for less motion.
 
