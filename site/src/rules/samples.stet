@@ -21,8 +21,9 @@ pub fn bare() -> Layout {
 }
 
 // The same fire, under even layers of stone on a shelf of clay.
-pub fn slab(layers: Int) -> Layout {
-  var layout: Layout = bare()
+pub fn slab(layers: Int) -> Layout { with_slab(bare(), layers) }
+
+pub fn with_slab(take layout: Layout, layers: Int) -> Layout {
   fill(edit layout, :stone, (13, 1), (48, layers))
   fill(edit layout, :clay, (13, layers + 1), (48, layers + 1))
   layout
@@ -36,5 +37,17 @@ pub fn wedge(near_row: Int, far_row: Int) -> Layout {
     fill(edit layout, :stone, (grid.column_of(spot), 1), (grid.column_of(spot), grid.row_of(spot)))
   }
 
+  layout
+}
+
+// Four loose stones on a good fire, which fall into the throat as the last of it burns.
+pub fn late_cave_in() -> Layout {
+  var layout: Layout = plan.shell
+  fill(edit layout, :log, (1, 9), (9, 10))
+  fill(edit layout, :log, (1, 8), (8, 8))
+  fill(edit layout, :log, (10, 9), (10, 9))
+  fill(edit layout, :needles, (2, 7), (5, 7))
+  fill(edit layout, :stone, (8, 6), (8, 7))
+  fill(edit layout, :stone, (9, 7), (9, 8))
   layout
 }

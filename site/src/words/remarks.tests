@@ -22,3 +22,7 @@ test "she's only done underneath if the floor is too thin" {
   thick = topics_over(samples.slab(4))
   expect thick.has(:waiting) and thick.has(:deep_sleep) and not thick.has(:scorched)
 }
+
+test "she says nothing of a cave-in that came when the fire was all but out" {
+  expect not topics_over(samples.with_slab(samples.late_cave_in(), 2)).has(:choked)
+}

@@ -106,6 +106,46 @@ test "a builder whose flue caved in isn't told to leave a path" {
   expect lesson(whole_night(layout)).starts_with("The flue was blocked. Something fell into it")
 }
 
+fn percent_left(tonight: Night) -> F64 {
+  (100.0 * F64(tonight.house.fire.unburnt.sum()) / F64(tonight.house.laid)).round()
+}
+
+test "a cave-in that kept the heat in isn't blamed" {
+  tonight = whole_night(samples.with_slab(samples.late_cave_in(), 2))
+  expect tonight.house.is_choked() and percent_left(tonight) == 2.0
+  expect tonight.sleep() == 8 * 60 + 40
+  expect lesson(tonight).starts_with("She lay awake until the heat arrived.")
+}
+
+test "a late cave-in doesn't hide that a bare floor ran too hot" {
+  tonight = whole_night(samples.late_cave_in())
+  expect tonight.house.is_choked() and percent_left(tonight) == 2.0
+  expect tonight.sleep() == 4 * 60 + 19
+  expect lesson(tonight).starts_with("The floor ran too hot.")
+}
+
+test "a cave-in is passed over with 7% of the fuel left, and blamed with 11%" {
+  var layout: Layout = samples.with_slab(samples.late_cave_in(), 2)
+  for column in 2..=5 { layout[grid.at(column, 7)] = :air }
+  layout[grid.at(1, 7)] = :needles
+  samples.fill(edit layout, :stone, (6, 6), (7, 7))
+  later = whole_night(layout)
+  expect later.house.is_choked() and percent_left(later) == 7.0 and later.sleep() == 7 * 60 + 54
+  expect lesson(later).starts_with("She lay awake until the heat arrived.")
+
+  samples.fill(edit layout, :stone, (5, 6), (5, 7))
+  sooner = whole_night(layout)
+  expect percent_left(sooner) == 11.0 and sooner.sleep() == 4 * 60 + 4
+  expect lesson(sooner).starts_with("The flue was blocked. Something fell into it")
+}
+
+test "a corked chimney is blamed even if no fuel was laid" {
+  var layout: Layout = copy plan.shell
+  samples.fill(edit layout, :clay, (52, 3), (53, 3))
+  tonight = whole_night(layout)
+  expect tonight.sleep() == 0 and lesson(tonight).starts_with("The flue was blocked. Leave a path")
+}
+
 test "stone and logs that were all put in the wrong place are to be moved" {
   var layout: Layout = samples.bare()
   samples.fill(edit layout, :stone, (13, 8), (48, 10))
