@@ -139,6 +139,20 @@ test "a cave-in is passed over with 7% of the fuel left, and blamed with 11%" {
   expect lesson(sooner).starts_with("The flue was blocked. Something fell into it")
 }
 
+test "a cave-in in the night's last minute is blamed, if it leaves a fifth of the fuel" {
+  // A long fuse leads under a baffle, to a log with two stones on it.
+  var layout: Layout = copy plan.shell
+  samples.fill(edit layout, :needles, (10, 9), (12, 9))
+  samples.fill(edit layout, :needles, (9, 10), (22, 10))
+  samples.fill(edit layout, :log, (23, 10), (44, 10))
+  samples.fill(edit layout, :clay, (36, 1), (37, 8))
+  samples.fill(edit layout, :stone, (38, 8), (38, 9))
+  tonight = whole_night(layout)
+  expect not tonight.house.is_choked() and is_blocked(tonight.house.layout)
+  expect percent_left(tonight) == 19.0
+  expect lesson(tonight).starts_with("The flue was blocked. Something fell into it")
+}
+
 test "a corked chimney is blamed even if no fuel was laid" {
   var layout: Layout = copy plan.shell
   samples.fill(edit layout, :clay, (52, 3), (53, 3))
@@ -241,6 +255,8 @@ test "every hint lists what its words ask for" {
 }
 
 fn asks_for(tool: Tool, words: Str) -> Bool { requests_for(tool).any(ask => words.contains(ask)) }
+
+fn is_blocked(layout: Layout) -> Bool { not flue.draws(flue.find_vented(layout)) }
 
 fn has_gap(built: Layout) -> Bool { built[grid.at(13, 1)..=grid.at(48, 1)].has(:air) }
 
