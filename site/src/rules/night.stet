@@ -1,5 +1,6 @@
 // One night, from the match to the dawn. Nothing here takes any help from the builder.
 import ./evening { Evening }
+import ./fire
 import ./grandmother { Floor, Grandmother, Place }
 import ./house { House }
 import ./plan { Layout }
@@ -40,6 +41,8 @@ pub type Night {
   minutes_burnt: Size = 0,
 }
   claim @diary.size <= length
+  // The fuel that was laid is the heat in the builder's logs and needles together.
+  claim @house.laid == @built.sum(material => fire.heat_held_by(material))
 
 pub fn Night.new(evening: Evening, layout: Layout) -> Night {
   claim result.diary.is_empty() and result.house.heats.sum() == 0

@@ -46,6 +46,13 @@ pub table Hint   | needs: List<Need>                 | words: Str {
 
 // If several things went wrong, this is the first that needs mending.
 pub fn fault_of(tonight: Night) -> Fault {
+  // The flue is blamed exactly when it's blocked at dawn, and either nothing burned or more than a
+  // tenth of the fuel is unburnt.
+  spec dawn = tonight.house
+  spec is_blocked = every inlet in plan.mouth { not flue.reaches_chimney(dawn.layout, inlet) }
+  spec burned = dawn.laid - dawn.fire.unburnt.sum()
+  claim (result == :blocked_flue) == (is_blocked and (burned == 0 or 10 * burned < 9 * dawn.laid))
+
   house = tonight.house
   wood = amount(tonight.built, :log) * fire.heat_held_by(:log)
   logs_left = grid.spots.filter(spot => house.layout[spot] == :log)
@@ -61,6 +68,9 @@ pub fn fault_of(tonight: Night) -> Fault {
 pub fn hint_for(fault: Fault, tonight: Night) -> Hint {
   // Nobody is asked for more of what they used up, or to close a gap that they didn't leave.
   claim every need in result.needs { was_left(need, tonight) }
+
+  // Nobody is told to undo a blockage that wasn't to blame.
+  claim (result is :leave_path | :prop_up) == (fault == :blocked_flue)
 
   (built, given) = (tonight.built, tonight.evening.supplies())
   has_logs = amount(built, :log) < given.logs

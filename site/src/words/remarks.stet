@@ -70,6 +70,13 @@ pub type Script { said: List<Topic> = [], quiet_until: Int = 20 }
 pub fn Script.new() -> Script { Script {} }
 
 pub fn Script.cue(edit self, tonight: Night) -> Topic? {
+  // She speaks of a choked flue at her first chance, but not once a tenth of the fuel or less is
+  // left.
+  spec has_chance = tonight.minute() >= old @quiet_until and not (old @said).has(:choked)
+  spec burned = tonight.house.laid - tonight.house.fire.unburnt.sum()
+  claim (result == Topic.choked)
+    == (has_chance and tonight.house.is_choked() and 10 * burned < 9 * tonight.house.laid)
+
   if tonight.minute() < @quiet_until { return none }
   topic = try Topic.all.first_where(next => not @said.has(next) and applies(next, tonight))
   @said.push(topic)

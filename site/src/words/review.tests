@@ -224,10 +224,12 @@ test "what's said of a house is true, and doesn't ask for what was already done"
   tonight = whole_night(built, chosen: chosen)
   (words, dawn) = (lesson(tonight), tonight.house)
   under_her = grandmother.warmth_at(dawn.floor(), tonight.grandmother.place)
+  (left, laid) = (dawn.fire.unburnt.sum(), built.sum(material => fire.heat_held_by(material)))
+  expect words.contains("flue was blocked")
+    == (is_blocked(dawn.layout) and (left == laid or left > laid / 10))
   for (phrase, is_so) in [
-    ("flue was blocked", dawn.is_choked()),
-    ("Leave a path", not flue.draws(flue.find_vented(built))),
-    ("Something fell", flue.draws(flue.find_vented(built))),
+    ("Leave a path", is_blocked(built)),
+    ("Something fell", not is_blocked(built)),
     ("Nothing caught", dawn.heats.sum() == 0),
     ("match only lights", not grid.spots.any(spot => fire.takes_match(built, spot))),
     ("needles free", grid.spots.any(spot => fire.takes_match(built, spot))),
