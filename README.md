@@ -25,6 +25,9 @@ holding Space builds. The note in the corner calls a pianist.
   suggests something that this builder could still have done. It asks for more of a material only if
   some was left on its pile, and for stone up to the floor only if a square right under the floor was
   empty when the fire was lit. Otherwise it suggests moving something, or taking it out.
+- **A flue that's blocked at dawn is the lesson** only if nothing burned, or more than a tenth of the
+  fuel is unburnt. Fuel is measured by its heat, logs and needles together. Once a tenth or less is
+  left, she makes no remark about a choked flue either, though it still chokes the fire.
 - **The toasted paper has no hours.** It shows the hottest that each square got, whenever that was,
   and lines up with the stonework under it. Each place name is on a slip that's joined to its mark.
   The cutaway below, with its degrees, is the house at dawn.
@@ -112,14 +115,18 @@ can't prove safe, such as that a square's heat isn't negative, are checked as th
   that it reached. The hours run from 8 pm to 6 am, in order. These proofs stop at the call of
   `ink.write`. Which name goes with which degrees, that it's joined to its mark, and that the hours
   line up with her route, are only tested.
+- **The morning blames the flue exactly when it's blocked at dawn, and either nothing burned or more
+  than a tenth of the fuel is unburnt.** Only then is a builder told to clear it, or to prop up their
+  stones. She never takes up the topic of a choked flue with a tenth or less left. That the right
+  words are shown for a fault or a topic is only tested.
 - **The morning's hint never needs logs, stone or clay that the builder used up, or a gap that they
   didn't leave.** Each hint has a list of what it needs. That the list matches its words, and that the
   advice is true of the house, are only tested.
 
 ## What's only tested
 
-The rest is tested: how things pile and stick, how fast heat soaks through clay, her remarks, and the
-page. The page's tests play whole turns in Chromium, and read back its figures, its standings and
+The rest is tested: how things pile and stick, how fast heat soaks through clay, her other remarks, and
+the page. The page's tests play whole turns in Chromium, and read back its figures, its standings and
 pixels of the picture. For four houses, they compare what's drawn beside the hours with her diary, and
 follow each mark to its name. They see that the hours and the degrees are drawn, and about how wide
 they are, but can't read them. They read the wall clock's hands at three times. The canvas's fixed

@@ -142,6 +142,9 @@ spec fn House.fuel_left(self) -> Int { @fire.unburnt.sum() }
 
 pub fn House.is_choked(self) -> Bool { not flue.draws(@draft.is_vented) }
 
+// With a tenth of the fuel or less still unburnt, choking the fire does little harm.
+pub fn House.has_fuel_to_lose(self) -> Bool { 10 * @fire.unburnt.sum() > @laid }
+
 pub fn House.is_burning_at(self, spot: Spot) -> Bool {
   @fire.is_alight(@layout, spot) and @draft.is_vented[spot] and not @is_choked()
 }

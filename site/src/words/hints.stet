@@ -56,8 +56,12 @@ pub fn fault_of(tonight: Night) -> Fault {
   house = tonight.house
   wood = amount(tonight.built, :log) * fire.heat_held_by(:log)
   logs_left = grid.spots.filter(spot => house.layout[spot] == :log)
-  if house.is_choked() { return :blocked_flue }
-  if house.fire.unburnt.sum() == house.laid { return :unlit }
+  is_unlit = house.fire.unburnt.sum() == house.laid
+
+  // The flue is searched afresh, since something may have fallen after the last minute's draft.
+  is_open = flue.draws(flue.find_vented(house.layout))
+  if not is_open and (is_unlit or house.has_fuel_to_lose()) { return :blocked_flue }
+  if is_unlit { return :unlit }
   if 3 * logs_left.sum(spot => house.fire.unburnt[spot]) > wood { return :unburnt_wood }
   if tonight.rice() == :raw { return :raw_rice }
   if tonight.minutes_spent(:scorched) + tonight.minutes_spent(:sweltering) > 30 { return :too_hot }

@@ -43,7 +43,7 @@ fn applies(topic: Topic, tonight: Night) -> Bool {
   house = tonight.house
   (minute, mood) = (tonight.minute(), tonight.mood())
   match topic {
-    :choked => house.is_choked() and house.fire.unburnt.sum() > 0
+    :choked => house.is_choked() and house.has_fuel_to_lose()
     :unlit => not house.is_choked() and house.fire.unburnt.sum() == house.laid
     :scorched => mood == :scorched
     :burnt_rice => tonight.rice() == :burnt

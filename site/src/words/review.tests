@@ -103,6 +103,12 @@ test "a builder whose flue caved in isn't told to leave a path" {
   var layout: Layout = samples.slab(3)
   samples.fill(edit layout, :clay, (7, 7), (8, 7))
   samples.fill(edit layout, :stone, (7, 2), (9, 7))
+  tonight = whole_night(layout)
+  expect percent_left(tonight) == 5.0 and lesson(tonight).starts_with("She lay awake")
+
+  // Two stray logs take what's left past a tenth.
+  layout.swap(grid.at(1, 8), grid.at(30, 10))
+  layout.swap(grid.at(2, 8), grid.at(31, 10))
   expect lesson(whole_night(layout)).starts_with("The flue was blocked. Something fell into it")
 }
 
