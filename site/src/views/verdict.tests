@@ -117,3 +117,15 @@ test "the widest name fits wherever it's shown, on a screen of any size" {
     }
   }
 }
+
+test "a sideways phone shows the paper, large enough to make out her route" {
+  set_time_limit(2m)
+  tab = open_worksite()
+  sleep_through(tab)
+  tab.click("Hear the verdict")
+  (width, height) = each((844, 390), (667, 375))
+  tab.resize(width, height)
+  (sheet, shown) = (tab.bounding_box(css("td canvas")), tab.bounding_box(css(".standings")))
+  expect sheet.x + sheet.width <= shown.x + shown.width
+  expect sheet.width >= 100.0
+}
