@@ -1,4 +1,4 @@
-import test_tabs { BrowserTab, css, role, wait }
+import test_tabs { BoundingBox, BrowserTab, css, role, wait }
 import ../helpers { figures, lay_fire, open_worksite, piles, sleep_through }
 
 with test_tabs
@@ -128,4 +128,44 @@ test "a sideways phone shows the paper, large enough to make out her route" {
   (sheet, shown) = (tab.bounding_box(css("td canvas")), tab.bounding_box(css(".standings")))
   expect sheet.x + sheet.width <= shown.x + shown.width
   expect sheet.width >= 100.0
+}
+
+// Every cell has to lie within all that could cut it off, with nothing to scroll sideways.
+fn expect_whole_standings(tab: BrowserTab, turns: Int) {
+  expect not tab.overflows_horizontally(css("html, :has(> table), .standings, tbody tr > *"))
+  (cells, sheets) = (tab.bounding_boxes(css("tbody tr > *")), tab.bounding_boxes(css("td canvas")))
+  expect cells.size == 5 * turns and sheets.size == turns
+  for outer in tab.bounding_boxes(css("html, .title-card, .standings")) {
+    for cell in cells { expect is_within(cell, outer) }
+  }
+
+  for turn, sheet in sheets {
+    expect sheet.width >= 100.0 and is_within(sheet, cells[5 * turn + 4])
+  }
+}
+
+fn is_within(inner: BoundingBox, outer: BoundingBox) -> Bool {
+  outer.x <= inner.x <= outer.x + outer.width - inner.width
+    and outer.y <= inner.y <= outer.y + outer.height - inner.height
+}
+
+test "the standings are whole on every screen from 360 pixels wide, upright or sideways" {
+  set_time_limit(4m)
+  tab = helpers.open_page()
+  tab.click("Start the picture")
+  call(tab, "W".repeat(16))
+  lay_fire(tab)
+  sleep_through(tab)
+  tab.click("Next grandchild")
+  call(tab, "W".repeat(16))
+  sleep_through(tab)
+  tab.click("Hear the verdict")
+
+  // These are common screens, and both sides of each size at which the layout changes.
+  for width in [360, 575, 577, 667, 767, 768, 769, 844, 1024, 1920] {
+    for height in [280, 375, 390, 481, 640, 1080] {
+      tab.resize(width, height)
+      expect_whole_standings(tab, 2)
+    }
+  }
 }
