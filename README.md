@@ -42,6 +42,8 @@ holding Space builds. The note in the corner calls a pianist.
 - The minute starts at the builder's first touch. It waits in a hidden tab, and runs slow on a device
   that can't draw four frames a second. The fire can be lit early.
 - Those who tie share the win. If nobody gave her any sleep, she prefers the cat.
+- On screens from 360 pixels wide, upright or sideways, the verdict shows each turn's place, whole
+  name, sleep, rice and whole paper without scrolling sideways. A paper is at least 100 pixels wide.
 - The night runs from 8 pm to 6 am, and has no luck in it. She sleeps where the floor is from 28° to
   46°, even while she rolls. From 58° she gets up and hops on her wooden pillow.
 - She feels the mean of the five squares under her, so one very hot square may not get her up.

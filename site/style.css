@@ -117,10 +117,16 @@
 .title-card input { font-size: 1.2rem; text-align: center }
 .title-card .row { justify-content: center }
 
+/* The verdict has no bar to leave room for, and may scroll down, so a low window doesn't narrow it. */
+.theater:has(.standings) { grid-template-columns: min(100%, max(54rem, (100dvh - 8.5rem) * 16 / 9)) }
+
 .standings { width: min(100%, 50rem); font-variant-numeric: lining-nums }
+
+/* The columns share whatever room there is, where the table would rather scroll sideways. */
+.standings table { min-width: 0 }
 .standings :is(th, td) { padding-inline: 0.6rem }
 .standings td { font-size: max(0.8rem, 1.8cqw); overflow-wrap: anywhere; vertical-align: middle; white-space: normal }
-.standings canvas { display: block; width: 15cqw; max-width: 100%; height: auto; margin-left: auto }
+.standings canvas { display: block; width: 40cqw; max-width: 100%; height: auto; margin-left: auto }
 
 .fret { position: absolute; width: 4.5cqw; fill: none; stroke: currentColor; stroke-width: 1.6 }
 .fret[data-corner="0"] { top: 0.8cqw; left: 0.8cqw }
@@ -170,7 +176,6 @@ button[aria-pressed="true"] { --faded: #333333; background: var(--paper); color:
   .title-card > div { padding-inline: 2.5cqw }
   .standings { text-align: left }
   .standings td { font-size: 1rem }
-  .standings canvas { width: 40cqw }
 }
 
 /* A phone on its side has no room under the picture, so the bar goes beside it. */
