@@ -42,6 +42,10 @@ holding Space builds. The note in the corner calls a pianist.
 - The minute starts at the builder's first touch. It waits in a hidden tab, and runs slow on a device
   that can't draw four frames a second. The fire can be lit early.
 - Those who tie share the win. If nobody gave her any sleep, she prefers the cat.
+- A name that an earlier turn of this contest has, even a stock one, gains a space and the lowest
+  number from 2 that makes it new. Spaces at its ends are dropped first, and capitals count as
+  different. The number may take it past 16 characters, and shows wherever the name does, including
+  the stock name that the empty field offers. A new night starts afresh.
 - On screens from 360 pixels wide, upright or sideways, the verdict shows each turn's place, whole
   name, sleep, rice and whole paper without scrolling sideways. A paper is at least 100 pixels wide.
 - The night runs from 8 pm to 6 am, and has no luck in it. She sleeps where the floor is from 28° to
@@ -109,6 +113,9 @@ can't prove safe, such as that a square's heat isn't negative, are checked as th
   never changes. The winners are exactly those with the most sleep, and each builder is placed just
   behind all who gave more. That the page passes on the builder's strokes and the real time, and
   shows the right standings, is only tested.
+- **No two turns in a contest have the same name.** A repeated name gains the lowest number from 2
+  that's free, and any other is kept as it is. Dropping the spaces at its ends, and showing it on
+  the page, are only tested.
 - **Joining a shelf to the wall never blocks an open flue,** since the flue is checked each time.
   What counts as a shelf is only tested.
 - **The canvas's lettering has the right words.** By night and in the morning, each figure on the

@@ -21,6 +21,13 @@ pub type Contest {
   claim if @stage is :watching(tonight) { tonight.evening == @evening }
   claim every turn in @turns { turn.night.evening == @evening and turn.night.is_over() }
   claim if @stage is :morning | :verdict { not @turns.is_empty() }
+  // No two turns have the same name, counting the one that's being played.
+  claim every later in 0..@turns.size {
+    every earlier in 0..later { @turns[earlier].name != @turns[later].name }
+  }
+  claim if @stage is :building(_) | :watching(_) {
+    every turn in @turns { turn.name != @builder }
+  }
   // A finished turn never changes, whatever is done later.
   claim every method {
     @evening == old @evening
@@ -56,7 +63,7 @@ pub fn Contest.new(evening: Evening) -> Contest {
 pub fn Contest.start_turn(edit self, name: Str) {
   // Everyone begins with an empty house and a whole minute, and can't begin again.
   claim if old @stage is :calling {
-    @builder == name
+    @builder == distinct_name(@turns, name)
       and @stage is :building(site)
       and site.layout == plan.shell
       and site.ms_left == 60_000
@@ -65,8 +72,34 @@ pub fn Contest.start_turn(edit self, name: Str) {
   }
 
   if @stage is not :calling { return }
-  @builder = name
+  @builder = distinct_name(@turns, name)
   @stage = :building(Worksite(@evening.supplies()))
+}
+
+pub fn distinct_name(turns: [Turn], name: Str) -> Text {
+  // A repeated name gains the lowest number from 2 that makes it new. Any other is left alone.
+  claim not is_taken(turns, result)
+  claim if is_taken(turns, name) {
+    any number: Int {
+      number >= 2
+        and result == "{name} {number}"
+        and every lower in 2..number { is_taken(turns, "{name} {lower}") }
+    }
+  } else {
+    result == name
+  }
+
+  if not is_taken(turns, name) { return name }
+  var number = 2
+  while is_taken(turns, "{name} {number}") { number += 1 }
+  "{name} {number}"
+}
+
+fn is_taken(turns: [Turn], name: Str) -> Bool {
+  // Only the very same letters count, capitals and all.
+  claim result == any turn in turns { turn.name.bytes == name.bytes }
+
+  turns.any(turn => turn.name == name)
 }
 
 pub fn Contest.use_tool(edit self, tool: Tool, spot: Spot) {

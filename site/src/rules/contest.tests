@@ -37,3 +37,15 @@ test "doing a thing twice, or out of turn, changes nothing" {
   contest.judge()
   expect contest == before and contest.builder == "First"
 }
+
+fn names_for(given: [Str]) -> List<Text> {
+  var contest = Contest(:first_frost)
+  for name in given { take_turn(edit contest, name, plan.shell) }
+  contest.turns.map(turn => turn.name)
+}
+
+test "a repeated name gains the lowest number that's free, even if it already ends in one" {
+  set_time_limit(2m)
+  expect names_for(["Mina 3", "Mina", "Mina", "Mina"]) == ["Mina 3", "Mina", "Mina 2", "Mina 4"]
+  expect names_for(["민아", "민아", "민아 2"]) == ["민아", "민아 2", "민아 2 2"]
+}

@@ -1,4 +1,5 @@
 // The card that calls the next grandchild to the hearth.
+import ../rules/contest
 import ../state/double_click
 import ../state/game
 import ../state/hand
@@ -10,7 +11,8 @@ const cousins: List<Text> = ["Sun-hui", "Cheol-su", "Yeong-ja", "Man-bok", "Ok-b
 
 pub view Calling() {
   live number = game.current.turns.size + 1
-  live usual_name: Text = cousins.get(@number - 1) else "Cousin {@number}"
+  live cousin: Text = cousins.get(@number - 1) else "Cousin {@number}"
+  live usual_name = contest.distinct_name(game.current.turns, @cousin)
   var name = ""
 
   fn start() {

@@ -78,6 +78,49 @@ test "equal fires share the prize" {
   expect tab.texts(css("h2")) == ["“Sun-hui and Twin may share the persimmon.”"]
 }
 
+test "a repeated name is numbered, until a new night begins" {
+  set_time_limit(2m)
+  tab = helpers.open_page()
+  tab.click("Start the picture")
+  for name in ["Mina", "Mina 2", "Mina", "mina"] {
+    call(tab, name)
+    if name == "Mina" { lay_fire(tab) }
+    sleep_through(tab)
+    tab.click("Next grandchild")
+  }
+
+  tab.click("Nobody else? Hear the verdict")
+  expect tab.texts(css("h2")) == ["“Mina and Mina 3 may share the persimmon.”"]
+  expect column(tab, 2) == ["Mina", "Mina 3", "Mina 2", "mina"]
+  expect tab.is_visible(role(:img, "Mina 3’s toasted paper"))
+
+  for step in ["A new night", "Start the picture"] { tab.click(step) }
+  for (given, shown) in [("Mina", "Mina"), (" Mina ", "Mina 2")] {
+    call(tab, given)
+    sleep_through(tab)
+    expect tab.texts(css("dt"))[0] == "Sleep from {shown}"
+    tab.click("Next grandchild")
+  }
+}
+
+test "a stock name is numbered too, wherever it shows" {
+  set_time_limit(2m)
+  tab = helpers.open_page()
+  tab.click("Start the picture")
+  call(tab, "Cheol-su")
+  sleep_through(tab)
+  tab.click("Next grandchild")
+  expect tab.attribute("Your name", "placeholder") == "Cheol-su 2"
+  call(tab, "")
+  lay_fire(tab)
+  sleep_through(tab)
+  expect tab.texts(css("dt"))[0] == "Sleep from Cheol-su 2"
+  tab.click("Next grandchild")
+  expect tab.has_text(css(".brief"), "from Cheol-su 2.")
+  tab.click("Nobody else? Hear the verdict")
+  expect tab.texts(css("h2")) == ["“I have no favorites. It is Cheol-su 2.”"]
+}
+
 test "a small paper is whole, on a screen of any size" {
   set_time_limit(2m)
   tab = open_worksite()
@@ -105,6 +148,11 @@ test "the widest name fits wherever it's shown, on a screen of any size" {
   set_time_limit(2m)
   tab = helpers.open_page()
   tab.click("Start the picture")
+  call(tab, "W".repeat(16))
+  sleep_through(tab)
+  tab.click("Next grandchild")
+
+  // Given again, it's wider still by its number.
   call(tab, "W".repeat(16))
   lay_fire(tab)
   tab.click("Light the fire")
@@ -160,6 +208,7 @@ test "the standings are whole on every screen from 360 pixels wide, upright or s
   call(tab, "W".repeat(16))
   sleep_through(tab)
   tab.click("Hear the verdict")
+  expect column(tab, 2) == ["WWWWWWWWWWWWWWWW", "WWWWWWWWWWWWWWWW 2"]
 
   // These are common screens, and both sides of each size at which the layout changes.
   for width in [360, 575, 577, 667, 767, 768, 769, 844, 1024, 1920] {
