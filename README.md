@@ -121,9 +121,10 @@ can't prove safe, such as that a square's heat isn't negative, are checked as th
 - **The canvas's lettering has the right words.** By night and in the morning, each figure on the
   floor gives the degrees of the square that it's on. The paper names the place that got hottest all
   night, and the one that stayed coolest unless its name is the same, each with the most degrees
-  that it reached. The hours run from 8 pm to 6 am, in order. These proofs stop at the call of
-  `ink.write`. Which name goes with which degrees, that it's joined to its mark, and that the hours
-  line up with her route, are only tested.
+  that it reached. The hours run from 8 pm to 6 am, in order. In the key to her travels, each line's
+  own word is written after it. These proofs stop at the call of `ink.write`. Which name goes with
+  which degrees, that it's joined to its mark, that the hours line up with her route, and that the
+  key's words land beside the right lines, are only tested.
 - **The morning blames the flue exactly when it's blocked at dawn, and either nothing burned or more
   than a tenth of the fuel is unburnt.** Only then is a builder told to clear it, or to prop up their
   stones. She never takes up the topic of a choked flue with a tenth or less left. That the right
@@ -138,8 +139,10 @@ The rest is tested: how things pile and stick, how fast heat soaks through clay,
 the page. The page's tests play whole turns in Chromium, and read back its figures, its standings and
 pixels of the picture. For four houses, they compare what's drawn beside the hours with her diary, and
 follow each mark to its name. They see that the hours and the degrees are drawn, and about how wide
-they are, but can't read them. They read the wall clock's hands at three times. The canvas's fixed
-captions were only checked by eye. The piano is run by a test, but nobody has listened to it.
+they are, but can't read them. They tell the key's "asleep" from its "awake" by the tail of the p.
+They read the wall clock's hands at three times, and measure the verdict at sixty sizes of screen. The
+canvas's other fixed captions were only checked by eye. The piano is run by a test, but nobody has
+listened to it.
 
 ## The code
 

@@ -68,6 +68,11 @@ fn draw_hours(pen: Pen) {
 pub fn draw_labels(pen: Pen) {
   claim draw_hours.calls.size == 1
 
+  // The key has both lines, and each is followed by its own word.
+  claim draw_asleep.calls.size == 1 and draw_awake.calls.size == 1
+  claim after draw_asleep(_, _) returned _ { ink.write(words: "asleep") called }
+  claim after draw_awake(_, _) returned _ { ink.write(words: "awake") called }
+
   draw_hours(pen)
   ink.write(pen, "Grandmother’s travels", 155.0, 52.0, 22.0, 0.9)
   draw_asleep(pen, "M70 80h50")

@@ -180,6 +180,52 @@ test "each tick has a different hour beside it, and ten and twelve o'clock are t
   }
 }
 
+type Line = solid | dotted | absent
+
+// Tells a line by the shades along it.
+fn line_of(shades: [Int]) -> Line {
+  if shades.all(level => level > 230) { return :solid }
+  edges = List.filled_by(shades.size - 1, i => (shades[i] > 100) != (shades[i + 1] > 100))
+  if edges.count(is_edge => is_edge) >= 3 { :dotted } else { :absent }
+}
+
+// Finds this line in the key, and reads the word beside it. Of the two words, only "asleep" has a
+// letter with a tail.
+fn word_beside(tab: BrowserTab, wanted: Line) -> Text {
+  rows = List.filled_by(60, i => 65 + i).filter(y => {
+    line_of(List.filled_by(15, across => shade(tab, 80 + across, y))) == wanted
+  })
+
+  expect not rows.is_empty()
+  middle = rows[rows.size / 2]
+  expect breadth(strokes(tab, 172, middle + 2, 45)) > 35
+  if strokes(tab, 172, middle + 8, 45).is_empty() { "awake" } else { "asleep" }
+}
+
+test "the key reads her route rightly, as awake at 8 pm and asleep at 6 am" {
+  set_time_limit(2m)
+  tab = open_full_size()
+  stroke(tab, "Clay", (13, 3), (48, 3))
+  stroke(tab, "Stone", (13, 2), (48, 2))
+  for (row, last) in [(10, 9), (9, 10), (8, 8)] { stroke(tab, "Logs", (1, row), (last, row)) }
+  stroke(tab, "Needles", (2, 7), (5, 7))
+  stroke(tab, "Stone", (8, 7), (9, 8))
+  sleep_through(tab)
+  expect figures(tab)[0] == "8 h 40 min"
+  expect tab.texts(css(".opinion p"))[0].starts_with("She lay awake until the heat arrived.")
+
+  var tonight = Night(:first_frost, samples.with_slab(samples.late_cave_in(), 2))
+  while not tonight.is_over() { tonight.pass_minute() }
+  hours = Hours(tab)
+  for (from, drawn, word) in [(0, Line.dotted, "awake"), (548, Line.solid, "asleep")] {
+    route = List.filled_by(50, i => {
+      shade(tab, x_of(tonight.diary[from + i].place), hours.y_at(from + i))
+    })
+
+    expect line_of(route) == drawn and word_beside(tab, drawn) == word
+  }
+}
+
 test "the second morning's floor is lettered with its own degrees, in one figure or two" {
   set_time_limit(2m)
   tab = open_full_size()
