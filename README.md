@@ -13,11 +13,25 @@ experimental, and it has only been tried in Chromium.
 2. Drag **clay** from wall to wall to make a shelf, and pile **stone** on it, right up to the floor.
    Leave a way for the smoke.
 3. Pour **logs** under the rice pot, and sprinkle **pine needles** on them. **Dig** takes things back.
-4. Light the fire, and watch. In the morning the toasted paper shows where you went wrong.
-5. Hand over to the next grandchild, or hear the verdict.
+4. If you dare, set the **damper** to shut the chimney as the fire dies.
+5. Light the fire, and watch. In the morning the toasted paper shows where you went wrong.
+6. Hand over to the next grandchild, or hear the verdict.
 
 Keys 1 to 5 pick a material. While the picture has the focus, the arrow keys move your hand, and
 holding Space builds. The note in the corner calls a pianist.
+
+## The damper
+
+- **Every turn starts at Never.** Until the fire is lit, the builder may choose any quarter hour from
+  8:15 pm to 5:45 am, or Never again. Changing it starts the minute, and it takes no square and no
+  supplies. The night, the morning and the verdict all give its time.
+- **Until it drops, it changes nothing.** From then until dawn nothing burns, no draft blows, and no
+  heat goes up the chimney. Heat still soaks, and things still fall.
+- **Too soon, and the room fills with smoke.** That's when something would have burned in that minute,
+  and more than a tenth of the fuel is unburnt. She can't sleep for the next 60 minutes, which run
+  alongside any other trouble. She rolls and hops as usual, and is otherwise coughing. Her card about
+  it comes ten minutes after the drop, however lately she spoke.
+- **It never counts as a blocked flue,** in her remarks or in the morning.
 
 ## The morning
 
@@ -28,6 +42,15 @@ holding Space builds. The note in the corner calls a pianist.
 - **A flue that's blocked at dawn is the lesson** only if nothing burned, or more than a tenth of the
   fuel is unburnt. Fuel is measured by its heat, logs and needles together. Once a tenth or less is
   left, she makes no remark about a choked flue either, though it still chokes the fire.
+- **After smoke, the lesson is that the damper dropped too soon.** Only a blocked flue outranks that.
+- **A cold dawn's hint is to drop the damper as the fire dies,** where it would have been to narrow the
+  flue, with more clay or by moving some, and an earlier setting would have found a tenth of the fuel
+  or less left. Never counts as the latest setting.
+- **The account gives five shares of the fuel that was laid:** warmed the room, went to the rice, up
+  the chimney, still in the house, and unburnt. The first two are what the floor and the pot gave off.
+  Each is rounded down to a whole percentage, and the spare points go to the largest remainders, with
+  ties in that order. It also gives the first time when a tenth or less was left, if that happened.
+  With no fuel laid, it says so, and gives no shares and no time. It covers nothing in the picture.
 - **The toasted paper has no hours.** It shows the hottest that each square got, whenever that was,
   and lines up with the stonework under it. Each place name is on a slip that's joined to its mark.
   The cutaway below, with its degrees, is the house at dawn.
@@ -47,7 +70,10 @@ holding Space builds. The note in the corner calls a pianist.
   different. The number may take it past 16 characters, and shows wherever the name does, including
   the stock name that the empty field offers. A new night starts afresh.
 - On screens from 360 pixels wide, upright or sideways, the verdict shows each turn's place, whole
-  name, sleep, rice and whole paper without scrolling sideways. A paper is at least 100 pixels wide.
+  name, sleep, rice, damper and whole paper without scrolling sideways. A paper is beside its turn's
+  words, and at least 100 pixels wide.
+- At 1366 by 768, 844 by 390, 667 by 375 and 360 by 640, a builder sees the cutaway and all the
+  controls without scrolling.
 - The night runs from 8 pm to 6 am, and has no luck in it. She sleeps where the floor is from 28° to
   46°, even while she rolls. From 58° she gets up and hops on her wooden pillow.
 - She feels the mean of the five squares under her, so one very hot square may not get her up.
