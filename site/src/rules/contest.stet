@@ -1,4 +1,5 @@
 // The grandchildren take turns, and whoever gives grandmother the most sleep wins.
+import ./damper { Setting }
 import ./evening { Evening }
 import ./grid { Spot }
 import ./night { Night }
@@ -44,6 +45,13 @@ pub type Contest {
       @stage is :watching(_) or (@stage is :building(site) and site.ms_left <= before.ms_left)
     }
   }
+  // The damper stays as its builder set it, and the fire is lit with that very setting.
+  claim every method except [set_damper] {
+    if old @stage is :building(before) {
+      (@stage is :building(site) and site.drops_at == before.drops_at)
+        or (@stage is :watching(tonight) and tonight.drops_at == before.drops_at)
+    }
+  }
   // A turn keeps its builder's name.
   claim every method { old @stage is :calling or @builder == old @builder }
   // Nobody builds without being called, or has a night without building for it.
@@ -61,12 +69,13 @@ pub fn Contest.new(evening: Evening) -> Contest {
 }
 
 pub fn Contest.start_turn(edit self, name: Str) {
-  // Everyone begins with an empty house and a whole minute, and can't begin again.
+  // Everyone begins with an empty house, a whole minute and no damper set, and can't begin again.
   claim if old @stage is :calling {
     @builder == distinct_name(@turns, name)
       and @stage is :building(site)
       and site.layout == plan.shell
       and site.ms_left == 60_000
+      and site.drops_at == damper.left_open
   } else {
     identical(self, old self)
   }
@@ -118,6 +127,20 @@ spec fn worked(site: Worksite, tool: Tool, spot: Spot) -> Worksite {
   later
 }
 
+pub fn Contest.set_damper(edit self, drops_at: Setting) {
+  // Nobody can change its time once the fire is lit. Until then, it's all that this changes.
+  claim if old @stage is :building(before) {
+    @stage is :building(site)
+      and site.drops_at == (if before.ms_left > 0 { drops_at } else { before.drops_at })
+      and site.layout == before.layout
+      and site.ms_left == before.ms_left
+  } else {
+    identical(self, old self)
+  }
+
+  if edit @stage is :building(site) { site.set_damper(drops_at) }
+}
+
 pub fn Contest.settle(edit self, is_clay_held: Bool) {
   // Waiting for things to fall costs the builder nothing.
   claim if old @stage is :building(before) {
@@ -159,13 +182,15 @@ pub fn Contest.light(edit self) {
       and tonight.diary.is_empty()
   }
 
-  if @stage is :building(site) { @stage = :watching(Night(@evening, site.layout)) }
+  if @stage is :building(site) {
+    @stage = :watching(Night(@evening, site.layout, drops_at: site.drops_at))
+  }
 }
 
 pub fn Contest.pass_minute(edit self) {
   // The night that was watched is the one that's judged, under its builder's name.
   claim if old @stage is :watching(before) {
-    later = a_minute_later(before)
+    later = night.a_minute_later(before)
     if later.diary.size < 600 {
       @stage is :watching(tonight) and identical(tonight, later) and @turns.size == old @turns.size
     } else {
@@ -182,12 +207,6 @@ pub fn Contest.pass_minute(edit self) {
     @turns.push(Turn { name: @builder, night: tonight })
     @stage = :morning
   }
-}
-
-spec fn a_minute_later(tonight: Night) -> Night {
-  var later = tonight
-  later.pass_minute()
-  later
 }
 
 pub fn Contest.call_next(edit self) {

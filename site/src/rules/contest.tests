@@ -49,3 +49,22 @@ test "a repeated name gains the lowest number that's free, even if it already en
   expect names_for(["Mina 3", "Mina", "Mina", "Mina"]) == ["Mina 3", "Mina", "Mina 2", "Mina 4"]
   expect names_for(["민아", "민아", "민아 2"]) == ["민아", "민아 2", "민아 2 2"]
 }
+
+test "the damper can be set until the fire is lit, and is back at Never for the next turn" {
+  var contest = Contest(:first_frost)
+  contest.set_damper(15)
+  contest.start_turn("First")
+  expect contest.stage is :building(fresh) and fresh.drops_at == damper.left_open
+  contest.set_damper(30)
+  contest.set_damper(135)
+  contest.spend(60_000)
+  for _ in 0..600 {
+    contest.set_damper(45)
+    contest.pass_minute()
+  }
+
+  contest.call_next()
+  contest.start_turn("Second")
+  expect contest.turns[0].night.drops_at == 135
+  expect contest.stage is :building(next) and next.drops_at == damper.left_open
+}

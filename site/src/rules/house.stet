@@ -17,7 +17,10 @@ pub type House {
   pub readonly layout: Layout,
   pub readonly heats: Heats,
   pub readonly fire: Fire,
+  // The way that the air takes while the damper is up. It knows nothing of the damper.
   pub readonly draft: Draft,
+  // Whether the damper has dropped.
+  pub readonly is_shut: Bool = false,
   // The heat that was in the fuel when it was laid.
   pub readonly laid: Int,
   // The heat that has gone up the chimney, and the heat that has gone into the room and the rice.
@@ -31,7 +34,7 @@ pub type House {
 
 pub fn House.new(layout: Layout) -> House {
   claim result.laid == layout.sum(material => fire.heat_held_by(material))
-  claim result.heats.sum() == 0 and result.layout == layout
+  claim result.heats.sum() == 0 and result.layout == layout and not result.is_shut
   claim every spot: Spot {
     result.fire.is_alight(layout, spot) == fire.takes_match(layout, spot)
   }
@@ -48,8 +51,17 @@ pub fn House.new(layout: Layout) -> House {
   }
 }
 
+pub fn House.drop_damper(edit self) {
+  claim identical(self, House { ..old self, is_shut: true })
+
+  @is_shut = true
+}
+
 pub fn House.pass_minute(edit self, snugness: Resistance) {
-  claim @laid == old @laid and @fuel_left() <= old @fuel_left()
+  claim @laid == old @laid and @fuel_left() <= old @fuel_left() and @is_shut == old @is_shut
+
+  // Once the damper has dropped, no fuel burns and no heat goes up the chimney.
+  claim if @is_shut { @fuel_left() == old @fuel_left() and @wasted == old @wasted }
 
   // The house never gains more heat than its fuel has just given up.
   claim @heats.sum() - (old @heats).sum() <= old @fuel_left() - @fuel_left()
@@ -59,8 +71,10 @@ pub fn House.pass_minute(edit self, snugness: Resistance) {
     any spot in plan.mouth { flue.reaches_chimney(old @layout, spot) }
   }
 
-  // With an open flue, a lit fire does burn. Nothing else uses up fuel.
-  claim (@fuel_left() < old @fuel_left()) == any spot: Spot { (old self).can_burn(spot) }
+  // With an open flue and the damper up, a lit fire does burn. Nothing else uses up fuel.
+  claim if not @is_shut {
+    (@fuel_left() < old @fuel_left()) == any spot: Spot { (old self).can_burn(spot) }
+  }
 
   // The minute's draft follows the flue as it then was, however that has changed.
   claim every spot: Spot {
@@ -73,8 +87,9 @@ pub fn House.pass_minute(edit self, snugness: Resistance) {
   }
 
   // Each minute, the fire burns, the draft blows, heat soaks in the weather that's given, and
-  // things fall, once each.
-  claim House.burn.calls.size == 1 and Draft.carry.calls.size == 1
+  // things fall, once each. The damper stops just the first two.
+  spec times = if old @is_shut { 0 } else { 1 }
+  claim House.burn.calls.size == times and Draft.carry.calls.size == times
   claim House.soak.calls.size == 1 and House.let_fall.calls.size == 1
   claim before House.soak(_, weather) { weather == snugness }
   claim never uses heat.conduct except [House.soak]
@@ -83,9 +98,12 @@ pub fn House.pass_minute(edit self, snugness: Resistance) {
   is_vented = flue.find_vented(@layout)
   if is_vented != @draft.is_vented { @draft = Draft(is_vented) }
 
-  pull = @pull()
-  @burn(is_vented)
-  @wasted += @draft.carry(edit @heats, pull)
+  if not @is_shut {
+    pull = @pull()
+    @burn(is_vented)
+    @wasted += @draft.carry(edit @heats, pull)
+  }
+
   @soak(snugness)
   @let_fall()
 }
@@ -140,13 +158,14 @@ fn House.let_fall(edit self) {
 
 spec fn House.fuel_left(self) -> Int { @fire.unburnt.sum() }
 
+// The flue itself is blocked. The damper has no part in that.
 pub fn House.is_choked(self) -> Bool { not flue.draws(@draft.is_vented) }
 
 // With a tenth of the fuel or less still unburnt, choking the fire does little harm.
 pub fn House.has_fuel_to_lose(self) -> Bool { 10 * @fire.unburnt.sum() > @laid }
 
 pub fn House.is_burning_at(self, spot: Spot) -> Bool {
-  @fire.is_alight(@layout, spot) and @draft.is_vented[spot] and not @is_choked()
+  @fire.is_alight(@layout, spot) and @draft.is_vented[spot] and not @is_choked() and not @is_shut
 }
 
 pub fn House.flames(self) -> Int { grid.spots.count(spot => @is_burning_at(spot)) }

@@ -1,4 +1,5 @@
 // One night, from the match to the dawn. Nothing here takes any help from the builder.
+import ./damper { Setting }
 import ./evening { Evening }
 import ./fire
 import ./grandmother { Floor, Grandmother, Place }
@@ -32,6 +33,7 @@ pub type Night {
   pub readonly evening: Evening,
   // The house as its builder left it, before anything burned or fell.
   pub readonly built: Layout,
+  pub readonly drops_at: Setting,
   pub readonly house: House,
   pub readonly grandmother: Grandmother = Grandmother(),
   pub readonly diary: List<Entry> = [],
@@ -43,13 +45,17 @@ pub type Night {
   claim @diary.size <= length
   // The fuel that was laid is the heat in the builder's logs and needles together.
   claim @house.laid == @built.sum(material => fire.heat_held_by(material))
+  // The chimney is shut from the damper's time until dawn, and that time never changes.
+  claim @house.is_shut == (@diary.size > @drops_at)
+  claim every method { @drops_at == old @drops_at }
 
-pub fn Night.new(evening: Evening, layout: Layout) -> Night {
+pub fn Night.new(evening: Evening, layout: Layout, drops_at: Setting = damper.left_open) -> Night {
+  claim result.drops_at == drops_at
   claim result.diary.is_empty() and result.house.heats.sum() == 0
   claim result.rice() == :raw and result.minutes_burnt == 0
   claim every degrees in result.hottest { degrees == 0 }
 
-  Night { evening, built: layout, house: House(layout) }
+  Night { evening, built: layout, drops_at, house: House(layout) }
 }
 
 pub fn Night.minute(self) -> Size { @diary.size }
@@ -94,6 +100,12 @@ pub fn Night.pass_minute(edit self) {
     her == @grandmother and floor == @house.floor()
   }
 
+  // From the damper's time on, no fuel burns and no heat goes up the chimney.
+  claim if old @diary.size >= @drops_at {
+    @house.fire.unburnt.sum() == (old @house).fire.unburnt.sum()
+      and @house.wasted == (old @house).wasted
+  }
+
   // Rice never uncooks, and its smell is timed from the minute that it burns.
   claim Int(@rice()) >= Int(old @rice())
   claim if old @diary.size < length {
@@ -113,6 +125,7 @@ pub fn Night.pass_minute(edit self) {
   claim every along in 0..plan.floor_width { @hottest[along] >= (old @hottest)[along] }
 
   if @is_over() { return }
+  if @minute() == @drops_at { @house.drop_damper() }
   @house.pass_minute(@evening.snugness)
   floor: Floor = @house.floor()
   for along, degrees in floor { @hottest[along] = max(@hottest[along], degrees) }
@@ -127,6 +140,27 @@ pub fn Night.pass_minute(edit self) {
     place,
     mood: mood_for(grandmother.warmth_at(floor, place), @kitchen_trouble()),
   })
+}
+
+// Until the damper drops, the night is exactly what it would be without one. Two such nights begin
+// alike, and each minute leaves them so.
+pub proof fn damper_waits(evening: Evening, layout: Layout, drops_at: Setting, tonight: Night) {
+  claim identical(undamped(Night(evening, layout, drops_at: drops_at)), Night(evening, layout))
+  claim if tonight.diary.size < tonight.drops_at {
+    identical(undamped(a_minute_later(tonight)), a_minute_later(undamped(tonight)))
+  }
+}
+
+spec fn undamped(tonight: Night) -> Night {
+  require tonight.diary.size <= tonight.drops_at
+
+  Night { ..tonight, drops_at: damper.left_open }
+}
+
+pub spec fn a_minute_later(tonight: Night) -> Night {
+  var later = tonight
+  later.pass_minute()
+  later
 }
 
 // The mean of the five squares of floor that she covers.

@@ -40,13 +40,24 @@ pub fn wedge(near_row: Int, far_row: Int) -> Layout {
   layout
 }
 
-// Four loose stones on a good fire, which fall into the throat as the last of it burns.
-pub fn late_cave_in() -> Layout {
+// First Frost's whole woodpile, heaped so that none of it falls.
+pub fn woodpile() -> Layout {
   var layout: Layout = plan.shell
   fill(edit layout, :log, (1, 9), (9, 10))
   fill(edit layout, :log, (1, 8), (8, 8))
   fill(edit layout, :log, (10, 9), (10, 9))
+  layout
+}
+
+pub fn kindled_woodpile() -> Layout {
+  var layout: Layout = woodpile()
   fill(edit layout, :needles, (2, 7), (5, 7))
+  layout
+}
+
+// Four loose stones on a good fire, which fall into the throat as the last of it burns.
+pub fn late_cave_in() -> Layout {
+  var layout: Layout = kindled_woodpile()
   fill(edit layout, :stone, (8, 6), (8, 7))
   fill(edit layout, :stone, (9, 7), (9, 8))
   layout

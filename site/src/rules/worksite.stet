@@ -1,4 +1,5 @@
 // One grandchild's hurried minute of building.
+import ./damper { Setting }
 import ./gravity
 import ./grid { Spot }
 import ./plan { Layout, Material }
@@ -20,6 +21,7 @@ pub type Worksite {
   pub readonly supplies: Supplies,
   pub readonly layout: Layout,
   pub readonly ms_left: Size,
+  pub readonly drops_at: Setting = damper.left_open,
 }
   // Nobody builds or burns more than they were given.
   claim amount(@layout, :clay) <= @supplies.clay and amount(@layout, :stone) <= @supplies.stone
@@ -32,6 +34,8 @@ pub type Worksite {
   claim every spot in 0..grid.size { @layout[spot].is_fixed == plan.shell[spot].is_fixed }
   // Nobody is given more time, or more supplies, along the way.
   claim every method { @ms_left <= old @ms_left and @supplies == old @supplies }
+  // The damper stays as it was set.
+  claim every method except [set_damper] { @drops_at == old @drops_at }
 
 pub fn amount(layout: [Material], material: Material) -> Int {
   layout.count(other => other == material)
@@ -75,6 +79,13 @@ pub fn Worksite.use_tool(edit self, tool: Tool, spot: Spot) {
   if @is_over() or @layout[spot].is_fixed { return }
   if @left_of(tool) is some(left) and (left == 0 or @layout[spot] != :air) { return }
   @layout[spot] = tool.leaves
+}
+
+pub fn Worksite.set_damper(edit self, drops_at: Setting) {
+  // It takes no square, no supplies and no time.
+  claim identical(self, if old @ms_left > 0 { Worksite { ..old self, drops_at } } else { old self })
+
+  if not @is_over() { @drops_at = drops_at }
 }
 
 pub fn Worksite.settle(edit self, is_clay_held: Bool) {
