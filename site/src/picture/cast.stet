@@ -81,6 +81,7 @@ table sign_of(mood: Mood) -> Str {
   :chilly        => "hm"
   :hungry        => "grr"
   :smelling_rice => "sniff"
+  :coughing      => "koff"
   else           => "phew"
 }
 

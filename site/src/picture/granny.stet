@@ -16,7 +16,7 @@ pub table face_for(mood: Mood) -> Face {
   :asleep                     => :blissful
   :freezing                   => :frozen
   :chilly or :hungry          => :stern
-  :sweltering                 => :wilting
+  :sweltering or :coughing    => :wilting
   :scorched or :smelling_rice => :outraged
 }
 

@@ -123,10 +123,19 @@ fn House.burn(edit self, is_vented: [Bool]) {
 }
 
 // The fuel is alight, its smoke can get out, and so can the air that comes in at the mouth.
-spec fn House.can_burn(self, spot: Spot) -> Bool {
+pub spec fn House.can_burn(self, spot: Spot) -> Bool {
   @fire.is_alight(@layout, spot)
     and flue.reaches_chimney(@layout, spot)
     and any inlet in plan.mouth { flue.reaches_chimney(@layout, inlet) }
+}
+
+// Whether anything would burn in the coming minute, if the damper were up.
+pub fn House.would_burn(self) -> Bool {
+  claim result == any spot: Spot { @can_burn(spot) }
+
+  // The flue is searched afresh, since something may have fallen after the last minute's draft.
+  is_vented = flue.find_vented(@layout)
+  flue.draws(is_vented) and grid.spots.any(spot => is_vented[spot] and @fire.is_alight(@layout, spot))
 }
 
 fn House.soak(edit self, snugness: Resistance) {

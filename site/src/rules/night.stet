@@ -3,6 +3,7 @@ import ./damper { Setting }
 import ./evening { Evening }
 import ./fire
 import ./grandmother { Floor, Grandmother, Place }
+import ./grid { Spot }
 import ./house { House }
 import ./plan { Layout }
 
@@ -24,7 +25,18 @@ table rice_at(points: Size) -> Rice {
 // Burnt rice keeps her up for this many minutes.
 const smell_lasts = 45
 
-pub type Mood = asleep | freezing | chilly | sweltering | scorched | hungry | smelling_rice
+// So does smoke, for this many.
+pub const smoke_lasts = 60
+
+pub type Mood =
+  | asleep
+  | freezing
+  | chilly
+  | sweltering
+  | scorched
+  | hungry
+  | smelling_rice
+  | coughing
 
 // Where she spent one minute, and how.
 pub data Entry { place: Place, mood: Mood }
@@ -39,6 +51,10 @@ pub type Night {
   pub readonly diary: List<Entry> = [],
   // The most degrees that each square of the floor has reached, which is what toasts its paper.
   pub readonly hottest: Floor = List.filled(plan.floor_width, 0),
+  // Whether the room filled with smoke as the damper dropped.
+  pub readonly has_smoked: Bool = false,
+  // The first minute on the clock when a tenth or less of the fuel was left, if any was laid.
+  pub readonly died_down_at: Size? = none,
   rice_points: Size = 0,
   minutes_burnt: Size = 0,
 }
@@ -48,6 +64,14 @@ pub type Night {
   // The chimney is shut from the damper's time until dawn, and that time never changes.
   claim @house.is_shut == (@diary.size > @drops_at)
   claim every method { @drops_at == old @drops_at }
+  // The fire has a time for dying down exactly if it's down to a tenth.
+  claim if @died_down_at is some(minute) { 0 < minute <= @diary.size }
+  claim (@died_down_at is not none)
+    == (@house.laid > 0 and 10 * @house.fire.unburnt.sum() <= @house.laid)
+  // Only the damper makes smoke, and never from a fire that was down to a tenth.
+  claim if @has_smoked {
+    @house.is_shut and 10 * @house.fire.unburnt.sum() > @house.laid
+  }
 
 pub fn Night.new(evening: Evening, layout: Layout, drops_at: Setting = damper.left_open) -> Night {
   claim result.drops_at == drops_at
@@ -64,6 +88,12 @@ pub fn Night.rice(self) -> Rice { rice_at(@rice_points) }
 pub fn Night.mood(self) -> Mood { @diary.last()?.mood else :freezing }
 pub fn Night.minutes_spent(self, mood: Mood) -> Size { @diary.count(entry => entry.mood == mood) }
 
+// How many minutes ago the room filled with smoke. It's none if it didn't, or if that has cleared.
+pub fn Night.smoky_for(self) -> Int? {
+  minutes = @minute() - @drops_at
+  if @has_smoked and minutes < smoke_lasts { minutes } else { none }
+}
+
 pub fn Night.sleep(self) -> Size {
   claim result == @diary.count(entry => entry.mood == :asleep)
 
@@ -79,13 +109,14 @@ pub fn Night.pass_minute(edit self) {
     (@mood() != :asleep or 28 <= degrees <= 46) and (degrees < 58 or @mood() == :scorched)
   }
 
-  // She sleeps whenever she's cozy and the kitchen lets her, and each such minute counts once.
+  // She sleeps whenever she's cozy and nothing keeps her up, and each such minute counts once.
   claim if old @diary.size < length {
     (minute, degrees) = (old @diary.size, degrees_under(@house, @grandmother.place))
-    sleeps = 28 <= degrees <= 46 and not @is_kept_up(minute)
+    sleeps = 28 <= degrees <= 46 and not @is_kept_up(minute) and not @is_smoky_at(minute)
     @diary[minute].place == @grandmother.place
       and (@diary[minute].mood == :asleep) == sleeps
       and (@diary[minute].mood == :scorched) == (degrees >= 58)
+      and (@diary[minute].mood == :coughing) == (@is_smoky_at(minute) and degrees < 58)
       and @sleep() == old @sleep() + (if sleeps { 1 } else { 0 })
   }
 
@@ -106,6 +137,20 @@ pub fn Night.pass_minute(edit self) {
       and @house.wasted == (old @house).wasted
   }
 
+  // The room fills with smoke exactly if it drops when something would have burned in that minute,
+  // and more than a tenth of the fuel is unburnt.
+  claim @has_smoked
+    == if old @diary.size == @drops_at and old @diary.size < length {
+      10 * (old @house).fire.unburnt.sum() > @house.laid
+        and any spot: Spot { (old @house).can_burn(spot) }
+    } else {
+      old @has_smoked
+    }
+
+  // The fire's dying down is timed by the clock as it happens, and that time then stays.
+  claim @died_down_at == old @died_down_at
+    or (old @died_down_at is none and @died_down_at == some(@diary.size))
+
   // Rice never uncooks, and its smell is timed from the minute that it burns.
   claim Int(@rice()) >= Int(old @rice())
   claim if old @diary.size < length {
@@ -125,8 +170,16 @@ pub fn Night.pass_minute(edit self) {
   claim every along in 0..plan.floor_width { @hottest[along] >= (old @hottest)[along] }
 
   if @is_over() { return }
-  if @minute() == @drops_at { @house.drop_damper() }
+  if @minute() == @drops_at {
+    @has_smoked = @house.has_fuel_to_lose() and @house.would_burn()
+    @house.drop_damper()
+  }
+
   @house.pass_minute(@evening.snugness)
+  if @died_down_at is none and @house.laid > 0 and not @house.has_fuel_to_lose() {
+    @died_down_at = @minute() + 1
+  }
+
   floor: Floor = @house.floor()
   for along, degrees in floor { @hottest[along] = max(@hottest[along], degrees) }
 
@@ -136,10 +189,7 @@ pub fn Night.pass_minute(edit self) {
   @grandmother.roll(floor)
   place = @grandmother.place
   prove grandmother.warmth_at(floor, place) == degrees_under(@house, place)
-  @diary.push(Entry {
-    place,
-    mood: mood_for(grandmother.warmth_at(floor, place), @kitchen_trouble()),
-  })
+  @diary.push(Entry { place, mood: mood_for(grandmother.warmth_at(floor, place), @trouble()) })
 }
 
 // Until the damper drops, the night is exactly what it would be without one. Two such nights begin
@@ -178,14 +228,19 @@ spec fn Night.is_kept_up(self, minute: Int) -> Bool {
   (@rice() == :raw and minute >= 120 and minute % 60 < 30) or 1 <= @minutes_burnt <= 45
 }
 
+spec fn Night.is_smoky_at(self, minute: Int) -> Bool {
+  @has_smoked and @drops_at <= minute < @drops_at + 60
+}
+
 // With no supper, her stomach wakes her for the first half of each hour.
-fn Night.kitchen_trouble(self) -> Trouble {
+fn Night.trouble(self) -> Trouble {
+  if @smoky_for() is not none { return :smoke }
   if 0 < @minutes_burnt <= smell_lasts { return :smell }
   if @rice() == :raw and @minute() >= supper_time and @minute() % 60 < 30 { return :hunger }
   :no_trouble
 }
 
-type Trouble = no_trouble | hunger | smell
+type Trouble = no_trouble | hunger | smell | smoke
 
 fn mood_for(degrees: Int, trouble: Trouble) -> Mood {
   claim (result == :asleep) == (28 <= degrees <= 46 and trouble == :no_trouble)
@@ -195,6 +250,7 @@ fn mood_for(degrees: Int, trouble: Trouble) -> Mood {
 
   match (grandmother.feel_of(degrees), trouble) {
     (:scorching, _) => :scorched
+    (_, :smoke) => :coughing
     (:sweltering, _) => :sweltering
     (:chilly, _) => :chilly
     (:freezing, _) => :freezing

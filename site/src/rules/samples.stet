@@ -55,6 +55,20 @@ pub fn kindled_woodpile() -> Layout {
   layout
 }
 
+// That fire, under even layers of stone.
+pub fn stoked(layers: Int) -> Layout { with_slab(kindled_woodpile(), layers) }
+
+// A long fuse leads under a baffle, to a log with two stones on it. They fall in the last minute.
+pub fn long_fuse() -> Layout {
+  var layout: Layout = plan.shell
+  fill(edit layout, :needles, (10, 9), (12, 9))
+  fill(edit layout, :needles, (9, 10), (22, 10))
+  fill(edit layout, :log, (23, 10), (44, 10))
+  fill(edit layout, :clay, (36, 1), (37, 8))
+  fill(edit layout, :stone, (38, 8), (38, 9))
+  layout
+}
+
 // Four loose stones on a good fire, which fall into the throat as the last of it burns.
 pub fn late_cave_in() -> Layout {
   var layout: Layout = kindled_woodpile()

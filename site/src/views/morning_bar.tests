@@ -142,9 +142,8 @@ test "both names of three layers are joined to their marks, below her route" {
   expect tab.attribute(css("#film"), "aria-label")
     == "The toasted paper: The Toasted Hills, 69°; The Pleasant Plains, 39°"
   expect is_joined_to_name(tab, 0, -1) and is_joined_to_name(tab, 35, 1)
-  expect tab.texts(css(".opinion p")) == [
-    "The floor was cold at dawn. Narrow a wide part of the flue with more clay, to slow the fire.",
-  ]
+  expect tab.texts(css(".opinion p"))
+    == ["The floor was cold at dawn. Drop the damper as the fire dies down."]
 }
 
 test "every landmark is joined to its name" {

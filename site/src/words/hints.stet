@@ -1,4 +1,5 @@
 // What went wrong in a night, and something that its builder could still have done about it.
+import ../rules/damper { Setting }
 import ../rules/fire
 import ../rules/flue
 import ../rules/grid { Spot }
@@ -9,6 +10,7 @@ import ./advice
 
 pub table Fault | words: Str {
   blocked_flue  | "The flue was blocked."
+  early_damper  | "The damper dropped too soon."
   unlit         | "Nothing caught."
   unburnt_wood  | "Much of the wood never burned."
   raw_rice      | "The rice stayed raw."
@@ -24,6 +26,7 @@ pub type Need = spare_logs | spare_stone | spare_clay | gap
 pub table Hint   | needs: List<Need>                 | words: Str {
   leave_path     | []                                | "Leave a path from the hearth’s mouth to the chimney."
   prop_up        | []                                | "Something fell into it, so rest loose stone on clay, away from the fuel."
+  drop_later     | []                                | "Set it later, or not at all."
   free_needles   | []                                | "Dig the pine needles free, so that air can reach them."
   place_needles  | []                                | "The match only lights pine needles in the hearth."
   heap_logs      | []                                | "Heap the logs close to the needles, where air can reach them."
@@ -36,6 +39,7 @@ pub table Hint   | needs: List<Need>                 | words: Str {
   stoke          | [:spare_logs]                     | "Burn more wood."
   pack           | [:spare_stone, :gap]              | "Pack stone right up to the floor."
   raise_stone    | [:gap]                            | "Move the stone right up to the floor."
+  drop_damper    | []                                | "Drop the damper as the fire dies down."
   narrow_flue    | [:spare_clay]                     | "Narrow a wide part of the flue with more clay, to slow the fire."
   move_clay      | []                                | "Move some clay to narrow a wide part of the flue, and slow the fire."
   move_from_pot  | []                                | "Spread the logs out from under the pot."
@@ -53,6 +57,9 @@ pub fn fault_of(tonight: Night) -> Fault {
   spec burned = dawn.laid - dawn.fire.unburnt.sum()
   claim (result == :blocked_flue) == (is_blocked and (burned == 0 or 10 * burned < 9 * dawn.laid))
 
+  // Only that outranks smoke, and without smoke the damper is never blamed.
+  claim (result == :early_damper) == (tonight.has_smoked and not is_blocked)
+
   house = tonight.house
   wood = amount(tonight.built, :log) * fire.heat_held_by(:log)
   logs_left = grid.spots.filter(spot => house.layout[spot] == :log)
@@ -61,6 +68,7 @@ pub fn fault_of(tonight: Night) -> Fault {
   // The flue is searched afresh, since something may have fallen after the last minute's draft.
   is_open = flue.draws(flue.find_vented(house.layout))
   if not is_open and (is_unlit or house.has_fuel_to_lose()) { return :blocked_flue }
+  if tonight.has_smoked { return :early_damper }
   if is_unlit { return :unlit }
   if 3 * logs_left.sum(spot => house.fire.unburnt[spot]) > wood { return :unburnt_wood }
   if tonight.rice() == :raw { return :raw_rice }
@@ -75,6 +83,17 @@ pub fn hint_for(fault: Fault, tonight: Night) -> Hint {
 
   // Nobody is told to undo a blockage that wasn't to blame.
   claim (result is :leave_path | :prop_up) == (fault == :blocked_flue)
+  claim (result == :drop_later) == (fault == :early_damper)
+
+  // The damper takes the place of narrowing the flue, exactly if an earlier setting would have found
+  // the fire down to a tenth. Narrowing is for a cold dawn with no logs to spare and no gap.
+  spec has_earlier = any earlier: Setting {
+    earlier < tonight.drops_at and tonight.died_down_at is some(minute) and minute <= earlier
+  }
+
+  spec is_flue_next = fault == :cold_dawn and not was_left(:spare_logs, tonight) and not was_left(:gap, tonight)
+  claim (result == :drop_damper) == (is_flue_next and has_earlier)
+  claim (result is :narrow_flue | :move_clay) == (is_flue_next and not has_earlier)
 
   (built, given) = (tonight.built, tonight.evening.supplies())
   has_logs = amount(built, :log) < given.logs
@@ -84,6 +103,7 @@ pub fn hint_for(fault: Fault, tonight: Night) -> Hint {
   logs_below_pot = grid.spots.filter(spot => built[spot] == :log and faces_pot(plan.shell, spot))
   match fault {
     :blocked_flue => if flue.draws(flue.find_vented(built)) { :prop_up } else { :leave_path }
+    :early_damper => :drop_later
     :unlit if grid.spots.any(spot => fire.takes_match(built, spot)) => :free_needles
     :unlit => :place_needles
     :unburnt_wood => :heap_logs
@@ -92,10 +112,16 @@ pub fn hint_for(fault: Fault, tonight: Night) -> Hint {
     :too_hot => if has_stone { :thicken } else { :move_to_scorch }
     :cold_dawn if has_logs => if has_gap and has_stone { :stoke_and_pack } else { :stoke }
     :cold_dawn if has_gap => if has_stone { :pack } else { :raise_stone }
+    :cold_dawn if could_drop_sooner(tonight) => :drop_damper
     :cold_dawn => if has_clay { :narrow_flue } else { :move_clay }
     :burnt_rice => if logs_below_pot.is_empty() { :fewer_logs } else { :move_from_pot }
     :slow_start => if has_gap { :move_to_her } else { :thin_patch }
   }
+}
+
+// Until the damper drops, the fire is the same at any setting, so this night can answer for others.
+fn could_drop_sooner(tonight: Night) -> Bool {
+  tonight.died_down_at is some(minute) and minute <= tonight.drops_at - damper.notch
 }
 
 spec fn was_left(need: Need, tonight: Night) -> Bool {

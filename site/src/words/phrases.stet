@@ -24,4 +24,5 @@ pub table describe(mood: Mood) -> Str {
   :scorched      => "hopping"
   :hungry        => "hungry"
   :smelling_rice => "sniffing"
+  :coughing      => "coughing"
 }

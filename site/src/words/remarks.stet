@@ -4,6 +4,7 @@ import ../rules/night { Night }
 // When several of these apply, she takes up the first.
 pub type Topic =
   | choked
+  | smoke
   | unlit
   | scorched
   | burnt_rice
@@ -20,6 +21,7 @@ pub type Topic =
 // Each grandchild gets the next of her lines on a topic.
 table lines_on(topic: Topic) -> List<Text> {
   :choked     => ["Smoke is a guest, child. It must be shown the way out.", "You have built a very fine cork.", "Not a wisp from the chimney. The neighbors will think we have moved."]
+  :smoke      => ["I asked to be warmed, child. Not cured.", "Another hour of this, and I shall keep all winter.", "Who is that coughing? Ah. It is the cat and I."]
   :unlit      => ["In my day, we set fire to the fire.", "Pine needles, child. In the hearth. It is not a riddle.", "Ah. We are saving the wood for someone important."]
   :scorched   => ["Turn me over. I am done underneath.", "I am your grandmother, not a mackerel!", "A little sesame oil, and you may serve me."]
   :burnt_rice => ["Something is burning. For once, it is not me.", "That was the rice. It had a family.", "I like a crust on my rice. I also like rice under it."]
@@ -39,11 +41,15 @@ pub fn line_on(topic: Topic, turn: Size) -> Text {
   lines[turn % lines.size]
 }
 
+// She coughs for this many minutes first, so that her card doesn't hide the slate as it falls.
+const coughing_fit = 10
+
 fn applies(topic: Topic, tonight: Night) -> Bool {
   house = tonight.house
   (minute, mood) = (tonight.minute(), tonight.mood())
   match topic {
     :choked => house.is_choked() and house.has_fuel_to_lose()
+    :smoke => tonight.smoky_for() is some(minutes) and minutes >= coughing_fit
     :unlit => not house.is_choked() and house.fire.unburnt.sum() == house.laid
     :scorched => mood == :scorched
     :burnt_rice => tonight.rice() == :burnt
@@ -61,7 +67,7 @@ fn applies(topic: Topic, tonight: Night) -> Bool {
   }
 }
 
-// She leaves this many minutes between remarks.
+// She leaves this many minutes between remarks. Smoke can't wait, since dawn might come first.
 const pause = 55
 
 // What she has said so far tonight. She never repeats herself.
@@ -77,8 +83,17 @@ pub fn Script.cue(edit self, tonight: Night) -> Topic? {
   claim (result == Topic.choked)
     == (has_chance and tonight.house.is_choked() and 10 * burned < 9 * tonight.house.laid)
 
-  if tonight.minute() < @quiet_until { return none }
-  topic = try Topic.all.first_where(next => not @said.has(next) and applies(next, tonight))
+  // She speaks of smoke only if there was some. Ten minutes in, only a choked flue can come first.
+  claim if result == Topic.smoke { tonight.has_smoked }
+  claim if tonight.has_smoked and 10 <= tonight.minute() - tonight.drops_at < 60 {
+    @said.has(:smoke) or result == Topic.choked
+  }
+
+  has_paused = tonight.minute() >= @quiet_until
+  topic = try Topic.all.first_where(next => {
+    (has_paused or next == :smoke) and not @said.has(next) and applies(next, tonight)
+  })
+
   @said.push(topic)
   @quiet_until = tonight.minute() + pause
   topic

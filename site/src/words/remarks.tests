@@ -1,8 +1,9 @@
+import ../rules/damper { Setting }
 import ../rules/plan { Layout }
 import ../rules/samples
 
-fn topics_over(layout: Layout) -> List<Topic> {
-  var tonight = Night(:first_frost, layout), script = Script()
+fn topics_over(layout: Layout, drops_at: Setting = damper.left_open) -> List<Topic> {
+  var tonight = Night(:first_frost, layout, drops_at: drops_at), script = Script()
   while not tonight.is_over() {
     tonight.pass_minute()
     _ = script.cue(tonight)
@@ -25,4 +26,26 @@ test "she's only done underneath if the floor is too thin" {
 
 test "she says nothing of a cave-in that came when the fire was all but out" {
   expect not topics_over(samples.with_slab(samples.late_cave_in(), 2)).has(:choked)
+}
+
+test "she has a card about smoke, and doesn't take the damper for a choked flue" {
+  drops_at: Setting = each(15, 120, 135)
+  topics = topics_over(samples.stoked(2), drops_at: drops_at)
+  expect topics.has(:smoke) == (drops_at < 135) and not topics.has(:choked)
+}
+
+test "a damper over an unlit fire leaves her first card as it was" {
+  topics = topics_over(samples.with_slab(samples.woodpile(), 2), drops_at: 15)
+  expect topics == [:unlit, :hunger, :still_cold]
+}
+
+test "smoke at 5:45 am gets its card before dawn, even if she has only just spoken" {
+  var tonight = Night(:first_frost, samples.long_fuse(), drops_at: 585)
+  var script = Script { quiet_until: 630 }
+  for _ in 0..599 {
+    tonight.pass_minute()
+    _ = script.cue(tonight)
+  }
+
+  expect script.said == [:smoke]
 }

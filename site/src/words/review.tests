@@ -1,4 +1,5 @@
 import random
+import ../rules/damper { Setting }
 import ../rules/evening { Evening }
 import ../rules/fire
 import ../rules/flue
@@ -8,8 +9,12 @@ import ../rules/plan { Layout }
 import ../rules/samples
 import ../rules/worksite { Tool, Worksite }
 
-fn whole_night(layout: Layout, chosen: Evening = :first_frost) -> Night {
-  var tonight = Night(chosen, layout)
+fn whole_night(
+  layout: Layout,
+  chosen: Evening = :first_frost,
+  drops_at: Setting = damper.left_open,
+) -> Night {
+  var tonight = Night(chosen, layout, drops_at: drops_at)
   while not tonight.is_over() { tonight.pass_minute() }
   tonight
 }
@@ -146,14 +151,7 @@ test "a cave-in is passed over with 7% of the fuel left, and blamed with 11%" {
 }
 
 test "a cave-in in the night's last minute is blamed, if it leaves a fifth of the fuel" {
-  // A long fuse leads under a baffle, to a log with two stones on it.
-  var layout: Layout = copy plan.shell
-  samples.fill(edit layout, :needles, (10, 9), (12, 9))
-  samples.fill(edit layout, :needles, (9, 10), (22, 10))
-  samples.fill(edit layout, :log, (23, 10), (44, 10))
-  samples.fill(edit layout, :clay, (36, 1), (37, 8))
-  samples.fill(edit layout, :stone, (38, 8), (38, 9))
-  tonight = whole_night(layout)
+  tonight = whole_night(samples.long_fuse())
   expect not tonight.house.is_choked() and is_blocked(tonight.house.layout)
   expect percent_left(tonight) == 19.0
   expect lesson(tonight).starts_with("The flue was blocked. Something fell into it")
@@ -180,6 +178,46 @@ test "stone and logs that were all put in the wrong place are to be moved" {
   samples.fill(edit layout, :clay, (8, 9), (9, 10))
   samples.fill(edit layout, :needles, (9, 8), (22, 8))
   expect lesson(whole_night(layout)) == "The rice stayed raw. Move the fire right under the pot."
+}
+
+fn lesson_at(drops_at: Setting, layout: Layout) -> Text {
+  lesson(whole_night(layout, drops_at: drops_at))
+}
+
+test "after smoke the damper is the lesson, even with raw rice and unburnt wood" {
+  expect lesson_at(each(15, 120), samples.stoked(2))
+    == "The damper dropped too soon. Set it later, or not at all."
+}
+
+test "a damper that made no smoke isn't blamed, and isn't called a blocked flue" {
+  expect lesson_at(135, samples.stoked(2)).starts_with("She lay awake until the heat arrived.")
+  expect lesson_at(15, samples.with_slab(samples.woodpile(), 2)).starts_with("Nothing caught.")
+  expect lesson_at(15, plan.shell).starts_with("Nothing caught.")
+}
+
+test "a corked chimney is still the lesson under a damper" {
+  var layout: Layout = samples.stoked(2)
+  samples.fill(edit layout, :clay, (52, 3), (53, 3))
+  expect lesson_at(15, layout).starts_with("The flue was blocked. Leave a path")
+}
+
+test "a cold dawn calls for the damper, unless no earlier setting was safe" {
+  wanted = "The floor was cold at dawn. Drop the damper as the fire dies down."
+  expect lesson_at(damper.left_open, samples.stoked(2)) == wanted
+  expect lesson_at(150, samples.stoked(1)) == wanted
+  expect lesson_at(135, samples.stoked(1))
+    == "The floor was cold at dawn. Narrow a wide part of the flue with more clay, to slow the fire."
+}
+
+test "the damper takes the place of moving clay too" {
+  var layout: Layout = samples.stoked(1)
+  samples.fill(edit layout, :clay, (14, 9), (45, 10))
+  expect worksite.amount(layout, :clay) == 100
+  expect hints.hint_for(:cold_dawn, whole_night(layout)) == :drop_damper
+
+  // With four logs out of its reach, the fire is never down to a tenth.
+  for i in 0..4 { layout.swap(grid.at(5 + i, 8), grid.at(30 + i, 8)) }
+  expect hints.hint_for(:cold_dawn, whole_night(layout)) == :move_clay
 }
 
 // Works up from the bottom of a box, for as long as the pile lasts.
@@ -249,6 +287,17 @@ test "what's said of a house is true, and doesn't ask for what was already done"
     ("patch of floor", not has_gap(built)),
   ] {
     expect is_so or not words.contains(phrase)
+  }
+}
+
+test "following the hint to drop the damper sooner needn't smoke her out" (seed: u32) {
+  set_time_limit(2m)
+  chosen = Evening.all[seed % 3]
+  (built, drops_at) = (any_site(chosen, seed).layout, damper.settings[8 + seed / 3 % 32])
+  tonight = whole_night(built, chosen: chosen, drops_at: drops_at)
+  if hints.hint_for(:cold_dawn, tonight) == :drop_damper {
+    sooner = whole_night(built, chosen: chosen, drops_at: drops_at - 15)
+    expect sooner.minutes_spent(:coughing) == 0 and percent_left(sooner) <= 10.0
   }
 }
 
