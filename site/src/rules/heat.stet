@@ -188,14 +188,16 @@ spec fn is_traded_before(
 
 const pot_resistance = 24
 
+pub data GivenOff { by_floor: Size = 0, by_pot: Size = 0 }
+
 // Lets the floor warm the room, and the pot steam, for a minute. Returns the heat that they lose.
-pub fn give_off(edit heats: Heats, layout: Layout, snugness: Resistance) -> Size {
-  claim heats.sum() + result == (old heats).sum()
+pub fn give_off(edit heats: Heats, layout: Layout, snugness: Resistance) -> GivenOff {
+  claim heats.sum() + result.by_floor + result.by_pot == (old heats).sum()
   claim every spot: Spot {
     heats[spot] == kept(layout[spot], (old heats)[spot], snugness)
   }
 
-  var total: Size = 0
+  var total = GivenOff {}
   for spot in 0..grid.size {
     resistance = match layout[spot] {
       :floor => snugness
@@ -205,7 +207,7 @@ pub fn give_off(edit heats: Heats, layout: Layout, snugness: Resistance) -> Size
 
     lost = flow(heats[spot], 0, resistance)
     heats[spot] -= lost
-    total += lost
+    if layout[spot] == :floor { total.by_floor += lost } else { total.by_pot += lost }
   }
 
   total

@@ -23,12 +23,13 @@ pub type House {
   pub readonly is_shut: Bool = false,
   // The heat that was in the fuel when it was laid.
   pub readonly laid: Int,
-  // The heat that has gone up the chimney, and the heat that has gone into the room and the rice.
+  // The heat that has gone up the chimney, into the room and into the rice.
   pub readonly wasted: Size,
-  pub readonly used: Size,
+  pub readonly to_room: Size,
+  pub readonly to_rice: Size,
 }
   // Heat comes only from fuel, and every unit of it is somewhere.
-  claim @laid == @fire.unburnt.sum() + @heats.sum() + @wasted + @used
+  claim @laid == @fire.unburnt.sum() + @heats.sum() + @wasted + @to_room + @to_rice
   // Unburnt fuel is in logs and needles, and nowhere else.
   claim @fire.fits(@layout)
 
@@ -47,7 +48,8 @@ pub fn House.new(layout: Layout) -> House {
     fire: lit,
     draft: Draft(flue.find_vented(layout)),
     wasted: 0,
-    used: 0,
+    to_room: 0,
+    to_rice: 0,
   }
 }
 
@@ -143,7 +145,9 @@ fn House.soak(edit self, snugness: Resistance) {
   claim @heats == heat.soaked(old @heats, @layout, snugness)
 
   heat.conduct(edit @heats, @layout)
-  @used += heat.give_off(edit @heats, @layout, snugness)
+  given = heat.give_off(edit @heats, @layout, snugness)
+  @to_room += given.by_floor
+  @to_rice += given.by_pot
 }
 
 fn House.let_fall(edit self) {
