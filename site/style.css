@@ -146,7 +146,7 @@
 .bar small { color: var(--faded) }
 button.primary, .row > button { min-height: 2.7rem; padding-inline: 1rem; font-size: 1.05rem }
 
-.tools { display: grid; flex: 0 1 31rem; grid-template-columns: repeat(5, 1fr); gap: 0.3rem }
+.tools { display: grid; flex: 2 1 23rem; max-width: 31rem; grid-template-columns: repeat(5, 1fr); gap: 0.3rem }
 :is(.tools, .evenings) button { white-space: normal; position: relative; display: grid; gap: 0; height: auto; padding: 0.45rem 0.2rem }
 .tools b { font-size: 1.1rem }
 .tools kbd { all: unset; position: absolute; top: 0.1rem; left: 0.35rem; font-size: 0.75rem; opacity: 0.7 }
@@ -154,6 +154,11 @@ button[aria-pressed="true"] { --faded: #333333; background: var(--paper); color:
 
 .evenings { display: grid; flex: 0 1 31rem; grid-template-columns: repeat(3, 1fr); gap: 0.3rem }
 .pitch { flex: 1 1 12rem; font-style: italic; line-height: 1.3 }
+
+.damper { display: grid; flex: 1 1 13rem; grid-template-columns: auto minmax(0, 9rem) 1fr; align-items: center; gap: 0.15rem 0 }
+.damper label { margin-right: 0.6rem; font-size: 1.1rem; font-weight: 700 }
+.damper select { font-variant-numeric: lining-nums }
+.damper small { grid-column: 1 / -1; font-size: 0.8rem; line-height: 1.15 }
 
 .countdown { display: flex; flex: 1 1 7rem; align-items: center; gap: 0.5rem; line-height: 1.1 }
 .countdown b { min-width: 2.4ch; font-size: 2.4rem; font-variant-numeric: lining-nums; text-align: center }
@@ -184,6 +189,7 @@ button[aria-pressed="true"] { --faded: #333333; background: var(--paper); color:
   .screen { align-self: start }
   .bar { align-content: start; gap: 0.4rem; font-size: 0.85rem }
   .tools { grid-template-columns: 1fr 1fr }
+  .tools button { padding-block: 0.15rem; line-height: 1.1 }
   .evenings { grid-template-columns: 1fr }
   .figures div { min-width: 5.4rem }
   .opinion h2, .figures dd { font-size: 1.05rem }

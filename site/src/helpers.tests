@@ -1,5 +1,5 @@
 // The steps that the page's tests share.
-import test_tabs { BrowserTab, css, open_tab, wait }
+import test_tabs { BoundingBox, BrowserTab, css, open_tab, wait }
 
 // Less motion means no dust or flicker, which would change the pixels that tests read.
 pub fn open_page() -> BrowserTab {
@@ -55,6 +55,14 @@ pub fn build_slab(tab: BrowserTab) {
   for row in [4, 2] { stroke(tab, "Stone", (13, row), (48, row)) }
 }
 
+// Builds the same house as `samples.stoked(2)`.
+pub fn build_two_layers(tab: BrowserTab) {
+  stroke(tab, "Clay", (13, 3), (48, 3))
+  stroke(tab, "Stone", (13, 2), (48, 2))
+  for (row, last) in [(10, 9), (9, 10), (8, 8)] { stroke(tab, "Logs", (1, row), (last, row)) }
+  stroke(tab, "Needles", (2, 7), (5, 7))
+}
+
 pub fn figures(tab: BrowserTab) -> List<Text> { tab.texts(css(".figures dd")) }
 
 // Waves the cards away until the clock's time begins with this text.
@@ -70,4 +78,8 @@ pub fn sleep_through(tab: BrowserTab) {
   wait(500ms)
   tab.click("Skip to dawn")
   wait(1s)
+}
+
+pub fn is_on_screen(part: BoundingBox, width: Int, height: Int) -> Bool {
+  0.0 <= part.x <= F64(width) - part.width and 0.0 <= part.y <= F64(height) - part.height
 }

@@ -1,6 +1,7 @@
 // The contest that's being played. Its own rules decide which of these requests take effect.
 import router
 import ../rules/contest { Contest }
+import ../rules/damper { Setting }
 import ../rules/evening { Evening }
 import ../rules/grid { Spot }
 import ../rules/worksite { Tool }
@@ -16,6 +17,7 @@ task warn_before_leaving {
 
 pub fn start_turn(name: Str) { @current.start_turn(name) }
 pub fn use_tool(tool: Tool, spot: Spot) { @current.use_tool(tool, spot) }
+pub fn set_damper(drops_at: Setting) { @current.set_damper(drops_at) }
 pub fn settle(is_clay_held: Bool) { @current.settle(is_clay_held) }
 pub fn spend(ms: Size) { @current.spend(ms) }
 pub fn light() { @current.light() }

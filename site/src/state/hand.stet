@@ -1,4 +1,5 @@
 // The builder's hand, which a pointer or the keyboard moves.
+import ../rules/damper { Setting }
 import ../rules/grid { Side, Spot }
 import ../rules/shelf
 import ../rules/worksite { Tool }
@@ -31,6 +32,11 @@ pub fn reset() {
 }
 
 pub fn pick(chosen: Tool) { @tool = chosen }
+
+pub fn set_damper(drops_at: Setting) {
+  @has_started = true
+  game.set_damper(drops_at)
+}
 
 pub fn press() {
   if @spot is some(spot) and not @is_pressed {

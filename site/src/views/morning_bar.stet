@@ -13,6 +13,7 @@ pub view MorningBar(turn: Turn) {
     <dl class="figures">
       <div><dt>"Sleep from {turn.name}"</dt><dd>{phrases.span(turn.night.sleep())}</dd></div>
       <div><dt>"Rice"</dt><dd>{turn.night.rice().name}</dd></div>
+      <div><dt>"Damper"</dt><dd>{phrases.damper_time(turn.night.drops_at)}</dd></div>
     </dl>
     <div class="row">
       <button on.click={game.judge()}>"Hear the verdict"</button>

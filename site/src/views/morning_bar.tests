@@ -18,7 +18,7 @@ test "the morning reports the sleep that the same house gives by the rules" {
   build_slab(tab)
   lay_fire(tab)
   sleep_through(tab)
-  expect figures(tab) == ["7 h {minutes - 420} min", "cooked"]
+  expect figures(tab) == ["7 h {minutes - 420} min", "cooked", "Never"]
   expect tab.texts(css("h2")) == ["“Not bad. I shall tell the neighbors I built it.”"]
 
   // The white line of her sleep passes through her place at 5:30.
@@ -204,10 +204,7 @@ fn word_beside(tab: BrowserTab, wanted: Line) -> Text {
 test "the key reads her route rightly, as awake at 8 pm and asleep at 6 am" {
   set_time_limit(2m)
   tab = open_full_size()
-  stroke(tab, "Clay", (13, 3), (48, 3))
-  stroke(tab, "Stone", (13, 2), (48, 2))
-  for (row, last) in [(10, 9), (9, 10), (8, 8)] { stroke(tab, "Logs", (1, row), (last, row)) }
-  stroke(tab, "Needles", (2, 7), (5, 7))
+  helpers.build_two_layers(tab)
   stroke(tab, "Stone", (8, 7), (9, 8))
   sleep_through(tab)
   expect figures(tab)[0] == "8 h 40 min"

@@ -14,6 +14,7 @@ pub view NightBar(tonight: Night) {
       <div><dt>"Grandmother is"</dt><dd>{phrases.describe(tonight.mood())}</dd></div>
       <div><dt>"Sleep"</dt><dd>{phrases.span(tonight.sleep())}</dd></div>
       <div><dt>"Rice"</dt><dd>{tonight.rice().name}</dd></div>
+      <div><dt>"Damper"</dt><dd>{phrases.damper_time(tonight.drops_at)}</dd></div>
     </dl>
     <div class="row">
       <button

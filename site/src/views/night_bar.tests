@@ -12,7 +12,7 @@ test "with no fire the night runs at twenty minutes a second, or eighty in a hur
   tab = open_worksite()
   tab.click("Light the fire")
   wait(1s)
-  expect figures(tab) == ["8:20 pm", "freezing", "0 min", "raw"]
+  expect figures(tab) == ["8:20 pm", "freezing", "0 min", "raw", "Never"]
   tab.click("Yes, Grandmother")
   tab.click("Crank faster")
   wait(1s)
@@ -85,4 +85,21 @@ test "the wall clock tells the time of night" {
     watch_until(tab, time)
     expect numerals(tab, 14.5) == [long_hand] and numerals(tab, 9.0) == both
   }
+}
+
+test "under a damper at 10:00 pm, she has a card about smoke, and coughs for an hour" {
+  set_time_limit(2m)
+  tab = open_worksite()
+  tab.type("Damper", "10:00 pm")
+  helpers.build_two_layers(tab)
+  tab.click("Light the fire")
+  watch_until(tab, "10:10")
+  expect tab.texts(css("blockquote")) == ["“I asked to be warmed, child. Not cured.”"]
+  watch_until(tab, "10:30")
+  expect figures(tab)[1] == "coughing" and figures(tab)[4] == "10:00 pm"
+  watch_until(tab, "11:1")
+  expect figures(tab)[1] == "asleep"
+  tab.click("Skip to dawn")
+  expect figures(tab) == ["7 h 23 min", "cooked", "10:00 pm"]
+  expect tab.has_text(css(".opinion"), "The damper dropped too soon.")
 }

@@ -1,10 +1,12 @@
-// The builder's materials, and the time that's left.
+// The builder's materials, the damper, and the time that's left.
 import icons { Icon }
 import widgets/shortcuts
+import ../rules/damper { Setting }
 import ../rules/worksite { Tool, Worksite }
 import ../state/game
 import ../state/hand
 import ../words/advice
+import ../words/phrases
 
 table label(tool: Tool) -> Str {
   :clay    => "Clay"
@@ -32,6 +34,38 @@ pub view Advice(site: Worksite) {
   <p class="advice" class.urgent={@hint == :unblock} role="status">{@hint.words}</p>
 }
 
+// Never is the latest setting, but it's listed first, so that the likely times are a few keys away.
+const choices: List<Setting> =
+  [damper.left_open] + damper.settings.filter(time => time != damper.left_open)
+
+view Damper(drops_at: Setting) {
+  // A select would take a material's key as the start of a time, and reset the damper unasked.
+  fn keep_shortcuts(event: KeyEvent) {
+    if event.ctrl or event.meta or event.alt { return }
+    command = commands.first_where(listed => listed.keys == event.key) else return
+    event.prevent_default()
+    hand.pick(command.id)
+  }
+
+  <div class="damper">
+    <label for="damper">"Damper"</label>
+    <select
+      id="damper"
+      aria-describedby="damper-help"
+      value={drops_at}
+      on.change={hand.set_damper(value)}
+      on.keydown={keep_shortcuts(event)}
+    >
+      for choice in choices {
+        <option value="{choice}">{phrases.damper_time(choice)}</option>
+      }
+    </select>
+    <small id="damper-help">
+      "Shuts the chimney, to keep the heat in. Too soon, and the room fills with smoke."
+    </small>
+  </div>
+}
+
 pub view Toolbar(site: Worksite) {
   live seconds = site.ms_left.ceil_div(1000)
 
@@ -47,6 +81,7 @@ pub view Toolbar(site: Worksite) {
         </button>
       }
     </div>
+    <Damper drops_at={site.drops_at}/>
     <p class="countdown" class.urgent={@seconds <= 10}>
       <b role="timer">"{@seconds}"</b>
       <small>

@@ -1,4 +1,4 @@
-import test_tabs { css }
+import test_tabs { css, role, wait }
 import ../helpers { open_worksite, stroke }
 
 with test_tabs
@@ -33,4 +33,54 @@ test "a baffle behind the throat leaves the way over it open" {
   tab = open_worksite()
   stroke(tab, "Clay", (14, 10), (14, 6))
   expect helpers.piles(tab).starts_with("95 left") and tab.has_text(css(".advice"), "Drag clay")
+}
+
+test "the damper offers Never, and each quarter hour from 8:15 pm to 5:45 am" {
+  set_time_limit(2m)
+  times = open_worksite().texts(css("option"))
+  expect times.size == 40 and Set.of(times).size == 40
+  expect times[..3] == ["Never", "8:15 pm", "8:30 pm"] and times[39] == "5:45 am"
+}
+
+test "changing the damper starts the minute, costs nothing, and can be taken back" {
+  set_time_limit(2m)
+  tab = open_worksite()
+  tab.focus("Damper")
+  wait(2s)
+  expect tab.texts(role(:timer)) == ["60"]
+  tab.type("Damper", "5:45 am")
+  wait(1.25s)
+  expect tab.texts(role(:timer)) == ["59"]
+  expect helpers.piles(tab) == "100 left, 150 left, 27 left, 14 left"
+  tab.type("Damper", "Never")
+  tab.click("Light the fire")
+  expect helpers.figures(tab)[4] == "Never" and tab.count(css("select")) == 0
+}
+
+test "a material's key picks it, and leaves the damper alone, while that has the focus" {
+  set_time_limit(2m)
+  tab = open_worksite()
+  tab.focus("Damper")
+  tab.press("down")
+  tab.press("3")
+  expect tab.texts(css(".tools [aria-pressed=true] b")) == ["Logs"]
+  tab.click("Light the fire")
+  expect helpers.figures(tab)[4] == "8:15 pm"
+}
+
+test "a builder sees the cutaway and all the controls without scrolling" {
+  set_time_limit(2m)
+  tab = test_tabs.open_blank_tab()
+  if each(false, true) { tab.add_touch_screen() }
+  tab.visit("/")
+  for step in ["Start the picture", "Roll up your sleeves"] { tab.click(step) }
+  for (width, height) in [(1366, 768), (1366, 650), (844, 390), (667, 375), (360, 640)] {
+    tab.resize(width, height)
+    parts = tab.bounding_boxes(css("#film, .bar button, .damper > *, .countdown"))
+    expect parts.size == 11 and tab.bounding_box(css("html")).height <= F64(height)
+    for i, part in parts {
+      expect helpers.is_on_screen(part, width, height)
+      expect not parts[..i].any(other => other.overlaps(part))
+    }
+  }
 }
