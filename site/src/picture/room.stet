@@ -81,6 +81,21 @@ pub fn draw_steam(pen: Pen, degrees: Int, rice: Rice, seconds: F64) {
   }
 }
 
+// The smoke of a damper that dropped too soon, some minutes in. It billows up, and thins at the end.
+pub fn draw_fug(pen: Pen, minutes: Int, seconds: F64) {
+  thickness = min(1.0, F64(min(minutes, night.smoke_lasts - minutes)) / 6.0)
+  for puff in 0..44 {
+    x = 372.0 + 66.0 * F64(puff % 11) + 16.0 * (1.5 * seconds + F64(puff)).sin()
+    y = 385.0 - thickness * (42.0 * F64(puff / 11) + 24.0 * ink.wobble(puff))
+    radius = 38.0 + 14.0 * ink.wobble(puff + 50)
+    ink.dot(pen, x, y, radius, 0.1 + 0.25 * ink.wobble(puff + 9), opacity: 0.6 * thickness)
+    ink.placed(pen, x, y, 2.0 * seconds + F64(puff), () => {
+      curl = "M0 0a5 5 0 0 1 10 0a10 10 0 0 1 -20 0a16 16 0 0 1 26 -12"
+      line(pen, curl, 2.0, tone: 0.8, opacity: 0.5 * thickness)
+    })
+  }
+}
+
 pub fn draw_clock(pen: Pen, minute: Int, seconds: F64) {
   shape(pen, "M877 262h36v50l-18 10l-18 -10z", 0.14)
   ink.placed(pen, 895.0, 270.0, 0.25 * (seconds * 9.0).sin(), () => {

@@ -18,6 +18,7 @@ import ./paper
 import ./room
 import ./scenery
 import ./sky
+import ./slate
 import ./smoke { Smoke }
 import ./travels
 
@@ -55,6 +56,7 @@ pub fn Scene.cut(edit self) {
 
 pub fn Scene.draw_building(self, site: Worksite, hand: Spot?) {
   @draw_house(0)
+  slate.draw(@pen, site.drops_at, none, @seconds)
   chalk.draw_labels(@pen)
   materials.draw(@pen, site.layout, none)
   chalk.draw(@pen, site, @seconds)
@@ -79,11 +81,13 @@ pub fn Scene.draw_night(edit self, tonight: Night) {
 
   @draw_house(tonight.minute())
   @smoke.draw(@pen)
+  slate.draw(@pen, tonight.drops_at, tonight.minute(), @seconds)
   materials.draw(@pen, house.layout, house)
   flames.draw(@pen, house, @seconds)
   room.draw_floor(@pen, house.floor(), tonight.hottest)
   room.draw_pot(@pen, house.degrees_at(plan.pot_center), @seconds)
   room.draw_steam(@pen, house.degrees_at(plan.pot_center), tonight.rice(), @seconds)
+  if tonight.smoky_for() is some(minutes) { room.draw_fug(@pen, minutes, @seconds) }
   @actors.draw(@pen, tonight.mood(), @seconds)
 }
 

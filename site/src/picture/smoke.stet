@@ -35,8 +35,8 @@ pub fn Smoke.advance(edit self, house: House, seconds: F64) {
 
 fn Puff.drift(edit self, house: House, seconds: F64) {
   @age += seconds
-  spot = spot_under(@x, @y) else return @rise(seconds)
-  @opacity -= seconds * (if house.is_choked() { 0.6 } else { 0.06 })
+  spot = spot_under(@x, @y) else return @rise(seconds, house.is_shut)
+  @opacity -= seconds * (if house.is_choked() or house.is_shut { 0.6 } else { 0.06 })
 
   (across, down) = wind_at(house, spot)
   curl = @age * (2.0 + 3.0 * wobble(@seed)) + F64(@seed)
@@ -46,9 +46,10 @@ fn Puff.drift(edit self, house: House, seconds: F64) {
   if is_clear(house, @x, y) { @y = y }
 }
 
-fn Puff.rise(edit self, seconds: F64) {
+fn Puff.rise(edit self, seconds: F64, is_shut: Bool) {
   if @y > chimney_pot_y {
-    @y -= 300.0 * seconds
+    // What's in the stack when the slate falls never gets out.
+    if is_shut { @opacity = 0.0 } else { @y -= 300.0 * seconds }
     return
   }
 
@@ -68,6 +69,7 @@ fn is_clear(house: House, x: F64, y: F64) -> Bool {
 
 // In pixels a second. Slow air is sped up and fast air slowed down, so that both can be watched.
 fn wind_at(house: House, spot: Spot) -> (F64, F64) {
+  if house.is_shut { return (0.0, 0.0) }
   if plan.chimney_top.has(spot) { return (0.0, -300.0) }
   currents = house.draft.currents[spot]
   pace = 11.0 / (house.draft.leaving(spot) + 0.01).pow(0.65)

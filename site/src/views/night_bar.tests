@@ -64,11 +64,10 @@ test "she's drawn where the warmth first arrives, and her sleep is counted from 
 
 // The numerals that a hand of the wall clock points at, this far from its middle.
 fn numerals(tab: BrowserTab, reach: F64) -> List<Int> {
-  scale = tab.bounding_box(css("#film")).width / 1280.0
   List.filled_by(12, i => i + 1).filter(numeral => {
     angle = tau * F64(numeral) / 12.0
     (x, y) = (895.0 + reach * angle.sin(), 252.0 - reach * angle.cos())
-    tab.color_at(css("#film"), x * scale, y * scale).r < 120
+    shade(tab, x, y) < 120
   })
 }
 
@@ -87,6 +86,38 @@ test "the wall clock tells the time of night" {
   }
 }
 
+fn shade(tab: BrowserTab, x: F64, y: F64) -> Int {
+  scale = tab.bounding_box(css("#film")).width / 1280.0
+  tab.color_at(css("#film"), x * scale, y * scale).r
+}
+
+// How much of the incense stick is left, in fives of pixels.
+fn incense(tab: BrowserTab) -> Int {
+  List.filled_by(22, i => 1240.0 - 5.0 * F64(i)).count(x => shade(tab, x, 372.0) > 170)
+}
+
+// Whether the slate is up in the air, and whether it's on the chimney.
+fn slate(tab: BrowserTab) -> (Bool, Bool) {
+  (shade(tab, 1190.0, 232.0) > 150, shade(tab, 1190.0, 273.0) > 150)
+}
+
+test "the incense burns toward the cord, and the slate falls at the damper's time" {
+  set_time_limit(2m)
+  tab = open_worksite()
+  wait(250ms)
+  expect incense(tab) == 0 and slate(tab) == (true, false)
+  tab.type("Damper", "9:30 pm")
+  wait(250ms)
+  whole = incense(tab)
+  tab.click("Light the fire")
+  watch_until(tab, "9:00")
+  expect 0 < incense(tab) < whole
+  watch_until(tab, "9:30")
+  expect slate(tab) == (true, false)
+  watch_until(tab, "9:55")
+  expect incense(tab) == 0 and slate(tab) == (false, true)
+}
+
 test "under a damper at 10:00 pm, she has a card about smoke, and coughs for an hour" {
   set_time_limit(2m)
   tab = open_worksite()
@@ -96,9 +127,10 @@ test "under a damper at 10:00 pm, she has a card about smoke, and coughs for an 
   watch_until(tab, "10:10")
   expect tab.texts(css("blockquote")) == ["“I asked to be warmed, child. Not cured.”"]
   watch_until(tab, "10:30")
+  smoky_wall = shade(tab, 930.0, 330.0)
   expect figures(tab)[1] == "coughing" and figures(tab)[4] == "10:00 pm"
   watch_until(tab, "11:1")
-  expect figures(tab)[1] == "asleep"
+  expect figures(tab)[1] == "asleep" and shade(tab, 930.0, 330.0) > smoky_wall + 30
   tab.click("Skip to dawn")
   expect figures(tab) == ["7 h 23 min", "cooked", "10:00 pm"]
   expect tab.has_text(css(".opinion"), "The damper dropped too soon.")
