@@ -173,7 +173,25 @@ button[aria-pressed="true"] { --faded: #333333; background: var(--paper); color:
 .figures dt { color: var(--faded); font-size: 0.85rem; font-style: italic; overflow-wrap: anywhere }
 .figures dd { margin: 0; font-size: 1.35rem; font-variant-numeric: lining-nums; line-height: 1.15 }
 
+/* The morning's picture is a little smaller, to leave room for the account under it. */
+.theater:has(.account) { grid-template-columns: min(100%, max(32rem, (100dvh - 11.25rem) * 16 / 9)) }
+
+.account { display: flex; flex-wrap: wrap; align-items: center; gap: 0.1rem 1rem; margin: 0; font-size: 0.85rem; font-variant-numeric: lining-nums; line-height: 1.2 }
+.account figcaption { flex: 1 1 16rem; margin: 0; color: var(--paper); font-size: inherit }
+.account figcaption i { color: var(--faded) }
+.account figcaption span { display: inline-block }
+.account ul { display: grid; flex: 20 1 36rem; grid-template-columns: repeat(5, 1fr); gap: 0.25rem 0.7rem; margin: 0; padding: 0 }
+.account li { display: grid; grid-template-columns: 2.9rem 1fr; align-content: end; align-items: center; margin: 0 }
+.account li span { grid-column: 1 / -1; font-style: italic }
+.account li b { font-size: 1rem }
+.gauge { height: 0.7rem; border: 1px solid #777777 }
+.gauge div { height: 100%; background: var(--paper) }
+
 @media (max-width: 36rem) {
+  .account ul { grid-template-columns: 100% }
+  .account li { grid-template-columns: 7.5rem 2.9rem 1fr }
+  .account li span { grid-column: auto }
+  .figures div { min-width: 5.4rem }
   .tools kbd { display: none }
   .marquee { margin: 1cqw 0 0 }
   .marquee h1 { font-size: 5.4cqw }
@@ -186,6 +204,9 @@ button[aria-pressed="true"] { --faded: #333333; background: var(--paper); color:
 /* A phone on its side has no room under the picture, so the bar goes beside it. */
 @media (max-height: 30rem) and (min-width: 36rem) {
   .theater { grid-template-columns: min(100% - 12.5rem, (100dvh - 1rem) * 16 / 9) 12rem }
+  .theater:has(.account) { grid-template: auto 1fr / min(100% - 13.5rem, (100dvh - 5.25rem) * 16 / 9) minmax(13rem, 20rem) }
+  .account { align-content: start; font-size: 0.8rem }
+  .account + .bar { grid-area: 1 / 2 / 3 }
   .screen { align-self: start }
   .bar { align-content: start; gap: 0.4rem; font-size: 0.85rem }
   .tools { grid-template-columns: 1fr 1fr }

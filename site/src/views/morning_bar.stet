@@ -3,8 +3,10 @@ import ../rules/contest { Turn }
 import ../state/game
 import ../words/phrases
 import ../words/review
+import ./heat_account { HeatAccount }
 
 pub view MorningBar(turn: Turn) {
+  <HeatAccount tonight={turn.night}/>
   <div class="bar">
     <hgroup class="opinion">
       <h2>"“{review.opinion(turn.night.sleep())}”"</h2>
