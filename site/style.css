@@ -120,13 +120,33 @@
 /* The verdict has no bar to leave room for, and may scroll down, so a low window doesn't narrow it. */
 .theater:has(.standings) { grid-template-columns: min(100%, max(54rem, (100dvh - 8.5rem) * 16 / 9)) }
 
-.standings { width: min(100%, 50rem); font-variant-numeric: lining-nums }
+/* The standings come nearer to the card's border than its heading, which has to clear the frets. */
+.title-card > div:has(.standings) { padding-inline: 2.5cqw }
+.title-card h2:has(+ .standings) { margin-inline: 3.5cqw }
+.standings { width: min(100%, max(50rem, 72cqw)); font-variant-numeric: lining-nums }
 
 /* The columns share whatever room there is, where the table would rather scroll sideways. */
 .standings table { min-width: 0 }
 .standings :is(th, td) { padding-inline: 0.6rem }
+.standings th:nth-child(5) { width: max(104px, 11cqw) }
 .standings td { font-size: max(0.8rem, 1.8cqw); overflow-wrap: anywhere; vertical-align: middle; white-space: normal }
 .standings canvas { display: block; width: 40cqw; max-width: 100%; height: auto; margin-left: auto }
+
+/* Up to this width the table makes a card of each turn, which has its paper beside its words. */
+@media (max-width: 48rem) {
+  .standings tbody tr { display: grid; grid-template: 1fr auto auto auto auto 1fr / auto minmax(0, 1fr) max(104px, 36%); gap: 0 0.6rem; padding: 0.35rem 0 }
+  .standings tbody tr > * { display: block; grid-column: 2; width: auto; min-width: 0; margin: 0; padding: 0; line-height: 1.3; text-align: left }
+  .standings tbody tr > :nth-child(1) { grid-area: 2 / 1 }
+  .standings tbody tr > :nth-child(2) { grid-row: 2 }
+  .standings tbody tr > :nth-child(3) { grid-row: 3 }
+  .standings tbody tr > :nth-child(4) { grid-row: 4 }
+  .standings tbody tr > :nth-child(5) { grid-row: 5 }
+  .standings tbody tr > :nth-child(6) { grid-area: 1 / 3 / -1; align-self: center }
+
+  /* A card has no headings, and a bare time or "Never" wouldn't say what it's for. */
+  .standings tbody tr > :nth-child(5)::before { all: unset; content: "damper: "; color: var(--faded) }
+  .standings tbody tr > :nth-child(6)::before { content: none }
+}
 
 .fret { position: absolute; width: 4.5cqw; fill: none; stroke: currentColor; stroke-width: 1.6 }
 .fret[data-corner="0"] { top: 0.8cqw; left: 0.8cqw }

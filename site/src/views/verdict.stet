@@ -10,7 +10,7 @@ import ../state/trailer
 import ../words/phrases
 import ./title_card { TitleCard }
 
-pub data Standing { turn: Int, rank: Int, name: Text, sleep: Int, rice: Text }
+pub data Standing { turn: Int, rank: Int, name: Text, sleep: Int, rice: Text, drops_at: Int }
 pub Standing is fields.Fields
 
 fn standings(played: Contest) -> List<Standing> {
@@ -22,6 +22,7 @@ fn standings(played: Contest) -> List<Standing> {
       name: turn.name,
       sleep: turn.night.sleep(),
       rice: turn.night.rice().name,
+      drops_at: turn.night.drops_at,
     }
   })
 }
@@ -47,10 +48,11 @@ fn draw_paper(canvas: HTMLCanvasElement, turn: Int) {
 
 pub view Verdict() {
   live columns = [
-    data_table.column("rank", "Place", width: 100),
+    data_table.column("rank", "Place", width: 88),
     data_table.column("name", "Name"),
     data_table.column("sleep", "Sleep"),
     data_table.column("rice", "Rice"),
+    data_table.column("drops_at", "Damper"),
     data_table.column("turn", "Floor", sortable: false, width: 200),
   ]
   live results = data_table.table(
@@ -67,6 +69,7 @@ pub view Verdict() {
       view cell(row, field) {
         match field {
           "sleep" => "{phrases.span(row.sleep)}"
+          "drops_at" => "{phrases.damper_time(game.current.turns[row.turn].night.drops_at)}"
           "turn" => <canvas
             key={row.turn}
             width="396"

@@ -182,13 +182,22 @@ test "a sideways phone shows the paper, large enough to make out her route" {
 fn expect_whole_standings(tab: BrowserTab, turns: Int) {
   expect not tab.overflows_horizontally(css("html, :has(> table), .standings, tbody tr > *"))
   (cells, sheets) = (tab.bounding_boxes(css("tbody tr > *")), tab.bounding_boxes(css("td canvas")))
-  expect cells.size == 5 * turns and sheets.size == turns
+  expect cells.size == 6 * turns and sheets.size == turns
   for outer in tab.bounding_boxes(css("html, .title-card, .standings")) {
     for cell in cells { expect is_within(cell, outer) }
   }
 
   for turn, sheet in sheets {
-    expect sheet.width >= 100.0 and is_within(sheet, cells[5 * turn + 4])
+    expect sheet.width >= 100.0 and is_within(sheet, cells[6 * turn + 5])
+
+    // The paper is beside its turn's words, which don't run into each other.
+    words = cells[6 * turn..6 * turn + 5]
+    for i, cell in words {
+      expect cell.x + cell.width <= sheet.x and not words[..i].any(other => other.overlaps(cell))
+    }
+
+    (top, bottom) = (words[0].y, words[4].y + words[4].height)
+    expect top < sheet.y + sheet.height / 2.0 < bottom
   }
 }
 
@@ -202,6 +211,7 @@ test "the standings are whole on every screen from 360 pixels wide, upright or s
   tab = helpers.open_page()
   tab.click("Start the picture")
   call(tab, "W".repeat(16))
+  tab.type("Damper", "12:45 am")
   lay_fire(tab)
   sleep_through(tab)
   tab.click("Next grandchild")
@@ -215,6 +225,37 @@ test "the standings are whole on every screen from 360 pixels wide, upright or s
     for height in [280, 375, 390, 481, 640, 1080] {
       tab.resize(width, height)
       expect_whole_standings(tab, 2)
+      expect width <= 768 or not tab.overflows_horizontally(css("thead *"))
     }
   }
+}
+
+test "a damper set by the keyboard beats the same house without one, and the verdict gives both" {
+  set_time_limit(4m)
+  tab = open_worksite()
+  while not tab.is_focused("Damper") { tab.press("tab") }
+  for _ in 0..9 { tab.press("down") }
+  wait(1.25s)
+  expect tab.texts(role(:timer)) == ["59"]
+  helpers.build_two_layers(tab)
+  wait(60s)
+  tab.click("Skip to dawn")
+  expect figures(tab) == ["8 h 31 min", "cooked", "10:15 pm"]
+  expect tab.texts(css(".account li b")) == ["26%", "14%", "16%", "35%", "9%"]
+
+  for step in ["Next grandchild", "Roll up your sleeves"] { tab.click(step) }
+  expect tab.texts(css("option:checked")) == ["Never"]
+  helpers.build_two_layers(tab)
+  sleep_through(tab)
+  tab.click("Hear the verdict")
+  expect tab.texts(css("h2")) == ["“I have no favorites. It is Sun-hui.”"]
+  for (width, height) in [(844, 390), (360, 640), (667, 375)] {
+    tab.resize(width, height)
+    expect column(tab, 3) == ["8 h 31 min", "6 h 46 min"]
+      and column(tab, 5) == ["10:15 pm", "Never"]
+    expect_whole_standings(tab, 2)
+  }
+
+  // Both turns now fit at the last of those sizes.
+  expect tab.bounding_boxes(css("tbody tr > *")).all(cell => helpers.is_on_screen(cell, 667, 375))
 }
