@@ -81,7 +81,8 @@ pub fn draw_steam(pen: Pen, degrees: Int, rice: Rice, seconds: F64) {
   }
 }
 
-// The smoke of a damper that dropped too soon, some minutes in. It billows up, and thins at the end.
+// The smoke of a damper that dropped too soon, some minutes in. It billows up, and thins at the
+// end.
 pub fn draw_fug(pen: Pen, minutes: Int, seconds: F64) {
   thickness = min(1.0, F64(min(minutes, night.smoke_lasts - minutes)) / 6.0)
   for puff in 0..44 {

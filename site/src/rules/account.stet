@@ -51,14 +51,37 @@ fn as_percents(parts: Amounts, whole: Int) -> Amounts {
     }
   }
 
-  floors = parts.map(part => 100 * part / whole)
-  remainders = parts.map(part => 100 * part % whole)
+  floors = List.filled_by(5, i => 100 * parts[i] / whole)
+  remainders = List.filled_by(5, i => 100 * parts[i] % whole)
   spare = 100 - floors.sum()
-  List.filled_by(5, i => floors[i] + (if place_in_line(remainders, i) < spare { 1 } else { 0 }))
+  prove every i in 0..5 { floors[i] * whole + remainders[i] == 100 * parts[i] }
+  prove remainders.sum() == spare * whole
+  points = spare_points(remainders, spare, whole)
+  List.filled_by(5, i => floors[i] + points[i])
+}
+
+// Says of each share whether it gains a point, as a 1 or a 0.
+fn spare_points(remainders: [Int], spare: Int, whole: Int) -> List<Int> {
+  proved require remainders.size == 5 and remainders.sum() == spare * whole
+  proved require every i in 0..5 { 0 <= remainders[i] < whole }
+  claim result.size == 5 and result.sum() == spare
+  claim every i in 0..5 { result[i] == 0 or (result[i] == 1 and remainders[i] > 0) }
+  claim every i in 0..5 {
+    every j in 0..5 {
+      if result[i] > result[j] { comes_before(remainders, i, j) }
+    }
+  }
+
+  prove 0 <= spare < 5
+  List.filled_by(5, i => if place_in_line(remainders, i) < spare { 1 } else { 0 })
 }
 
 // How many shares have a better right to a spare point than this one.
-fn place_in_line(remainders: [Int], i: Int) -> Int {
-  remainders[..i].count(other => other >= remainders[i])
-    + remainders[i + 1..].count(other => other > remainders[i])
+fn place_in_line(remainders: [Int], share: Int) -> Int {
+  [0, 1, 2, 3, 4].count(other => comes_before(remainders, other, share))
+}
+
+fn comes_before(remainders: [Int], first: Int, second: Int) -> Bool {
+  remainders[first] > remainders[second]
+    or (remainders[first] == remainders[second] and first < second)
 }

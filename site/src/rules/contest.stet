@@ -190,7 +190,7 @@ pub fn Contest.light(edit self) {
 pub fn Contest.pass_minute(edit self) {
   // The night that was watched is the one that's judged, under its builder's name.
   claim if old @stage is :watching(before) {
-    later = night.a_minute_later(before)
+    later = a_minute_later(before)
     if later.diary.size < 600 {
       @stage is :watching(tonight) and identical(tonight, later) and @turns.size == old @turns.size
     } else {
@@ -207,6 +207,12 @@ pub fn Contest.pass_minute(edit self) {
     @turns.push(Turn { name: @builder, night: tonight })
     @stage = :morning
   }
+}
+
+spec fn a_minute_later(tonight: Night) -> Night {
+  var later = tonight
+  later.pass_minute()
+  later
 }
 
 pub fn Contest.call_next(edit self) {

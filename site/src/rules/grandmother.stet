@@ -140,7 +140,7 @@ pub proof fn never_dithers(her: Grandmother, floor: Floor) {
   }
 }
 
-spec fn rolled(her: Grandmother, floor: Floor) -> Grandmother {
+pub spec fn rolled(her: Grandmother, floor: Floor) -> Grandmother {
   var later = her
   later.roll(floor)
   later

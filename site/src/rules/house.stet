@@ -137,7 +137,12 @@ pub fn House.would_burn(self) -> Bool {
 
   // The flue is searched afresh, since something may have fallen after the last minute's draft.
   is_vented = flue.find_vented(@layout)
-  flue.draws(is_vented) and grid.spots.any(spot => is_vented[spot] and @fire.is_alight(@layout, spot))
+  if not flue.draws(is_vented) { return false }
+  for spot in 0..grid.size {
+    if is_vented[spot] and @fire.is_alight(@layout, spot) { return true }
+  }
+
+  false
 }
 
 fn House.soak(edit self, snugness: Resistance) {

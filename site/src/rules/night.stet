@@ -131,6 +131,17 @@ pub fn Night.pass_minute(edit self) {
     her == @grandmother and floor == @house.floor()
   }
 
+  // Until the damper's time, its setting has no say in what the minute brings.
+  claim if old @diary.size < @drops_at {
+    floor = @house.floor()
+    trouble = kitchen_trouble(old @diary.size, @rice(), @minutes_burnt)
+    identical(@house, weathered(old @house, @evening))
+      and @grandmother == grandmother.rolled(old @grandmother, floor)
+      and @rice_points == old @rice_points + max(0, @house.degrees_at(plan.pot_center) - 25)
+      and @diary[old @diary.size].mood
+        == mood_for(grandmother.warmth_at(floor, @grandmother.place), trouble)
+  }
+
   // From the damper's time on, no fuel burns and no heat goes up the chimney.
   claim if old @diary.size >= @drops_at {
     @house.fire.unburnt.sum() == (old @house).fire.unburnt.sum()
@@ -170,47 +181,79 @@ pub fn Night.pass_minute(edit self) {
   claim every along in 0..plan.floor_width { @hottest[along] >= (old @hottest)[along] }
 
   if @is_over() { return }
-  if @minute() == @drops_at {
+  now = @minute()
+  if now == @drops_at {
     @has_smoked = @house.has_fuel_to_lose() and @house.would_burn()
     @house.drop_damper()
   }
 
   @house.pass_minute(@evening.snugness)
   if @died_down_at is none and @house.laid > 0 and not @house.has_fuel_to_lose() {
-    @died_down_at = @minute() + 1
+    @died_down_at = now + 1
   }
 
   floor: Floor = @house.floor()
   for along, degrees in floor { @hottest[along] = max(@hottest[along], degrees) }
 
   @rice_points += max(0, @house.degrees_at(plan.pot_center) - simmer_degrees)
-  if @rice() == :burnt { @minutes_burnt += 1 }
+  rice = rice_at(@rice_points)
+  if rice == :burnt { @minutes_burnt += 1 }
+  is_smoky = @has_smoked and now < @drops_at + smoke_lasts
+  trouble = if is_smoky { Trouble.smoke } else { kitchen_trouble(now, rice, @minutes_burnt) }
 
   @grandmother.roll(floor)
   place = @grandmother.place
   prove grandmother.warmth_at(floor, place) == degrees_under(@house, place)
-  @diary.push(Entry { place, mood: mood_for(grandmother.warmth_at(floor, place), @trouble()) })
+  @diary.push(Entry { place, mood: mood_for(grandmother.warmth_at(floor, place), trouble) })
 }
 
-// Until the damper drops, the night is exactly what it would be without one. Two such nights begin
-// alike, and each minute leaves them so.
-pub proof fn damper_waits(evening: Evening, layout: Layout, drops_at: Setting, tonight: Night) {
-  claim identical(undamped(Night(evening, layout, drops_at: drops_at)), Night(evening, layout))
-  claim if tonight.diary.size < tonight.drops_at {
-    identical(undamped(a_minute_later(tonight)), a_minute_later(undamped(tonight)))
+// Until the damper drops, the night is exactly what it would be at any other setting, such as
+// Never. Two such nights begin alike, and each minute leaves them so.
+pub proof fn begins_alike(evening: Evening, layout: Layout, first: Setting, second: Setting) {
+  claim are_alike(Night(evening, layout, drops_at: first), Night(evening, layout, drops_at: second))
+}
+
+pub proof fn stays_alike(first: Night, second: Night) {
+  require are_alike(first, second) and first.diary.size < min(first.drops_at, second.drops_at)
+  claim if stepped(first) returns one {
+    if stepped(second) returns other {
+      if one.house.floor() returns _ { are_alike(one, other) }
+    }
+  }
+
+  if stepped(first) returns one {
+    if stepped(second) returns other {
+      if one.house.floor() returns _ {
+        now = first.diary.size
+        prove identical(one.house, other.house)
+        prove every along in 0..plan.floor_width { one.hottest[along] == other.hottest[along] }
+        prove one.hottest == other.hottest
+        prove one.diary[now] == other.diary[now]
+        prove one.diary[..now] == other.diary[..now]
+        prove every minute in 0..=now { one.diary[minute] == other.diary[minute] }
+        prove one.diary == other.diary
+      }
+    }
   }
 }
 
-spec fn undamped(tonight: Night) -> Night {
-  require tonight.diary.size <= tonight.drops_at
-
-  Night { ..tonight, drops_at: damper.left_open }
+// They differ in nothing but the damper's setting.
+spec fn are_alike(first: Night, second: Night) -> Bool {
+  first.diary.size <= second.drops_at
+    and not first.house.is_shut
+    and not first.has_smoked
+    and identical(second, Night { ..first, drops_at: second.drops_at })
 }
 
-pub spec fn a_minute_later(tonight: Night) -> Night {
-  var later = tonight
-  later.pass_minute()
+spec fn weathered(lit: House, evening: Evening) -> House {
+  var later = lit
+  later.pass_minute(evening.snugness)
   later
+}
+
+fn stepped(take tonight: Night) -> Night {
+  tonight.pass_minute()
+  tonight
 }
 
 // The mean of the five squares of floor that she covers.
@@ -233,10 +276,9 @@ spec fn Night.is_smoky_at(self, minute: Int) -> Bool {
 }
 
 // With no supper, her stomach wakes her for the first half of each hour.
-fn Night.trouble(self) -> Trouble {
-  if @smoky_for() is not none { return :smoke }
-  if 0 < @minutes_burnt <= smell_lasts { return :smell }
-  if @rice() == :raw and @minute() >= supper_time and @minute() % 60 < 30 { return :hunger }
+fn kitchen_trouble(minute: Size, rice: Rice, minutes_burnt: Size) -> Trouble {
+  if 0 < minutes_burnt <= smell_lasts { return :smell }
+  if rice == :raw and minute >= supper_time and minute % 60 < 30 { return :hunger }
   :no_trouble
 }
 

@@ -85,13 +85,11 @@ pub fn hint_for(fault: Fault, tonight: Night) -> Hint {
   claim (result is :leave_path | :prop_up) == (fault == :blocked_flue)
   claim (result == :drop_later) == (fault == :early_damper)
 
-  // The damper takes the place of narrowing the flue, exactly if an earlier setting would have found
-  // the fire down to a tenth. Narrowing is for a cold dawn with no logs to spare and no gap.
-  spec has_earlier = any earlier: Setting {
-    earlier < tonight.drops_at and tonight.died_down_at is some(minute) and minute <= earlier
-  }
-
-  spec is_flue_next = fault == :cold_dawn and not was_left(:spare_logs, tonight) and not was_left(:gap, tonight)
+  // The damper takes the place of narrowing the flue, exactly if an earlier setting would have
+  // found the fire down to a tenth. Narrowing is for a cold dawn with no logs to spare and no gap.
+  spec has_earlier = any earlier: Setting { was_down_by(tonight, earlier) }
+  spec is_flue_next =
+    fault == :cold_dawn and not was_left(:spare_logs, tonight) and not was_left(:gap, tonight)
   claim (result == :drop_damper) == (is_flue_next and has_earlier)
   claim (result is :narrow_flue | :move_clay) == (is_flue_next and not has_earlier)
 
@@ -121,7 +119,16 @@ pub fn hint_for(fault: Fault, tonight: Night) -> Hint {
 
 // Until the damper drops, the fire is the same at any setting, so this night can answer for others.
 fn could_drop_sooner(tonight: Night) -> Bool {
-  tonight.died_down_at is some(minute) and minute <= tonight.drops_at - damper.notch
+  claim result == any earlier: Setting { was_down_by(tonight, earlier) }
+
+  previous = Setting.of(tonight.drops_at - damper.notch) else return false
+  is_down = tonight.died_down_at is some(minute) and minute <= previous
+  prove is_down == was_down_by(tonight, previous)
+  is_down
+}
+
+spec fn was_down_by(tonight: Night, earlier: Int) -> Bool {
+  earlier < tonight.drops_at and tonight.died_down_at is some(minute) and minute <= earlier
 }
 
 spec fn was_left(need: Need, tonight: Night) -> Bool {
