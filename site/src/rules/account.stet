@@ -54,6 +54,8 @@ fn as_percents(parts: Amounts, whole: Int) -> Amounts {
   floors = List.filled_by(5, i => 100 * parts[i] / whole)
   remainders = List.filled_by(5, i => 100 * parts[i] % whole)
   spare = 100 - floors.sum()
+
+  // What rounding down left over comes to just the spare points.
   prove every i in 0..5 { floors[i] * whole + remainders[i] == 100 * parts[i] }
   prove remainders.sum() == spare * whole
   points = spare_points(remainders, spare, whole)

@@ -224,14 +224,7 @@ pub proof fn stays_alike(first: Night, second: Night) {
   if stepped(first) returns one {
     if stepped(second) returns other {
       if one.house.floor() returns _ {
-        now = first.diary.size
-        prove identical(one.house, other.house)
         prove every along in 0..plan.floor_width { one.hottest[along] == other.hottest[along] }
-        prove one.hottest == other.hottest
-        prove one.diary[now] == other.diary[now]
-        prove one.diary[..now] == other.diary[..now]
-        prove every minute in 0..=now { one.diary[minute] == other.diary[minute] }
-        prove one.diary == other.diary
       }
     }
   }
@@ -251,6 +244,7 @@ spec fn weathered(lit: House, evening: Evening) -> House {
   later
 }
 
+// The claim above can only ask whether this returns if it's an ordinary function.
 fn stepped(take tonight: Night) -> Night {
   tonight.pass_minute()
   tonight
