@@ -18,7 +18,8 @@ experimental, and it has only been tried in Chromium.
 6. Hand over to the next grandchild, or hear the verdict.
 
 Keys 1 to 5 pick a material. While the picture has the focus, the arrow keys move your hand, and
-holding Space builds. The note in the corner calls a pianist.
+holding Space builds. Tab reaches the damper, and the arrow keys set it. The note in the corner calls
+a pianist.
 
 ## The damper
 
@@ -99,11 +100,28 @@ can't prove safe, such as that a square's heat isn't negative, are checked as th
 - **Heat comes only from fuel that burns.** The house starts cold, and in no minute does it gain
   more heat than its fuel gives up. Every unit that was laid is unburnt, in the house, or counted
   as having left it. Heat that soaks through the house makes no square hotter than the hottest was.
-- **A lit fire burns if its flue is open, and chokes if it isn't.** In each minute, a square of fuel
-  burns exactly when it's alight, and open squares lead to the chimney's top both from it and from
-  the hearth's mouth. It then burns at a tenth of its usual pace or more, which is a limit that the
-  code sets. The match lights just the needles in the hearth, and a flame kindles just the fuel that
-  it touches. How soon that catches, and how much the flue slows it, are only tested.
+- **A lit fire burns if its flue is open, and chokes if it isn't.** In each minute until the damper
+  drops, a square of fuel burns exactly when it's alight, and open squares lead to the chimney's top
+  both from it and from the hearth's mouth. It then burns at a tenth of its usual pace or more, which
+  is a limit that the code sets. The match lights just the needles in the hearth, and a flame kindles
+  just the fuel that it touches. How soon that catches, and how much the flue slows it, are only
+  tested.
+- **Until the damper drops, its setting changes nothing.** Two nights that differ only in that begin
+  alike, and each minute leaves them so until one drops. At Never it doesn't drop. That Never gives
+  the same sleep as the game did before it had a damper is only tested.
+- **Once it has dropped, no fuel burns, no draft blows and no heat goes up the chimney.** Heat still
+  soaks, and things are still let fall. Every turn starts at Never, setting it changes neither the
+  house nor the time that's left, the fire is lit with the builder's last setting, and nobody can
+  change that afterward. The control, its starting the minute, and the picture are only tested.
+- **The room fills with smoke exactly when the damper drops on something that would have burned, with
+  more than a tenth of the fuel unburnt.** For just the next 60 minutes, she's coughing unless she's
+  hopping. The morning blames the damper exactly when there was smoke, and the flue isn't blocked at
+  dawn. She takes up the topic of smoke only if there was some. That the page shows her card is only
+  tested.
+- **If any fuel was laid, the five shares add up to 100, and each is less than a point from the heat
+  that was counted under it.** Spare points go to the largest remainders, with ties in order. The time
+  for a tenth is the first at which that little was left. That the floor's heat is counted as the
+  room's and the pot's as the rice's, and that each figure gets its own label, are only tested.
 - **Smoke needs an open path.** The search for such paths finds all of them and no others, afresh
   each minute, and the draft changes the heat of no other square. That it does carry heat toward
   the chimney is only tested.
@@ -129,7 +147,7 @@ can't prove safe, such as that a square's heat isn't negative, are checked as th
   up and hopping exactly when the five squares under her average 58° or more. The cat is never more
   than four squares away.
 - **Her sleep is counted fairly.** It starts at nothing, and gains a minute exactly when those squares
-  average from 28° to 46°, and neither hunger nor the smell of burnt rice is keeping her up. When
+  average from 28° to 46°, and no hunger, smoke or smell of burnt rice is keeping her up. When
   the rice is cooked, and when it burns, are only tested.
 - **The contest is fair.** Everyone is given an empty house, a whole minute, the same supplies and
   the same weather. A tool works while there's time, room and something on its pile, and not once
@@ -157,7 +175,8 @@ can't prove safe, such as that a square's heat isn't negative, are checked as th
   words are shown for a fault or a topic is only tested.
 - **The morning's hint never needs logs, stone or clay that the builder used up, or a gap that they
   didn't leave.** Each hint has a list of what it needs. That the list matches its words, and that the
-  advice is true of the house, are only tested.
+  advice is true of the house, are only tested. The damper takes the place of narrowing the flue
+  exactly when the fire was down to a tenth by some earlier setting.
 
 ## What's only tested
 
@@ -166,9 +185,10 @@ the page. The page's tests play whole turns in Chromium, and read back its figur
 pixels of the picture. For four houses, they compare what's drawn beside the hours with her diary, and
 follow each mark to its name. They see that the hours and the degrees are drawn, and about how wide
 they are, but can't read them. They tell the key's "asleep" from its "awake" by the tail of the p.
-They read the wall clock's hands at three times, and measure the verdict at sixty sizes of screen. The
-canvas's other fixed captions were only checked by eye. The piano is run by a test, but nobody has
-listened to it.
+They read the wall clock's hands at three times, see the incense shorten and the slate land, and
+measure the verdict at sixty sizes of screen, and the controls and the account at four. The canvas's
+other fixed captions, and the word "damper" on the verdict's narrow cards, were only checked by eye.
+The piano is run by a test, but nobody has listened to it.
 
 ## The code
 
@@ -183,3 +203,4 @@ listened to it.
 The page uses Stet's look, icons, tooltips, shortcuts and data_table. It leaves out dialog and toasts,
 because a title card is part of the film: it fills just the screen, and the controls under it go on
 working. It leaves out undo, because things have fallen since they were placed, so they're dug out.
+The damper is the browser's own select, which a phone turns into its own picker.
