@@ -21,6 +21,20 @@ Keys 1 to 5 pick a material. While the picture has the focus, the arrow keys mov
 holding Space builds. Tab reaches the damper, and the arrow keys set it. The note in the corner calls
 a pianist.
 
+## Last night's house
+
+- **The button lays the house that won the contest just before this one,** as it stood when its fire
+  was lit, and says whose it was. Of tied winners, it takes the earliest turn. Every builder in a
+  contest gets the same house, on whichever night. There's no button in the first contest, after a
+  reload, or after a contest that went to the cat.
+- **It works whenever the builder has nothing laid,** and is otherwise greyed out. It starts the minute
+  like any first touch, gives no time back, and leaves the damper alone. What it lays comes off the
+  piles, falls and can be dug out. The focus then goes to the picture.
+- **It never lays more than tonight's piles hold,** since nobody may build with more than they were
+  given. If a pile is too small, that material is laid from the ground up, each row from the kitchen's
+  end, until it runs out. The button then says "part of Mina’s". The ticket didn't cover this case, so
+  the choice of which squares to leave out is open to the owner.
+
 ## The damper
 
 - **Every turn starts at Never.** Until the fire is lit, the builder may choose any quarter hour from
@@ -74,7 +88,9 @@ a pianist.
   name, sleep, rice, damper and whole paper without scrolling sideways. A paper is beside its turn's
   words, and at least 100 pixels wide.
 - At 1366 by 768, 844 by 390, 667 by 375 and 360 by 640, a builder sees the cutaway and all the
-  controls without scrolling.
+  controls without scrolling, "Last night's house" included.
+- The piano button never covers the morning's hours. On a small screen, it spends the morning in the
+  corner of the controls.
 - The night runs from 8 pm to 6 am, and has no luck in it. She sleeps where the floor is from 28° to
   46°, even while she rolls. From 58° she gets up and hops on her wooden pillow.
 - She feels the mean of the five squares under her, so one very hot square may not get her up.
