@@ -17,6 +17,14 @@ pub table Tool | leaves: Material {
 // How many squares of each material a grandchild is given.
 pub data Supplies { clay: Size, stone: Size, needles: Size, logs: Size }
 
+// Whether there's enough on every pile to build the whole of this house.
+pub fn Supplies.cover(self, house: Layout) -> Bool {
+  amount(house, :clay) <= @clay
+    and amount(house, :stone) <= @stone
+    and amount(house, :needles) <= @needles
+    and amount(house, :log) <= @logs
+}
+
 pub type Worksite {
   pub readonly supplies: Supplies,
   pub readonly layout: Layout,
@@ -59,6 +67,7 @@ pub fn Worksite.left_of(self, tool: Tool) -> Int? {
 }
 
 pub fn Worksite.is_over(self) -> Bool { @ms_left == 0 }
+pub fn Worksite.is_empty(self) -> Bool { @layout == plan.shell }
 
 // A material only goes into an empty square, and whatever is dug out goes back on its pile.
 pub fn Worksite.use_tool(edit self, tool: Tool, spot: Spot) {
@@ -79,6 +88,47 @@ pub fn Worksite.use_tool(edit self, tool: Tool, spot: Spot) {
   if @is_over() or @layout[spot].is_fixed { return }
   if @left_of(tool) is some(left) and (left == 0 or @layout[spot] != :air) { return }
   @layout[spot] = tool.leaves
+}
+
+pub fn Worksite.lay_house(edit self, house: Layout) {
+  // Nobody loses their own work to it, and it changes neither the time nor the damper.
+  claim if old @ms_left > 0 and old @layout == plan.shell {
+    identical(self, Worksite { ..old self, layout: rebuilt(house, @supplies).layout })
+  } else {
+    identical(self, old self)
+  }
+
+  if @is_empty() and not @is_over() { @layout = rebuilt(house, @supplies).layout }
+}
+
+// As much of a house as these supplies will build. It goes from the ground up, so a pile that runs
+// out leaves off what was on top, and not what held that up.
+pub fn rebuilt(house: Layout, supplies: Supplies) -> Worksite {
+  claim result.supplies == supplies
+
+  // Nothing is laid that the house didn't have in that very square.
+  claim every spot: Spot {
+    result.layout[spot] == plan.shell[spot] or result.layout[spot] == house[spot]
+  }
+
+  // Nothing is left out unless its pile has run out, and none does if the supplies cover the house.
+  claim every spot: Spot, tool: Tool {
+    if plan.shell[spot] == :air and house[spot] == tool.leaves {
+      result.layout[spot] == house[spot]
+        or (result.left_of(tool) == 0 and not supplies.cover(house))
+    }
+  }
+
+  var site = Worksite(supplies)
+  for row in reverse 0..grid.rows {
+    for column in 0..grid.columns {
+      spot = grid.at(column, row)
+      tool = Tool.all.first_where(listed => listed.leaves == house[spot]) else continue
+      site.use_tool(tool, spot)
+    }
+  }
+
+  site
 }
 
 pub fn Worksite.set_damper(edit self, drops_at: Setting) {

@@ -1,3 +1,6 @@
+import ./evening { Evening }
+import ./samples
+
 const supplies = Supplies { clay: 5, stone: 2, needles: 0, logs: 9 }
 
 test "a pile runs out, and digging puts things back on it" {
@@ -25,4 +28,56 @@ test "hands come off after exactly a minute" {
   site.spend(1)
   site.use_tool(:clay, grid.at(21, 10))
   expect site.is_over() and site.left_of(:clay) == 4
+}
+
+fn laid_on(evening: Evening, house: Layout) -> Worksite {
+  var site = Worksite(evening.supplies())
+  site.lay_house(house)
+  site
+}
+
+fn piles(site: Worksite) -> List<Int> { Tool.all.filter_map(tool => site.left_of(tool)) }
+
+test "a house is laid square for square, and comes off tonight's piles" {
+  (evening, left) = each((Evening.first_frost, [64, 78, 0, 10]), (:great_cold, [64, 108, 9, 10]))
+  site = laid_on(evening, samples.stoked(2))
+  expect site.layout == samples.stoked(2) and piles(site) == left
+  expect site.supplies.cover(samples.stoked(2))
+}
+
+test "a pile that's too small is laid from the ground up, and from the kitchen's end" {
+  var expected: Layout = plan.shell
+  samples.fill(edit expected, :clay, (13, 4), (48, 4))
+  samples.fill(edit expected, :stone, (13, 2), (48, 3))
+  samples.fill(edit expected, :stone, (13, 1), (20, 1))
+  samples.fill(edit expected, :log, (1, 10), (9, 10))
+  samples.fill(edit expected, :log, (1, 9), (8, 9))
+  samples.fill(edit expected, :needles, (2, 7), (5, 7))
+  site = laid_on(:lean_winter, samples.stoked(3))
+  expect site.layout == expected and piles(site) == [64, 0, 0, 10]
+  expect not site.supplies.cover(samples.stoked(3))
+}
+
+test "a house is laid only while there's time, and nothing else is laid" {
+  var site = Worksite(Evening.first_frost.supplies())
+  site.use_tool(each(Tool.clay, :stone, :logs, :needles), grid.at(30, 10))
+  begun = site
+  site.lay_house(samples.stoked(2))
+  expect site == begun
+
+  site.use_tool(:dig, grid.at(30, 10))
+  ms = each(59_999, 60_000)
+  site.spend(ms)
+  site.lay_house(samples.stoked(2))
+  expect site.layout == if ms < 60_000 { samples.stoked(2) } else { plan.shell }
+}
+
+test "a shelf that was left short of the wall stays so, and what was in the air then falls" {
+  var house: Layout = plan.shell
+  samples.fill(edit house, :clay, (14, 5), (48, 5))
+  samples.fill(edit house, :stone, (30, 9), (30, 9))
+  var site = laid_on(:first_frost, house)
+  expect site.layout == house
+  site.settle(false)
+  expect site.layout[grid.at(30, 10)] == :stone
 }
