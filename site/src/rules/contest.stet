@@ -3,15 +3,20 @@ import ./damper { Setting }
 import ./evening { Evening }
 import ./grid { Spot }
 import ./night { Night }
-import ./plan
+import ./plan { Layout }
 import ./worksite { Tool, Worksite }
 
 pub type Stage = calling | building(Worksite) | watching(Night) | morning | verdict
 
 pub data Turn { name: Text, night: Night }
 
+// A house as it stood when its fire was lit, and whose it was.
+pub data WinningHouse { builder: Text, layout: Layout }
+
 pub type Contest {
   pub readonly evening: Evening,
+  // The house that won the contest before this one.
+  pub readonly last_house: WinningHouse? = none,
   pub readonly stage: Stage = :calling,
   // This is whose turn it is.
   pub readonly builder: Text = "",
@@ -35,6 +40,8 @@ pub type Contest {
       and @turns.size >= old @turns.size
       and every i, turn in old @turns { identical(@turns[i], turn) }
   }
+  // Every builder is offered the same house, however the earlier turns went.
+  claim every method { identical(@last_house, old @last_house) }
   // Only the passing of time changes a night once it's lit, or adds a turn.
   claim every method except [pass_minute] {
     @turns.size == old @turns.size and (old @stage is not :watching(_) or identical(self, old self))
@@ -64,8 +71,29 @@ pub type Contest {
 
 pub fn Contest.new(evening: Evening) -> Contest {
   claim result.evening == evening and result.stage is :calling and result.turns.is_empty()
+  claim result.last_house is none
 
   Contest { evening }
+}
+
+// The contest that follows this one.
+pub fn Contest.new_night(self, evening: Evening) -> Contest {
+  claim result.evening == evening and result.stage is :calling and result.turns.is_empty()
+
+  // It gets the house of the earliest turn with the most sleep, or none if the cat won.
+  claim (result.last_house is none) == every turn in @turns { turn.night.sleep() == 0 }
+  claim if result.last_house is some(house) {
+    any i, winner in @turns {
+      house.builder == winner.name
+        and house.layout == winner.night.built
+        and (every turn in @turns { turn.night.sleep() <= winner.night.sleep() })
+        and every earlier in 0..i { @turns[earlier].night.sleep() < winner.night.sleep() }
+    }
+  }
+
+  winner = @turns.max_by(turn => turn.night.sleep()) else return Contest(evening)
+  if winner.night.sleep() == 0 { return Contest(evening) }
+  Contest { evening, last_house: WinningHouse { builder: winner.name, layout: winner.night.built } }
 }
 
 pub fn Contest.start_turn(edit self, name: Str) {
@@ -125,6 +153,31 @@ spec fn worked(site: Worksite, tool: Tool, spot: Spot) -> Worksite {
   var later = site
   later.use_tool(tool, spot)
   later
+}
+
+pub fn Contest.lay_last_house(edit self) {
+  // What it lays depends only on the house and the night, and it takes no time. It does nothing
+  // once the fire is lit, or while the builder has anything laid.
+  claim if old @stage is :building(before)
+      and before.layout == plan.shell
+      and before.ms_left > 0
+      and @last_house is some(house) {
+    @stage is :building(site)
+      and site.layout == worksite.rebuilt(house.layout, @evening.supplies()).layout
+      and site.ms_left == before.ms_left
+  } else {
+    identical(self, old self)
+  }
+
+  // It changes no square, except to what the winner had there.
+  claim if old @stage is :building(before) and @stage is :building(site) {
+    every spot: Spot {
+      site.layout[spot] == before.layout[spot]
+        or (@last_house is some(house) and site.layout[spot] == house.layout[spot])
+    }
+  }
+
+  if @last_house is some(house) and edit @stage is :building(site) { site.lay_house(house.layout) }
 }
 
 pub fn Contest.set_damper(edit self, drops_at: Setting) {

@@ -68,3 +68,55 @@ test "the damper can be set until the fire is lit, and is back at Never for the 
   expect contest.turns[0].night.drops_at == 135
   expect contest.stage is :building(next) and next.drops_at == damper.left_open
 }
+
+// What the button lays for the next builder, who then lights it.
+fn take_turn_by_button(edit contest: Contest) -> Layout {
+  contest.call_next()
+  contest.start_turn("Heir")
+  expect contest.stage is :building(site) and site.layout == plan.shell
+  contest.lay_last_house()
+  contest.light()
+  for _ in 0..600 { contest.pass_minute() }
+  contest.turns[contest.turns.size - 1].night.built
+}
+
+test "a new night keeps the earliest winner's house, as it stood before it burned" {
+  set_time_limit(2m)
+  var with_fifth_heap: Layout = samples.stoked(2)
+  samples.fill(edit with_fifth_heap, :needles, (30, 10), (30, 10))
+  var contest = Contest(:first_frost)
+  take_turn(edit contest, "Hasty", samples.stoked(1))
+  take_turn(edit contest, "Mina", with_fifth_heap)
+  take_turn(edit contest, "Joon", samples.stoked(2))
+  expect contest.turns.map(turn => turn.night.sleep()) == [359, 406, 406]
+  expect contest.new_night(each(Evening.all)).last_house
+    == WinningHouse { builder: "Mina", layout: with_fifth_heap }
+}
+
+test "every builder gets last night's house, and tonight's winner is kept only for the next night" {
+  set_time_limit(2m)
+  var first = Contest(:first_frost)
+  expect take_turn_by_button(edit first) == plan.shell
+  take_turn(edit first, "Mina", samples.stoked(1))
+  var second = first.new_night(:first_frost)
+  expect take_turn_by_button(edit second) == samples.stoked(1)
+  take_turn(edit second, "Joon", samples.stoked(2))
+  expect take_turn_by_button(edit second) == samples.stoked(1)
+  expect second.new_night(:first_frost).last_house
+    == WinningHouse { builder: "Joon", layout: samples.stoked(2) }
+}
+
+test "last night's house isn't laid out of turn, and is forgotten after a night that the cat won" {
+  var first = Contest(:first_frost)
+  take_turn(edit first, "Mina", samples.stoked(2))
+  var second = first.new_night(:first_frost)
+  second.lay_last_house()
+  second.start_turn("Idle")
+  second.light()
+  lit = second
+  second.lay_last_house()
+  expect second == lit
+  for _ in 0..600 { second.pass_minute() }
+  expect second.turns[0].night.built == plan.shell
+  expect second.new_night(:first_frost).last_house is none
+}
