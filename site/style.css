@@ -167,10 +167,12 @@
 button.primary, .row > button { min-height: 2.7rem; padding-inline: 1rem; font-size: 1.05rem }
 
 .tools { display: grid; flex: 2 1 23rem; max-width: 31rem; grid-template-columns: repeat(5, 1fr); gap: 0.3rem }
-:is(.tools, .evenings) button { white-space: normal; position: relative; display: grid; gap: 0; height: auto; padding: 0.45rem 0.2rem }
+:is(.tools, .evenings) button, .last-house { white-space: normal; position: relative; display: grid; gap: 0; height: auto; padding: 0.45rem 0.2rem }
 .tools b { font-size: 1.1rem }
 .tools kbd { all: unset; position: absolute; top: 0.1rem; left: 0.35rem; font-size: 0.75rem; opacity: 0.7 }
 button[aria-pressed="true"] { --faded: #333333; background: var(--paper); color: var(--ink) }
+
+.last-house { flex: 0 1 10rem; align-content: center; line-height: 1.2; overflow-wrap: anywhere }
 
 .evenings { display: grid; flex: 0 1 31rem; grid-template-columns: repeat(3, 1fr); gap: 0.3rem }
 .pitch { flex: 1 1 12rem; font-style: italic; line-height: 1.3 }

@@ -16,6 +16,11 @@ pub fn open_worksite() -> BrowserTab {
   tab
 }
 
+pub fn call(tab: BrowserTab, name: Str) {
+  tab.type("Your name", name)
+  tab.click("Roll up your sleeves")
+}
+
 // The middle of a square, in the canvas's pixels on the screen.
 pub fn on_screen(tab: BrowserTab, square: (Int, Int)) -> (F64, F64) {
   scale = tab.bounding_box(css("#film")).width / 1280.0
@@ -59,6 +64,11 @@ pub fn build_slab(tab: BrowserTab) {
 pub fn build_two_layers(tab: BrowserTab) {
   stroke(tab, "Clay", (13, 3), (48, 3))
   stroke(tab, "Stone", (13, 2), (48, 2))
+  lay_woodpile(tab)
+}
+
+// Lays the same fire as `samples.kindled_woodpile`.
+pub fn lay_woodpile(tab: BrowserTab) {
   for (row, last) in [(10, 9), (9, 10), (8, 8)] { stroke(tab, "Logs", (1, row), (last, row)) }
   stroke(tab, "Needles", (2, 7), (5, 7))
 }

@@ -17,6 +17,7 @@ task warn_before_leaving {
 
 pub fn start_turn(name: Str) { @current.start_turn(name) }
 pub fn use_tool(tool: Tool, spot: Spot) { @current.use_tool(tool, spot) }
+pub fn lay_last_house() { @current.lay_last_house() }
 pub fn set_damper(drops_at: Setting) { @current.set_damper(drops_at) }
 pub fn settle(is_clay_held: Bool) { @current.settle(is_clay_held) }
 pub fn spend(ms: Size) { @current.spend(ms) }
@@ -24,4 +25,4 @@ pub fn light() { @current.light() }
 pub fn pass_minute() { @current.pass_minute() }
 pub fn call_next() { @current.call_next() }
 pub fn judge() { @current.judge() }
-pub fn begin(chosen: Evening) { @current = Contest(chosen) }
+pub fn begin(chosen: Evening) { @current = @current.new_night(chosen) }

@@ -38,6 +38,11 @@ pub fn set_damper(drops_at: Setting) {
   game.set_damper(drops_at)
 }
 
+pub fn lay_last_house() {
+  @has_started = true
+  game.lay_last_house()
+}
+
 pub fn press() {
   if @spot is some(spot) and not @is_pressed {
     @is_pressed = true

@@ -1,6 +1,7 @@
-// The builder's materials, the damper, and the time that's left.
+// The builder's materials, last night's house, the damper, and the time that's left.
 import icons { Icon }
 import widgets/shortcuts
+import ../rules/contest { WinningHouse }
 import ../rules/damper { Setting }
 import ../rules/worksite { Tool, Worksite }
 import ../state/game
@@ -32,6 +33,22 @@ pub view Advice(site: Worksite) {
   live hint = advice.for_site(site)
 
   <p class="advice" class.urgent={@hint == :unblock} role="status">{@hint.words}</p>
+}
+
+view LastHouse(house: WinningHouse, site: Worksite) {
+  // The button is greyed out by its own press, so it can't keep the focus.
+  fn lay() {
+    hand.lay_last_house()
+    Window.focus("film")
+  }
+
+  <button class="last-house" disabled={not site.is_empty()} on.click={lay()}>
+    <b>"Last night’s house"</b>
+    <small>
+      if not site.supplies.cover(house.layout) { "part of " }
+      "{house.builder}’s"
+    </small>
+  </button>
 }
 
 // Never is the latest setting, but it's listed first, so that the likely times are a few keys away.
@@ -81,6 +98,7 @@ pub view Toolbar(site: Worksite) {
         </button>
       }
     </div>
+    if game.current.last_house is some(house) { <LastHouse house={house} site={site}/> }
     <Damper drops_at={site.drops_at}/>
     <p class="countdown" class.urgent={@seconds <= 10}>
       <b role="timer">"{@seconds}"</b>

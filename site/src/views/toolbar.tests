@@ -1,5 +1,5 @@
-import test_tabs { css, role, wait }
-import ../helpers { open_worksite, stroke }
+import test_tabs { BrowserTab, css, role, wait }
+import ../helpers { build_two_layers, call, figures, open_worksite, piles, sleep_through, stroke }
 
 with test_tabs
 
@@ -25,14 +25,14 @@ test "a shelf that stops just short of the walls reaches them" {
   set_time_limit(2m)
   tab = open_worksite()
   stroke(tab, "Clay", (14, 5), (47, 5))
-  expect helpers.piles(tab).starts_with("64 left")
+  expect piles(tab).starts_with("64 left")
 }
 
 test "a baffle behind the throat leaves the way over it open" {
   set_time_limit(2m)
   tab = open_worksite()
   stroke(tab, "Clay", (14, 10), (14, 6))
-  expect helpers.piles(tab).starts_with("95 left") and tab.has_text(css(".advice"), "Drag clay")
+  expect piles(tab).starts_with("95 left") and tab.has_text(css(".advice"), "Drag clay")
 }
 
 test "the damper offers Never, and each quarter hour from 8:15 pm to 5:45 am" {
@@ -51,10 +51,10 @@ test "changing the damper starts the minute, costs nothing, and can be taken bac
   tab.type("Damper", "5:45 am")
   wait(1.25s)
   expect tab.texts(role(:timer)) == ["59"]
-  expect helpers.piles(tab) == "100 left, 150 left, 27 left, 14 left"
+  expect piles(tab) == "100 left, 150 left, 27 left, 14 left"
   tab.type("Damper", "Never")
   tab.click("Light the fire")
-  expect helpers.figures(tab)[4] == "Never" and tab.count(css("select")) == 0
+  expect figures(tab)[4] == "Never" and tab.count(css("select")) == 0
 }
 
 test "a material's key picks it, and leaves the damper alone, while that has the focus" {
@@ -65,7 +65,7 @@ test "a material's key picks it, and leaves the damper alone, while that has the
   tab.press("3")
   expect tab.texts(css(".tools [aria-pressed=true] b")) == ["Logs"]
   tab.click("Light the fire")
-  expect helpers.figures(tab)[4] == "8:15 pm"
+  expect figures(tab)[4] == "8:15 pm"
 }
 
 test "a builder sees the cutaway and all the controls without scrolling" {
@@ -83,4 +83,172 @@ test "a builder sees the cutaway and all the controls without scrolling" {
       expect not parts[..i].any(other => other.overlaps(part))
     }
   }
+}
+
+const last_house = css(".last-house")
+
+fn call_next(tab: BrowserTab, name: Str) {
+  tab.click("Next grandchild")
+  call(tab, name)
+}
+
+fn begin_new_night(tab: BrowserTab, evening: Str) {
+  for step in ["Hear the verdict", "A new night"] { tab.click(step) }
+  tab.click(css(".evenings b", text: evening))
+  for step in ["Start the picture", "Roll up your sleeves"] { tab.click(step) }
+}
+
+fn build_one_layer(tab: BrowserTab) {
+  stroke(tab, "Clay", (13, 2), (48, 2))
+  stroke(tab, "Stone", (13, 1), (48, 1))
+  helpers.lay_woodpile(tab)
+}
+
+// Plays the opening contest, and calls the first builder of the next.
+fn after_opening_contest(evening: Str) -> BrowserTab {
+  tab = helpers.open_page()
+  tab.click("Start the picture")
+  call(tab, "Mina")
+  expect tab.count(last_house) == 0
+  tab.type("Damper", "10:15 pm")
+  build_two_layers(tab)
+  sleep_through(tab)
+  expect figures(tab)[0] == "8 h 31 min"
+  call_next(tab, "Joon")
+  expect tab.count(last_house) == 0
+  build_one_layer(tab)
+  sleep_through(tab)
+  expect figures(tab)[0] == "5 h 59 min"
+  begin_new_night(tab, evening)
+  tab
+}
+
+fn whose(tab: BrowserTab) -> Text { tab.texts(css(".last-house small"))[0] }
+
+test "every builder gets last night's house, whoever leads tonight, and keeps their own damper" {
+  set_time_limit(2m)
+  tab = after_opening_contest("First Frost")
+  wait(2s)
+  expect piles(tab) == "100 left, 150 left, 27 left, 14 left" and tab.texts(role(:timer)) == ["60"]
+  expect tab.name_of(last_house) == "Last night’s house Mina’s"
+  tab.click(last_house)
+  wait(1.25s)
+  expect piles(tab) == "64 left, 78 left, 0 left, 10 left" and tab.texts(role(:timer)) == ["59"]
+  expect helpers.brightness(tab, (20, 2)) > 70 and helpers.brightness(tab, (20, 4)) < 40
+  sleep_through(tab)
+  expect figures(tab) == ["6 h 46 min", "cooked", "Never"]
+
+  call_next(tab, "Second")
+  tab.type("Damper", "10:15 pm")
+  build_one_layer(tab)
+  sleep_through(tab)
+  expect figures(tab)[0] == "8 h 00 min"
+
+  call_next(tab, "Third")
+  expect piles(tab) == "100 left, 150 left, 27 left, 14 left" and whose(tab) == "Mina’s"
+  tab.type("Damper", "10:15 pm")
+  tab.focus("Damper")
+  tab.press("shift+tab")
+  tab.press("space")
+  expect piles(tab) == "64 left, 78 left, 0 left, 10 left" and tab.is_focused(css("#film"))
+  sleep_through(tab)
+  expect figures(tab) == ["8 h 31 min", "cooked", "10:15 pm"]
+}
+
+test "on a colder night, last night's house leaves wood to spare" {
+  set_time_limit(2m)
+  tab = after_opening_contest("The Great Cold")
+  tab.tap(last_house)
+  expect piles(tab) == "64 left, 108 left, 9 left, 10 left" and whose(tab) == "Mina’s"
+  sleep_through(tab)
+  expect figures(tab)[0] == "4 h 30 min"
+  expect tab.texts(css(".opinion p")) == ["The floor was cold at dawn. Burn more wood."]
+}
+
+test "on a leaner night, the button says that it lays only part of the house" {
+  set_time_limit(2m)
+  tab = after_opening_contest("The Lean Winter")
+  expect whose(tab) == "part of Mina’s"
+  tab.focus(last_house)
+  tab.press("enter")
+  expect piles(tab) == "64 left, 8 left, 0 left, 10 left"
+  wait(1s)
+  sleep_through(tab)
+  expect figures(tab)[1] == "cooked"
+}
+
+test "last night's house is greyed out while anything is laid, and can be dug out" {
+  set_time_limit(2m)
+  tab = after_opening_contest("First Frost")
+  stroke(tab, "Clay", (30, 10), (30, 10))
+  expect tab.is_disabled(last_house)
+
+  // A test can't aim at a disabled button, so this aims at its place on the bar.
+  (button, bar) = (tab.bounding_box(last_house), tab.bounding_box(css(".bar")))
+  tab.point_at(css(".bar"), button.x - bar.x + 20.0, button.y - bar.y + 20.0)
+  tab.pointer_down()
+  tab.pointer_up()
+  wait(5.25s)
+  expect piles(tab) == "99 left, 150 left, 27 left, 14 left"
+
+  stroke(tab, "Dig", (30, 10), (30, 10))
+  expect tab.texts(role(:timer)) == ["55"]
+  tab.click(last_house)
+  expect piles(tab) == "64 left, 78 left, 0 left, 10 left"
+  expect tab.texts(role(:timer)) == ["55"] and tab.is_disabled(last_house)
+  stroke(tab, "Dig", (2, 7), (5, 7))
+  expect piles(tab) == "64 left, 78 left, 0 left, 14 left"
+  sleep_through(tab)
+  expect tab.texts(css(".opinion p"))[0].starts_with("Nothing caught.")
+}
+
+test "of tied winners, last night's house is the earlier one's" {
+  set_time_limit(2m)
+  tab = helpers.open_page()
+  tab.click("Start the picture")
+  call(tab, "Mina")
+  build_two_layers(tab)
+  stroke(tab, "Needles", (30, 10), (30, 10))
+  sleep_through(tab)
+  expect figures(tab)[0] == "6 h 46 min"
+  call_next(tab, "Joon")
+  build_two_layers(tab)
+  sleep_through(tab)
+  expect figures(tab)[0] == "6 h 46 min"
+  begin_new_night(tab, "First Frost")
+  tab.click(last_house)
+  expect whose(tab) == "Mina’s" and piles(tab) == "64 left, 78 left, 0 left, 9 left"
+}
+
+test "there's no last night's house after the cat has won, or after a reload" {
+  set_time_limit(2m)
+  tab = after_opening_contest("First Frost")
+  expect tab.count(last_house) == 1
+  if each(false, true) {
+    tab.reload()
+    for step in ["Start the picture", "Roll up your sleeves"] { tab.click(step) }
+  } else {
+    sleep_through(tab)
+    begin_new_night(tab, "First Frost")
+  }
+
+  expect tab.is_visible("Light the fire") and tab.count(last_house) == 0
+}
+
+test "a late challenger who wins after the verdict was had back gives the house" {
+  set_time_limit(2m)
+  tab = open_worksite()
+  build_one_layer(tab)
+  sleep_through(tab)
+  for step in ["Hear the verdict", "A new night", "Back to the verdict", "Another challenger"] {
+    tab.click(step)
+  }
+
+  call(tab, "Sun-hui")
+  expect tab.count(last_house) == 0
+  build_two_layers(tab)
+  sleep_through(tab)
+  begin_new_night(tab, "First Frost")
+  tab.click(last_house)
+  expect whose(tab) == "Sun-hui 2’s" and piles(tab) == "64 left, 78 left, 0 left, 10 left"
 }

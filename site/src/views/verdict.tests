@@ -1,12 +1,7 @@
 import test_tabs { BoundingBox, BrowserTab, css, role, wait }
-import ../helpers { figures, lay_fire, open_worksite, piles, sleep_through }
+import ../helpers { call, figures, lay_fire, open_worksite, piles, sleep_through }
 
 with test_tabs
-
-fn call(tab: BrowserTab, name: Str) {
-  tab.type("Your name", name)
-  tab.click("Roll up your sleeves")
-}
 
 fn column(tab: BrowserTab, number: Int) -> List<Text> {
   tab.texts(css("tbody tr > :nth-child({number})"))
