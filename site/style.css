@@ -172,7 +172,11 @@ button.primary, .row > button { min-height: 2.7rem; padding-inline: 1rem; font-s
 .tools kbd { all: unset; position: absolute; top: 0.1rem; left: 0.35rem; font-size: 0.75rem; opacity: 0.7 }
 button[aria-pressed="true"] { --faded: #333333; background: var(--paper); color: var(--ink) }
 
-.last-house { flex: 0 1 10rem; align-content: center; line-height: 1.2; overflow-wrap: anywhere }
+.last-house { flex: 1 1 10rem; align-content: center; line-height: 1.2; overflow-wrap: anywhere }
+.tools:has(+ .last-house) { flex-grow: 20 }
+
+/* With that button, the bar may be wider than the picture, so as to stay in one row. */
+.bar:has(.last-house) { column-gap: 0.8rem; margin-inline: min(0px, (100% - min(100vw - 2rem, 70rem)) / 2) }
 
 .evenings { display: grid; flex: 0 1 31rem; grid-template-columns: repeat(3, 1fr); gap: 0.3rem }
 .pitch { flex: 1 1 12rem; font-style: italic; line-height: 1.3 }
@@ -233,6 +237,16 @@ button[aria-pressed="true"] { --faded: #333333; background: var(--paper); color:
   .bar { align-content: start; gap: 0.4rem; font-size: 0.85rem }
   .tools { grid-template-columns: 1fr 1fr }
   .tools button { padding-block: 0.15rem; line-height: 1.1 }
+
+  /* The materials close up into two rows, to leave one for last night's house. */
+  .bar:has(.last-house) { row-gap: 0.3rem; margin-inline: 0 }
+  .tools:has(+ .last-house) { grid-template-columns: repeat(6, 1fr) }
+  .tools:has(+ .last-house) button { grid-column: span 2 }
+  .tools:has(+ .last-house) button:nth-child(n + 4) { grid-column: span 3 }
+  .tools:has(+ .last-house) kbd { left: 0.15rem }
+  .last-house { padding-block: 0.15rem; line-height: 1.1 }
+  .last-house small { font-size: 0.8rem }
+
   .evenings { grid-template-columns: 1fr }
   .figures div { min-width: 5.4rem }
   .opinion h2, .figures dd { font-size: 1.05rem }

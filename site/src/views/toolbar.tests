@@ -68,21 +68,33 @@ test "a material's key picks it, and leaves the damper alone, while that has the
   expect figures(tab)[4] == "8:15 pm"
 }
 
-test "a builder sees the cutaway and all the controls without scrolling" {
-  set_time_limit(2m)
+fn open_on_device(has_touch_screen: Bool) -> BrowserTab {
   tab = test_tabs.open_blank_tab()
-  if each(false, true) { tab.add_touch_screen() }
+  if has_touch_screen { tab.add_touch_screen() }
   tab.visit("/")
-  for step in ["Start the picture", "Roll up your sleeves"] { tab.click(step) }
+  tab.set_frame_rate(4)
+  tab.click("Start the picture")
+  tab
+}
+
+fn expect_all_in_view(tab: BrowserTab, count: Int) {
   for (width, height) in [(1366, 768), (1366, 650), (844, 390), (667, 375), (360, 640)] {
     tab.resize(width, height)
     parts = tab.bounding_boxes(css("#film, .bar button, .damper > *, .countdown"))
-    expect parts.size == 11 and tab.bounding_box(css("html")).height <= F64(height)
+    expect parts.size == count and tab.bounding_box(css("html")).height <= F64(height)
+    expect not tab.overflows_horizontally(css("html, .bar button"))
     for i, part in parts {
       expect helpers.is_on_screen(part, width, height)
       expect not parts[..i].any(other => other.overlaps(part))
     }
   }
+}
+
+test "a builder sees the cutaway and all the controls without scrolling" {
+  set_time_limit(2m)
+  tab = open_on_device(each(false, true))
+  tab.click("Roll up your sleeves")
+  expect_all_in_view(tab, 11)
 }
 
 const last_house = css(".last-house")
@@ -251,4 +263,25 @@ test "a late challenger who wins after the verdict was had back gives the house"
   begin_new_night(tab, "First Frost")
   tab.click(last_house)
   expect whose(tab) == "Sun-hui 2’s" and piles(tab) == "64 left, 78 left, 0 left, 10 left"
+}
+
+test "last night's house is in view with the other controls, however long its builder's name" {
+  set_time_limit(4m)
+  tab = open_on_device(each(false, true))
+  (name, evening, shown) = each(
+    ("Mina", "First Frost", "Mina 2’s"),
+    ("WWWWWWWWWWWWWWWW", "The Lean Winter", "part of WWWWWWWWWWWWWWWW 2’s"),
+  )
+
+  call(tab, name)
+  sleep_through(tab)
+  call_next(tab, name)
+  helpers.lay_woodpile(tab)
+  sleep_through(tab)
+  begin_new_night(tab, evening)
+  expect whose(tab) == shown
+  expect_all_in_view(tab, 12)
+  tab.tap(last_house)
+  expect tab.is_disabled(last_house)
+  expect_all_in_view(tab, 12)
 }
