@@ -25,7 +25,7 @@
   color: var(--paper);
 }
 
-.screen { display: grid; grid-template-columns: 100%; container-type: inline-size }
+.screen { display: grid; grid-area: 1 / 1; grid-template-columns: 100%; container-type: inline-size }
 .screen > * { grid-area: 1 / 1 }
 #film { width: 100%; height: auto; border-radius: 1.5cqw }
 #film.workable { touch-action: none; cursor: crosshair }
@@ -50,7 +50,7 @@
   70% { translate: 0 -1px; opacity: 0.97 }
 }
 
-.pianist { z-index: 2; place-self: start end; margin: 0; background: var(--ink) }
+.pianist { z-index: 2; grid-area: 1 / 1; place-self: start end; margin: 0; background: var(--ink) }
 
 .marquee {
   z-index: 1;
@@ -213,6 +213,13 @@ button[aria-pressed="true"] { --faded: #333333; background: var(--paper); color:
 .gauge { height: 0.7rem; border: 1px solid #777777 }
 .gauge div { height: 100%; background: var(--paper) }
 
+/* A small picture has no room for the piano beside the morning's hours, so it joins the buttons. */
+@media (max-width: 56rem), (max-height: 41rem) {
+  .pianist:has(~ .account), .account + .bar { grid-area: 3 / 1 }
+  .pianist:has(~ .account) { align-self: end }
+  .account + .bar .row { margin-right: 3rem }
+}
+
 @media (max-width: 36rem) {
   .account ul { grid-template-columns: 100% }
   .account li { grid-template-columns: 7.5rem 2.9rem 1fr }
@@ -232,7 +239,7 @@ button[aria-pressed="true"] { --faded: #333333; background: var(--paper); color:
   .theater { grid-template-columns: min(100% - 12.5rem, (100dvh - 1rem) * 16 / 9) 12rem }
   .theater:has(.account) { grid-template: auto 1fr / min(100% - 13.5rem, (100dvh - 5.25rem) * 16 / 9) minmax(13rem, 20rem) }
   .account { align-content: start; font-size: 0.8rem }
-  .account + .bar { grid-area: 1 / 2 / 3 }
+  .pianist:has(~ .account), .account + .bar { grid-area: 1 / 2 / 3 }
   .screen { align-self: start }
   .bar { align-content: start; gap: 0.4rem; font-size: 0.85rem }
   .tools { grid-template-columns: 1fr 1fr }

@@ -23,8 +23,8 @@ view Page() {
     <div class="screen">
       <Projector/>
       if trailer.is_showing { <Marquee/> } else { <Card/> }
-      <Pianist/>
     </div>
+    <Pianist/>
     if trailer.is_showing { <OpeningBar/> } else { <Bar/> }
     <tooltips.Tooltips/>
   </main>

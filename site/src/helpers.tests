@@ -16,6 +16,16 @@ pub fn open_worksite() -> BrowserTab {
   tab
 }
 
+// A touch screen has larger buttons.
+pub fn open_on_device(has_touch_screen: Bool) -> BrowserTab {
+  tab = test_tabs.open_blank_tab()
+  if has_touch_screen { tab.add_touch_screen() }
+  tab.visit("/")
+  tab.set_frame_rate(4)
+  tab.click("Start the picture")
+  tab
+}
+
 pub fn call(tab: BrowserTab, name: Str) {
   tab.type("Your name", name)
   tab.click("Roll up your sleeves")

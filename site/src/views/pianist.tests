@@ -1,4 +1,4 @@
-import test_tabs { wait }
+import test_tabs { BoundingBox, css, wait }
 import ../helpers { open_page }
 import ../rules/evening { Evening }
 import ../rules/worksite { Worksite }
@@ -17,5 +17,35 @@ test "the piano is off until it's asked for, and gets through the whole tune" wi
   expect tab.attribute("Piano", "aria-pressed") == "false"
   tab.click("Piano")
   wait(25s)
+  expect tab.attribute("Piano", "aria-pressed") == "true"
+}
+
+test "the piano covers none of the morning's hours, and none of its words" with test_tabs {
+  set_time_limit(3m)
+  tab = helpers.open_on_device(each(false, true))
+  tab.click("Roll up your sleeves")
+  helpers.build_two_layers(tab)
+  helpers.sleep_through(tab)
+
+  // The last two are just large enough for the piano to stay on the picture.
+  sizes = [(1366, 768), (844, 390), (667, 375), (360, 640), (768, 1024), (897, 900), (1366, 657)]
+  for (width, height) in sizes {
+    tab.resize(width, height)
+    (piano, film) = (tab.bounding_box("Piano"), tab.bounding_box(css("#film")))
+    scale = film.width / 1280.0
+    hours = BoundingBox {
+      x: film.x + 1102.0 * scale,
+      y: film.y + 22.0 * scale,
+      width: 110.0 * scale,
+      height: 204.0 * scale,
+    }
+
+    expect helpers.is_on_screen(piano, width, height) and not piano.overlaps(hours)
+    parts = tab.bounding_boxes(css(".account, .opinion > *, .figures div, .bar button"))
+    expect parts.size == 8 and not parts.any(part => part.overlaps(piano))
+  }
+
+  tab.resize(360, 640)
+  tab.tap("Piano")
   expect tab.attribute("Piano", "aria-pressed") == "true"
 }

@@ -68,15 +68,6 @@ test "a material's key picks it, and leaves the damper alone, while that has the
   expect figures(tab)[4] == "8:15 pm"
 }
 
-fn open_on_device(has_touch_screen: Bool) -> BrowserTab {
-  tab = test_tabs.open_blank_tab()
-  if has_touch_screen { tab.add_touch_screen() }
-  tab.visit("/")
-  tab.set_frame_rate(4)
-  tab.click("Start the picture")
-  tab
-}
-
 fn expect_all_in_view(tab: BrowserTab, count: Int) {
   for (width, height) in [(1366, 768), (1366, 650), (844, 390), (667, 375), (360, 640)] {
     tab.resize(width, height)
@@ -92,7 +83,7 @@ fn expect_all_in_view(tab: BrowserTab, count: Int) {
 
 test "a builder sees the cutaway and all the controls without scrolling" {
   set_time_limit(2m)
-  tab = open_on_device(each(false, true))
+  tab = helpers.open_on_device(each(false, true))
   tab.click("Roll up your sleeves")
   expect_all_in_view(tab, 11)
 }
@@ -267,7 +258,7 @@ test "a late challenger who wins after the verdict was had back gives the house"
 
 test "last night's house is in view with the other controls, however long its builder's name" {
   set_time_limit(4m)
-  tab = open_on_device(each(false, true))
+  tab = helpers.open_on_device(each(false, true))
   (name, evening, shown) = each(
     ("Mina", "First Frost", "Mina 2’s"),
     ("WWWWWWWWWWWWWWWW", "The Lean Winter", "part of WWWWWWWWWWWWWWWW 2’s"),
