@@ -121,14 +121,63 @@ pub fn rebuilt(house: Layout, supplies: Supplies) -> Worksite {
 
   var site = Worksite(supplies)
   for row in reverse 0..grid.rows {
+    invariant every done: Spot {
+      if done >= (row + 1) * grid.columns { site.has_tried(house, done) }
+    }
+
     for column in 0..grid.columns {
+      invariant every done: Spot {
+        if done >= (row + 1) * grid.columns or 0 <= done - row * grid.columns < column {
+          site.has_tried(house, done)
+        }
+      }
+
       spot = grid.at(column, row)
       tool = Tool.all.first_where(listed => listed.leaves == house[spot]) else continue
+      spec before = site
       site.use_tool(tool, spot)
+      prove site.layout == before.layout or before.layout[spot] == :air
+      prove every other: Tool {
+        if before.left_of(other) == 0 { site.left_of(other) == 0 }
+      }
+
+      prove site.has_tried(house, spot)
     }
   }
 
+  proof uses_no_more(site.layout, house, :clay)
+  proof uses_no_more(site.layout, house, :stone)
+  proof uses_no_more(site.layout, house, :needles)
+  proof uses_no_more(site.layout, house, :log)
   site
+}
+
+// The square has what the house had there, unless that pile ran out.
+spec fn Worksite.has_tried(self, house: Layout, spot: Spot) -> Bool {
+  every tool: Tool {
+    if plan.shell[spot] == :air and house[spot] == tool.leaves {
+      @layout[spot] == house[spot] or @left_of(tool) == 0
+    }
+  }
+}
+
+// Part of a house has no more of a material than the whole, and has less if any was left out.
+proof fn uses_no_more(part: [Material], whole: [Material], material: Material) {
+  require part.size == whole.size
+  require every i in 0..part.size {
+    if part[i] == material { whole[i] == material }
+  }
+
+  claim amount(part, material) <= amount(whole, material)
+  claim every i in 0..part.size {
+    if whole[i] == material and part[i] != material {
+      amount(part, material) < amount(whole, material)
+    }
+  }
+
+  if part.size > 0 {
+    uses_no_more(part[..part.size - 1], whole[..part.size - 1], material)
+  }
 }
 
 pub fn Worksite.set_damper(edit self, drops_at: Setting) {
