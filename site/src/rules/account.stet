@@ -55,8 +55,9 @@ fn as_percents(parts: Amounts, whole: Int) -> Amounts {
   remainders = List.filled_by(5, i => 100 * parts[i] % whole)
   spare = 100 - floors.sum()
 
-  // What rounding down left over comes to just the spare points.
   prove every i in 0..5 { floors[i] * whole + remainders[i] == 100 * parts[i] }
+
+  // What rounding down left over comes to just the spare points.
   prove remainders.sum() == spare * whole
   points = spare_points(remainders, spare, whole)
   List.filled_by(5, i => floors[i] + points[i])

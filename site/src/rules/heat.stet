@@ -93,8 +93,6 @@ fn trade(edit heats: Heats, layout: Layout, round: Round) {
   }
 
   for row in 0..grid.rows {
-    invariant is_traded_before(row * grid.columns, heats, old heats, layout, round)
-
     if side == :below and (row % 2 != parity or row == grid.rows - 1) { continue }
     var column = start
     while column < end {

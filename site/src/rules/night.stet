@@ -203,6 +203,8 @@ pub fn Night.pass_minute(edit self) {
 
   @grandmother.roll(floor)
   place = @grandmother.place
+
+  // What she feels is the mean of the five squares under her.
   prove grandmother.warmth_at(floor, place) == degrees_under(@house, place)
   @diary.push(Entry { place, mood: mood_for(grandmother.warmth_at(floor, place), trouble) })
 }
