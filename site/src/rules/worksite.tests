@@ -81,3 +81,15 @@ test "a shelf that was left short of the wall stays so, and what was in the air 
   site.settle(false)
   expect site.layout[grid.at(30, 10)] == :stone
 }
+
+test "a house that used up every pile is laid whole again, and on other nights as far as they go" {
+  var full = Worksite(Evening.great_cold.supplies())
+  for tool in [Tool.clay, :stone, :logs, :needles] {
+    for spot in grid.spots { full.use_tool(tool, spot) }
+  }
+
+  evening = each(Evening.all)
+  site = laid_on(evening, full.layout)
+  expect piles(site) == [0, 0, 0, 0] and (site.layout == full.layout) == (evening == :great_cold)
+  expect site.supplies.cover(full.layout) == (evening == :great_cold)
+}
