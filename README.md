@@ -16,6 +16,7 @@ experimental, and it has only been tried in Chromium.
 4. If you dare, set the **damper** to shut the chimney as the fire dies.
 5. Light the fire, and watch. In the morning the toasted paper shows where you went wrong.
 6. Hand over to the next grandchild, or hear the verdict.
+7. On a new night, **Last night's house** lays the winner's house for anyone who wants to improve it.
 
 Keys 1 to 5 pick a material. While the picture has the focus, the arrow keys move your hand, and
 holding Space builds. Tab reaches the damper, and the arrow keys set it. The note in the corner calls
@@ -89,8 +90,8 @@ a pianist.
   words, and at least 100 pixels wide.
 - At 1366 by 768, 844 by 390, 667 by 375 and 360 by 640, a builder sees the cutaway and all the
   controls without scrolling, "Last night's house" included.
-- The piano button never covers the morning's hours. On a small screen, it spends the morning in the
-  corner of the controls.
+- The piano button keeps clear of the morning's hours. On a small screen, it spends the morning in the
+  bottom right corner of the controls.
 - The night runs from 8 pm to 6 am, and has no luck in it. She sleeps where the floor is from 28° to
   46°, even while she rolls. From 58° she gets up and hops on her wooden pillow.
 - She feels the mean of the five squares under her, so one very hot square may not get her up.
@@ -173,6 +174,14 @@ can't prove safe, such as that a square's heat isn't negative, are checked as th
   never changes. The winners are exactly those with the most sleep, and each builder is placed just
   behind all who gave more. That the page passes on the builder's strokes and the real time, and
   shows the right standings, is only tested.
+- **Every builder in a contest gets the same last night's house.** It's the one that the earliest turn
+  with the most sleep lit in the contest before, and there's none exactly if nobody there gave her any
+  sleep. What's laid depends only on that house and tonight's supplies.
+- **Last night's house adds nothing that the winner didn't have in that very square,** and is laid
+  whole if the piles are large enough. Otherwise a square is left out only if its pile has run out. It
+  changes neither the time nor the damper, and does nothing while anything is laid, or once the fire is
+  lit. Which squares a small pile leaves out, that the page hands each contest on to the next, the
+  button and its words, and its starting the minute, are only tested.
 - **No two turns in a contest have the same name.** A repeated name gains the lowest number from 2
   that's free, and any other is kept as it is. Dropping the spaces at its ends, and showing it on
   the page, are only tested.
@@ -202,9 +211,9 @@ pixels of the picture. For four houses, they compare what's drawn beside the hou
 follow each mark to its name. They see that the hours and the degrees are drawn, and about how wide
 they are, but can't read them. They tell the key's "asleep" from its "awake" by the tail of the p.
 They read the wall clock's hands at three times, see the incense shorten and the slate land, and
-measure the verdict at sixty sizes of screen, and the controls and the account at four. The canvas's
-other fixed captions, and the word "damper" on the verdict's narrow cards, were only checked by eye.
-The piano is run by a test, but nobody has listened to it.
+measure the verdict at sixty sizes of screen, and the controls, the account and the piano at four or
+more. The canvas's other fixed captions, and the word "damper" on the verdict's narrow cards, were only
+checked by eye. The piano is run by a test, but nobody has listened to it.
 
 ## The code
 
