@@ -111,97 +111,110 @@ a pianist.
 ## What's proved
 
 The claims stand beside the code in [rules/](site/src/rules), [words/](site/src/words) and
-[picture/](site/src/picture), and are about calls that return. Indexes and sums that the compiler
-can't prove safe, such as that a square's heat isn't negative, are checked as the page runs.
+[picture/](site/src/picture). Three limits apply to all of them.
 
-- **Heat comes only from fuel that burns.** The house starts cold, and in no minute does it gain
-  more heat than its fuel gives up. Every unit that was laid is unburnt, in the house, or counted
-  as having left it. Heat that soaks through the house makes no square hotter than the hottest was.
-- **A lit fire burns if its flue is open, and chokes if it isn't.** In each minute until the damper
-  drops, a square of fuel burns exactly when it's alight, and open squares lead to the chimney's top
-  both from it and from the hearth's mouth. It then burns at a tenth of its usual pace or more, which
-  is a limit that the code sets. The match lights just the needles in the hearth, and a flame kindles
-  just the fuel that it touches. How soon that catches, and how much the flue slows it, are only
+- **They stop short of the screen and the controls.** That the page passes on each stroke and press,
+  keeps real time, hands each contest on to the next, and shows the right words, figures and
+  standings, is only tested.
+- **They take the house's plan and its materials as given.** That stone and clay stop smoke, where the
+  hearth's mouth and the chimney are, and how large each pile is, are only tested.
+- **They don't rule out a crash.** A few things, such as that a square's heat isn't negative, are
+  checked as the page runs.
+
+### The fire and the floor
+
+- **Heat comes only from fuel that burns.** The house starts cold, and never gains more heat than its
+  fuel gives up. All the fuel's heat is unburnt, in the house, or counted as having left it. Heat that
+  soaks through the house makes no square hotter than the hottest was.
+- **A lit fire burns if its flue is open, and chokes if it isn't.** Until the damper drops, fuel burns
+  exactly when it's alight, and both it and the hearth's mouth have an open path to the chimney's
+  top. It never burns at less than a tenth of its usual pace. How much a narrow flue slows it is only
   tested.
-- **Until the damper drops, its setting changes nothing.** Two nights that differ only in that begin
-  alike, and each minute leaves them so until one drops. At Never it doesn't drop. That Never gives
-  the same sleep as the game did before it had a damper is only tested.
-- **Once it has dropped, no fuel burns, no draft blows and no heat goes up the chimney.** Heat still
-  soaks, and things are still let fall. Every turn starts at Never, setting it changes neither the
-  house nor the time that's left, the fire is lit with the builder's last setting, and nobody can
-  change that afterward. The control, its starting the minute, and the picture are only tested.
-- **The room fills with smoke exactly when the damper drops on something that would have burned, with
-  more than a tenth of the fuel unburnt.** For just the next 60 minutes, she's coughing unless she's
-  hopping. The morning blames the damper exactly when there was smoke, and the flue isn't blocked at
-  dawn. She takes up the topic of smoke only if there was some. That the page shows her card is only
-  tested.
-- **If any fuel was laid, the five shares add up to 100, and each is less than a point from the heat
-  that was counted under it.** Spare points go to the largest remainders, with ties in order. The time
-  for a tenth is the first at which that little was left. That the floor's heat is counted as the
-  room's and the pot's as the rice's, and that each figure gets its own label, are only tested.
-- **Smoke needs an open path.** The search for such paths finds all of them and no others, afresh
-  each minute, and the draft changes the heat of no other square. That it does carry heat toward
-  the chimney is only tested.
-- **Thick stone is slower both ways, over a steady heat.** These proofs use the very step by which
-  heat soaks through the house each minute and warms the room.
-  - Of two even slabs as wide as the whole grid, the thicker's floor is never ahead when both are
-    heated from cold. If they begin equally warm, and nothing passes through their undersides, it's
-    never the cooler.
-  - In a cold house of any shape, whose stone is kept hot below some depth, a greater depth never
-    warms any square sooner.
-  - With a real fire and its smoke, a clay shelf, and walls that draw heat off as the floor cools,
-    it's only tested. So is "strictly later". The test has up to five layers, on each night, over
-    three sizes of fire and with two flues.
+- **Fire spreads only by touch.** The match lights just the needles in the hearth, and a flame kindles
+  just the fuel that it touches. How soon that catches is only tested.
+- **Smoke needs an open path.** Each minute, the draft changes the heat only of squares that have such
+  a path to the chimney. That it carries heat toward the chimney is only tested.
+- **Thick stone never warms sooner or cools faster, in simplified houses.** These have a steady heat
+  in place of a fire, but heat soaks through them just as it does in the game.
+  - In a cold house of any shape, putting that heat deeper in the stone never warms any square sooner.
+  - Of two even slabs with no walls, the thicker's floor is never the warmer when both are heated
+    from cold. It's never the cooler when both start equally warm, and lose heat only to the room.
+  - That thick stone really is slower, in a house that a player can build, is only tested. The test
+    has up to five layers, on each night, over three sizes of fire and with two flues.
 - **Falling makes nothing and loses nothing.** Whatever falls takes its heat, its fuel and its flame
-  with it. Every log and heap of needles has some fuel left, and nothing else has any. The house
-  itself neither burns nor falls. That loose things do fall, where to, and that no clay is left
-  hanging in the air, are only tested.
-- **Grandmother rolls toward warmth, and away from scorching.** Each minute she rolls one square
-  toward the best place that she can get to, unless that's only a degree better and changes nothing.
-  She never lies still on a place that's too cold or hot for sleep if she can get to a cozy one, or
-  on a scorching one if she can get to any other, however far off. She never rolls from a bearable
-  place onto a scorching one, and never turns back on a floor that isn't changing. She's recorded as
-  up and hopping exactly when the five squares under her average 58° or more. The cat is never more
-  than four squares away.
-- **Her sleep is counted fairly.** It starts at nothing, and gains a minute exactly when those squares
-  average from 28° to 46°, and no hunger, smoke or smell of burnt rice is keeping her up. When
-  the rice is cooked, and when it burns, are only tested.
-- **The contest is fair.** Everyone is given an empty house, a whole minute, the same supplies and
-  the same weather. A tool works while there's time, room and something on its pile, and not once
-  the fire is lit. Nobody can build with more, win time back, or alter the house itself, and nobody
-  loses time or materials as things fall. Nobody builds without being called, or has a night without
-  a turn at building. Each is judged on the whole of the night that they lit, and a finished turn
-  never changes. The winners are exactly those with the most sleep, and each builder is placed just
-  behind all who gave more. That the page passes on the builder's strokes and the real time, and
-  shows the right standings, is only tested.
-- **Every builder in a contest gets the same last night's house.** It's the one that the earliest turn
-  with the most sleep lit in the contest before, and there's none exactly if nobody there gave her any
-  sleep. What's laid depends only on that house and tonight's supplies.
-- **Last night's house adds nothing that the winner didn't have in that very square,** and is laid
-  whole if the piles are large enough. Otherwise a square is left out only if its pile has run out. It
-  changes neither the time nor the damper, and does nothing while anything is laid, or once the fire is
-  lit. Which squares a small pile leaves out, that the page hands each contest on to the next, the
-  button and its words, and its starting the minute, are only tested.
-- **No two turns in a contest have the same name.** A repeated name gains the lowest number from 2
-  that's free, and any other is kept as it is. Dropping the spaces at its ends, and showing it on
-  the page, are only tested.
-- **Joining a shelf to the wall never blocks an open flue,** since the flue is checked each time.
-  What counts as a shelf is only tested.
-- **The canvas's lettering has the right words.** By night and in the morning, each figure on the
-  floor gives the degrees of the square that it's on. The paper names the place that got hottest all
-  night, and the one that stayed coolest unless its name is the same, each with the most degrees
-  that it reached. The hours run from 8 pm to 6 am, in order. In the key to her travels, each line's
-  own word is written after it. These proofs stop at the call of `ink.write`. Which name goes with
-  which degrees, that it's joined to its mark, that the hours line up with her route, and that the
-  key's words land beside the right lines, are only tested.
-- **The morning blames the flue exactly when it's blocked at dawn, and either nothing burned or more
-  than a tenth of the fuel is unburnt.** Only then is a builder told to clear it, or to prop up their
-  stones. She never takes up the topic of a choked flue with a tenth or less left. That the right
-  words are shown for a fault or a topic is only tested.
-- **The morning's hint never needs logs, stone or clay that the builder used up, or a gap that they
-  didn't leave.** Each hint has a list of what it needs. That the list matches its words, and that the
-  advice is true of the house, are only tested. The damper takes the place of narrowing the flue
-  exactly when the fire was down to a tenth by some earlier setting.
+  with it. The house itself neither burns nor falls. That loose things do fall, where to, and that no
+  clay is left hanging in the air, are only tested.
+- **Joining a shelf to the wall never blocks an open flue.** This is checked at every join. What
+  counts as a shelf is only tested.
+
+### The damper's drop
+
+- **Every turn starts at Never,** which means that it doesn't drop. Setting it changes neither the
+  house nor the time that's left. The fire is lit with the builder's last setting, and nobody can
+  change that afterward.
+- **Until it drops, the night is the same at any setting.** That Never gives the same sleep as the game
+  did before it had a damper is only tested.
+- **Once it has dropped, no fuel burns, no draft blows and no heat goes up the chimney.** Heat still
+  soaks.
+- **The room fills with smoke exactly when it drops too soon.** That's when something would have burned,
+  and more than a tenth of the fuel is unburnt. She then coughs for just 60 minutes, except while
+  she's hopping.
+
+### Grandmother
+
+- **She rolls toward sleep, and away from scorching.** She never lies still where it's too cold or hot
+  for sleep if she can get to a place where it isn't. Nor does she stay on a scorching place if she
+  can get to one that isn't. She can get anywhere that doesn't take her from a bearable place onto a
+  scorching one, and she never makes such a move.
+- **She rolls at most one square a minute,** and never turns back on a floor that isn't changing. The
+  cat is never more than four squares away. That she prefers places nearer to 37°, and so rolls toward
+  warmth while the whole floor is too cold for sleep, is only tested.
+- **Her sleep is counted fairly.** It starts at nothing. It gains a minute exactly when the five squares
+  under her average from 28° to 46°, and no hunger, smoke or smell of burnt rice is keeping her up.
+  She hops exactly when they average 58° or more. When the rice is cooked, and when it burns, are only
+  tested.
+- **She speaks of smoke only if there was some,** and never of a choked flue with a tenth of the fuel
+  or less left.
+
+### The contest
+
+- **Everyone gets an empty house, a whole minute, the same supplies and the same weather.** Nobody can
+  build with more, win time back, alter the house itself, or lose time or materials as things fall. A
+  tool works while there's time, room and something on its pile, and not once the fire is lit.
+- **Each builder is judged on the whole of the night that they lit,** and a finished turn never changes.
+  Nobody builds without being called, or has a night without a turn at building.
+- **The winners are exactly those with the most sleep,** and each builder is placed just behind all who
+  gave more. That the verdict names the cat instead, if she got none, is only tested.
+- **No two turns in a contest have exactly the same name.** A repeated name gains the lowest number from
+  2 that's free, and any other is kept as it is. Names that only look alike count as different.
+  Dropping the spaces at a name's ends is only tested.
+- **Every builder in a contest gets the same house from "Last night's house".** It's the house that won
+  the contest before, as it stood when lit, and a tie goes to the earliest turn. There's none if nobody
+  there gave her any sleep.
+- **That button lays nothing that the winner didn't have in that very square.** It lays the whole house
+  if the piles are large enough, and otherwise leaves out only materials that ran out. Which squares
+  it then leaves out is only tested. It changes neither the time that's left nor the damper, and does
+  nothing while anything is laid, or once the fire is lit.
+
+### What the morning says
+
+- **If any fuel was laid, the five shares add up to 100,** and each is less than a point from the heat
+  that was counted under it. Spare points go to the largest remainders, with ties in order. The time
+  given for a tenth of the fuel is the first when that little was left. That the floor's heat is
+  counted as the room's, and the pot's as the rice's, is only tested.
+- **The flue is blamed exactly when it's blocked at dawn, and either nothing burned or more than a tenth
+  of the fuel is unburnt.** Only then is a builder told to clear it, or to prop up their stones.
+- **The damper is blamed exactly when there was smoke,** and the flue isn't blocked at dawn. The hint to
+  drop it replaces the hint to narrow the flue exactly when an earlier setting would have found a
+  tenth of the fuel or less left.
+- **The hint never needs logs, stone or clay that the builder used up, or a gap that they didn't
+  leave.** The proof goes by a list of what each hint needs. That the list matches the hint's words,
+  and that the rest of the advice is true of the house, are only tested.
+- **The picture is given the right lettering.** Each figure on the floor, by night too, has the degrees
+  of its own square. The paper names the place that got hottest all night, and the one that stayed
+  coolest unless its name is the same, each with the most degrees that it reached. The hours run from
+  8 pm to 6 am, and the key has both "asleep" and "awake". Which name goes with which degrees, and that
+  the lettering appears beside the right marks and lines, are only tested.
 
 ## What's only tested
 
