@@ -54,3 +54,60 @@ I found three small bugs, and no wrong score, wrong winner, lost turn or panic. 
 - **A press can go unheard in two ways.** For up to about half a second after a finger flicks off the
   picture, Chromium drops a tap on a material, as it does on a plain page. And at 360 by 640 with a
   mouse, a material's tooltip covers "Last night's house", and takes the first click.
+
+## 2027-01-08, a second review, at b89ad36
+
+I found one bug that can end a contest, and two cosmetic ones. I found no wrong score, wrong winner or
+panic. The code hasn't changed since the review above, so its bugs still stand.
+
+### What I tried
+
+- **The built site in Chromium, in real time:** a reset of the browser's graphics, high-contrast
+  colors, a phone turned in mid-turn, a processor six times slower, leaving the page and coming back,
+  the keyboard and the mouse at once, a drag let go outside the picture, the damper's open list while
+  the minute runs, and every scene at 360 by 640 and 667 by 375. The minute took 60.1 seconds.
+- **The lessons:** I searched the nights of 3,000 generated houses for a lesson or a card that wasn't
+  true of its house, and found none. I then built 57 of them in the page, three for each of the 19
+  lessons that came up. Their sleep, rice, lesson and shares all matched a native build of the rules.
+- **Thick stone:** under 544 generated fires, with whole floors of up to four layers or patches of up
+  to six, a thicker one never warmed sooner, peaked sooner, or kept less of its peak at dawn.
+
+### Bugs, worst first
+
+1. **After the browser resets its graphics, the house is gone from the picture for good.**
+   - Input: at 1366 by 768, with two device pixels to each, Mina finishes a turn and hears the verdict.
+     Chromium's GPU process then restarts, as after a driver's crash. Joon takes the next turn. To
+     cause it, I ran Chromium with `--enable-gpu --use-gl=angle --use-angle=swiftshader
+     --enable-unsafe-swiftshader --ignore-gpu-blocklist --enable-gpu-rasterization`, and sent the
+     DevTools command `Browser.crashGpuProcess`.
+   - Right: the picture comes back, since the browser restores the canvas within seconds and the
+     contest is intact. Joon should get the same house to build in as Mina did.
+   - Seen: the verdict's paper goes blank. Joon has no walls, hearth, flue or roof. What's left is
+     drawn at half size in the top left corner, but the pointer still works at full size, so dragging
+     clay along the chalk line lays nothing. Falling stones leave copies of themselves behind. With
+     one device pixel to each, the size is right, but the house is still missing. "A new night" doesn't
+     mend it, and a reload loses every turn.
+2. **A phone that's on its side is told to turn on its side.**
+   - Input: open the page at 667 by 375, or at 740 by 360, with a touch screen.
+   - Right: no such advice, as at 844 by 390. Turning the phone would make the picture smaller.
+   - Seen: "The picture is larger if you turn your phone on its side." Upright, at 360 by 640, the piano
+     cuts that screen's subtitle to "for rival grandchildre", much as in bug 2 of the first review.
+3. **With high-contrast colors, the account's five bars are all empty.**
+   - Input: emulate `forced-colors: active`, as Windows's contrast themes set, and finish a turn with a
+     fire.
+   - Right: each bar is as long as its share, since the account is meant to be a picture with figures.
+   - Seen: five empty boxes, beside 39%, 15%, 7%, 35% and 4%. The figures can still be read.
+
+### For the owner to decide
+
+- **A late tap on "Skip to dawn" skips the morning too.** At 667 by 375, "Hear the verdict" appears in
+  its place at dawn, and took a tap a fifth of a second later. That turn's lesson and account can't
+  then be had back.
+- **Nudging the mouse spoils a keyboard builder's stroke.** With the mouse resting on (45, 9), and Space
+  held at (20, 4), a move of one pixel laid 25 more squares of clay, in a line between the two.
+- **Typing a time into the damper can set another.** "9:45" gives 9:00 pm and picks Dig, because 1 to 5
+  are the materials' keys. README.md only offers the arrow keys.
+- **Clay on the ground can count for as much as stone, and no advice mentions it.** On First Frost, one
+  daub at (15, 10) takes two layers and the fire from 6 h 46 min to 7 h 38 min. With the fire and the
+  damper at 10:30 pm, one stroke of clay from (20, 6) to (45, 10) and no stone gives 7 h 37 min, on a
+  floor that reaches 218°. The four layers that the chalk asks for give 7 h 59 min.
