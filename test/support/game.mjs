@@ -74,6 +74,14 @@ class Game {
     await this.press("Roll up your sleeves");
   }
 
+  setDamper(time) {
+    return this.page.run((time) => {
+      const damper = document.querySelector("#damper");
+      damper.selectedIndex = [...damper.options].findIndex((option) => option.text === time);
+      damper.dispatchEvent(new Event("change", { bubbles: true }));
+    }, time);
+  }
+
   async stroke(tool, from, to) {
     await this.press(tool);
     const film = await this.page.run(() => document.querySelector("#film").getBoundingClientRect().toJSON());
