@@ -106,6 +106,9 @@ a pianist.
   Clay counts as a shelf once it runs across three columns, so an upright baffle is left alone.
 - Contests aren't saved, so a reload begins a new one. The browser asks first, once a turn has begun.
   After "A new night", the old verdict can be had back until the picture is started.
+- Within two seconds of the browser's giving its graphics back after a reset, every picture is whole
+  and at its right size, the verdict's papers included. A reset changes no turn, house, pile, damper
+  or score, and the clocks run on meanwhile.
 - The film's flicker, dust and iris are left out for anyone whose device asks for less motion.
 
 ## What's proved
@@ -227,6 +230,10 @@ They read the wall clock's hands at three times, see the incense shorten and the
 measure the verdict at sixty sizes of screen, and the controls, the account and the piano at four or
 more. The canvas's other fixed captions, and the word "damper" on the verdict's narrow cards, were only
 checked by eye. The piano is run by a test, but nobody has listened to it.
+
+A page test can't reset the browser's graphics, so the scripts in [test/](test) crash Chromium's GPU
+process under the built site, in every scene, and compare each picture with how it was. They need
+node, and `chromium` on the PATH or in CHROME_PATH. `stet test --scripts` runs them.
 
 ## The code
 

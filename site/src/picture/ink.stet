@@ -99,11 +99,23 @@ pub fn placed(pen: Pen, x: F64, y: F64, angle: F64, draw: fn()) {
 }
 
 // A canvas that isn't on the page, for what's drawn once and shown often.
-pub fn new_sheet(width: Int, height: Int, sharpness: Int = 1) -> Pen {
+pub fn new_sheet(width: Int, height: Int, sharpness: Int, draw: later nonblocking fn(Pen)) -> Pen {
   canvas = document.create_element("canvas")
   canvas.width = width * sharpness
   canvas.height = height * sharpness
-  pen = canvas.get_context("2d") else panic("a new canvas always has a 2D context")
-  pen.scale(sharpness, sharpness)
+  pen_for(canvas, F64(sharpness), draw) else panic("a new canvas always has a 2D context")
+}
+
+// When the browser resets its graphics, it wipes a canvas and forgets its pen's scale. So the scale
+// is set, and `draw` is run, both now and after every reset.
+pub fn pen_for(canvas: HTMLCanvasElement, scale: F64, draw: later nonblocking fn(Pen)) -> Pen? {
+  pen = try canvas.get_context("2d")
+  start_afresh(pen, scale, draw)
+  canvas.on_contextrestored(_ => start_afresh(pen, scale, draw))
   pen
+}
+
+fn start_afresh(pen: Pen, scale: F64, draw: later nonblocking fn(Pen)) {
+  pen.set_transform(scale, 0, 0, scale, 0, 0)
+  draw(pen)
 }

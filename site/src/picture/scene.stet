@@ -36,9 +36,7 @@ pub type Scene {
 }
 
 pub fn Scene.new(pen: Pen, sharpness: Int) -> Scene {
-  backdrop = ink.new_sheet(frame.width, frame.height, sharpness: sharpness)
-  scenery.draw(backdrop)
-  Scene { pen, backdrop }
+  Scene { pen, backdrop: ink.new_sheet(frame.width, frame.height, sharpness, scenery.draw) }
 }
 
 pub fn Scene.advance(edit self, seconds: F64) {

@@ -1,6 +1,7 @@
 // The canvas. Each of its frames moves the game on, and then draws it.
 import browser
 import ../picture/frame
+import ../picture/ink
 import ../picture/scene { Scene }
 import ../rules/grid { Side }
 import ../state/double_click
@@ -20,8 +21,9 @@ fn project(canvas: HTMLCanvasElement) {
   sharpness = if F64(canvas.client_width) * window.device_pixel_ratio > 1500.0 { 2 } else { 1 }
   canvas.width = frame.width * sharpness
   canvas.height = frame.height * sharpness
-  pen = canvas.get_context("2d") else return
-  pen.scale(sharpness, sharpness)
+
+  // Each frame is drawn whole, so a reset leaves nothing to put back.
+  pen = ink.pen_for(canvas, F64(sharpness), _ => {}) else return
 
   var film = Scene(pen, sharpness)
   var last_frame = (await Window.next_frame()).round()

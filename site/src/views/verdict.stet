@@ -2,6 +2,7 @@
 import browser
 import fields
 import extra/data_table
+import ../picture/ink { Pen }
 import ../picture/paper
 import ../picture/travels
 import ../rules/contest { Contest }
@@ -37,9 +38,7 @@ fn pronouncement(played: Contest) -> Text {
   "{names.join(" and ")} may share the persimmon."
 }
 
-fn draw_paper(canvas: HTMLCanvasElement, turn: Int) {
-  pen = canvas.get_context("2d") else return
-  pen.scale(0.5, 0.5)
+fn draw_paper(pen: Pen, turn: Int) {
   pen.translate(-paper.left, -travels.top)
   tonight = game.current.turns[turn].night
   travels.draw(pen, tonight.diary)
@@ -76,7 +75,7 @@ pub view Verdict() {
             height="205"
             role="img"
             aria-label="{row.name}’s toasted paper"
-            on.mount={draw_paper(element, row.turn)}
+            on.mount={_ = ink.pen_for(element, 0.5, draw_paper(_, row.turn))}
           ></canvas>
           else => "{@results.cell_text(row, field)}"
         }
