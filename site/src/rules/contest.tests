@@ -120,3 +120,25 @@ test "last night's house isn't laid out of turn, and is forgotten after a night 
   expect second.turns[0].night.built == plan.shell
   expect second.new_night(:first_frost).last_house is none
 }
+
+test "on The Lean Winter, part of a thick floor still gives her sleep" {
+  set_time_limit(2m)
+  (evening, layers, won_with, sleep) = each(
+    (Evening.first_frost, 4, 479, 313),
+    (:first_frost, 3, 456, 260),
+    (:first_frost, 2, 406, 255),
+    (:great_cold, 5, 440, 438),
+  )
+
+  var first = Contest(evening)
+  take_turn(edit first, "Mina", samples.stoked(layers))
+  expect first.turns[0].night.sleep() == won_with
+
+  var second = first.new_night(:lean_winter)
+  second.start_turn("Joon")
+  second.lay_last_house()
+  for _ in 0..50 { second.settle(false) }
+  second.light()
+  for _ in 0..600 { second.pass_minute() }
+  expect second.turns[0].night.sleep() == sleep
+}

@@ -45,17 +45,23 @@ test "a house is laid square for square, and comes off tonight's piles" {
   expect site.supplies.cover(samples.stoked(2))
 }
 
-test "a pile that's too small is laid from the ground up, and from the kitchen's end" {
+test "too little stone is laid by columns, and too few logs by rows, from the kitchen's end" {
+  (layers, last_whole_column, spare, stone_left) =
+    each((2, 48, 0, 8), (3, 38, 2, 0), (4, 32, 0, 0), (5, 28, 0, 0))
+
   var expected: Layout = plan.shell
-  samples.fill(edit expected, :clay, (13, 4), (48, 4))
-  samples.fill(edit expected, :stone, (13, 2), (48, 3))
-  samples.fill(edit expected, :stone, (13, 1), (20, 1))
+  samples.fill(edit expected, :clay, (13, layers + 1), (48, layers + 1))
+  samples.fill(edit expected, :stone, (13, 1), (last_whole_column, layers))
+  for up in 0..spare {
+    expected[grid.at(last_whole_column + 1, layers - up)] = :stone
+  }
+
   samples.fill(edit expected, :log, (1, 10), (9, 10))
   samples.fill(edit expected, :log, (1, 9), (8, 9))
   samples.fill(edit expected, :needles, (2, 7), (5, 7))
-  site = laid_on(:lean_winter, samples.stoked(3))
-  expect site.layout == expected and piles(site) == [64, 0, 0, 10]
-  expect not site.supplies.cover(samples.stoked(3))
+  site = laid_on(:lean_winter, samples.stoked(layers))
+  expect site.layout == expected and piles(site) == [64, stone_left, 0, 10]
+  expect not site.supplies.cover(samples.stoked(layers))
 }
 
 test "a house is laid only while there's time, and nothing else is laid" {

@@ -177,7 +177,25 @@ test "on a leaner night, the button says that it lays only part of the house" {
   expect piles(tab) == "64 left, 8 left, 0 left, 10 left"
   wait(1s)
   sleep_through(tab)
-  expect figures(tab)[1] == "cooked"
+  expect figures(tab)[..2] == ["4 h 15 min", "cooked"]
+}
+
+test "the house that the chalk teaches keeps its stone against the floor on a leaner night" {
+  set_time_limit(2m)
+  tab = helpers.open_page()
+  tab.click("Start the picture")
+  call(tab, "Mina")
+  helpers.build_slab(tab)
+  helpers.lay_woodpile(tab)
+  sleep_through(tab)
+  expect figures(tab)[0] == "7 h 59 min"
+  begin_new_night(tab, "The Lean Winter")
+  tab.click(last_house)
+  wait(1s)
+  expect whose(tab) == "part of Mina’s" and piles(tab) == "64 left, 0 left, 0 left, 10 left"
+  expect helpers.brightness(tab, (20, 1)) > 70 and helpers.brightness(tab, (40, 4)) < 40
+  sleep_through(tab)
+  expect figures(tab)[0] == "5 h 13 min"
 }
 
 test "last night's house is greyed out while anything is laid, and can be dug out" {
