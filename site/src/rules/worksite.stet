@@ -119,6 +119,25 @@ pub fn rebuilt(house: Layout, supplies: Supplies) -> Worksite {
     }
   }
 
+  // No stone is left out of a column while any is laid further from the kitchen, or higher in that
+  // column. Nothing else is left out of a row while any is laid higher, or further along that row.
+  claim every gap: Spot, laid: Spot {
+    if result.lacks(house, gap) and not house[gap].is_fixed and result.layout[laid] == house[gap] {
+      further = grid.column_of(laid) - grid.column_of(gap)
+      higher = grid.row_of(gap) - grid.row_of(laid)
+      if house[gap] == :stone {
+        further < 0 or (further == 0 and higher < 0)
+      } else {
+        higher < 0 or (higher == 0 and further < 0)
+      }
+    }
+  }
+
+  // So stone that reached the floor still does, wherever it's laid, in all but one column at most.
+  claim every a: grid.Column, b: grid.Column {
+    if result.has_cut_short(house, a) and result.has_cut_short(house, b) { a == b }
+  }
+
   var site = Worksite(supplies)
   for row in reverse 0..grid.rows {
     invariant every done: Spot {
@@ -150,6 +169,18 @@ pub fn rebuilt(house: Layout, supplies: Supplies) -> Worksite {
   proof uses_no_more(site.layout, house, :needles)
   proof uses_no_more(site.layout, house, :log)
   site
+}
+
+spec fn Worksite.lacks(self, house: Layout, spot: Spot) -> Bool {
+  @layout[spot] == :air and house[spot] != :air
+}
+
+// The column has some of the house's stone, but not all.
+spec fn Worksite.has_cut_short(self, house: Layout, column: grid.Column) -> Bool {
+  (any spot: Spot { grid.column_of(spot) == column and @layout[spot] == :stone })
+    and any spot: Spot {
+      grid.column_of(spot) == column and house[spot] == :stone and @lacks(house, spot)
+    }
 }
 
 // The square has what the house had there, unless that pile ran out.
