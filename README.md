@@ -32,9 +32,10 @@ a pianist.
   like any first touch, gives no time back, and leaves the damper alone. What it lays comes off the
   piles, falls and can be dug out. The focus then goes to the picture.
 - **It never lays more than tonight's piles hold,** since nobody may build with more than they were
-  given. If a pile is too small, that material is laid from the ground up, each row from the kitchen's
-  end, until it runs out. The button then says "part of Mina’s". The ticket didn't cover this case, so
-  the choice of which squares to leave out is open to the owner.
+  given. If stone is short, it's laid a column at a time from the kitchen's end, each column from the
+  ground up, until the pile runs out. Any other material goes a row at a time from the ground up, each
+  row from the kitchen's end. The button then says "part of Mina’s".
+- **Part of a house may be a poor one,** however well the whole of it did. Its edge may tumble, too.
 
 ## The damper
 
@@ -195,9 +196,12 @@ The claims stand beside the code in [rules/](site/src/rules), [words/](site/src/
   the contest before, as it stood when lit, and a tie goes to the earliest turn. There's none if nobody
   there gave her any sleep.
 - **That button lays nothing that the winner didn't have in that very square.** It lays the whole house
-  if the piles are large enough, and otherwise leaves out only materials that ran out. Which squares
-  it then leaves out is only tested. It changes neither the time that's left nor the damper, and does
-  nothing while anything is laid, or once the fire is lit.
+  if the piles are large enough, and otherwise leaves out only materials that ran out. It changes
+  neither the time that's left nor the damper, and does nothing while anything is laid, or once the
+  fire is lit.
+- **A small pile runs out in the order given above.** The button leaves no stone out of a column while
+  laying any further from the kitchen, or higher in that column. So at most one column gets only part
+  of its stone. Other materials run out by rows. What then falls, and how she sleeps, are only tested.
 
 ### What the morning says
 

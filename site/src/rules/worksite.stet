@@ -101,8 +101,7 @@ pub fn Worksite.lay_house(edit self, house: Layout) {
   if @is_empty() and not @is_over() { @layout = rebuilt(house, @supplies).layout }
 }
 
-// As much of a house as these supplies will build. It goes from the ground up, so a pile that runs
-// out leaves off what was on top, and not what held that up.
+// As much of a house as these supplies will build.
 pub fn rebuilt(house: Layout, supplies: Supplies) -> Worksite {
   claim result.supplies == supplies
 
@@ -139,29 +138,30 @@ pub fn rebuilt(house: Layout, supplies: Supplies) -> Worksite {
   }
 
   var site = Worksite(supplies)
-  for row in reverse 0..grid.rows {
-    invariant every done: Spot {
-      if done >= (row + 1) * grid.columns { site.has_tried(house, done) }
+  order = grid.spots.sorted_by(spot => place_in_order(house[spot], spot))
+  prove every spot: Spot { order.has(spot) }
+  prove plan.shell.all(material => material == :air or material.is_fixed)
+  for i, spot in order {
+    invariant every any_spot: Spot {
+      site.layout[any_spot] == plan.shell[any_spot] or site.layout[any_spot] == house[any_spot]
     }
 
-    for column in 0..grid.columns {
-      invariant every done: Spot {
-        if done >= (row + 1) * grid.columns or 0 <= done - row * grid.columns < column {
-          site.has_tried(house, done)
-        }
+    invariant every done in 0..i { site.has_tried(house, order[done]) }
+    invariant every gap: Spot, laid: Spot {
+      if site.lacks(house, gap) and not house[gap].is_fixed and site.layout[laid] == house[gap] {
+        place_in_order(house[laid], laid) <= place_in_order(house[gap], gap)
       }
-
-      spot = grid.at(column, row)
-      tool = Tool.all.first_where(listed => listed.leaves == house[spot]) else continue
-      spec before = site
-      site.use_tool(tool, spot)
-      prove site.layout == before.layout or before.layout[spot] == :air
-      prove every other: Tool {
-        if before.left_of(other) == 0 { site.left_of(other) == 0 }
-      }
-
-      prove site.has_tried(house, spot)
     }
+
+    tool = Tool.all.first_where(listed => listed.leaves == house[spot]) else continue
+    spec before = site
+    site.use_tool(tool, spot)
+    prove site.layout == before.layout or before.layout[spot] == :air
+    prove every other: Tool {
+      if before.left_of(other) == 0 { site.left_of(other) == 0 }
+    }
+
+    prove site.has_tried(house, spot)
   }
 
   proof uses_no_more(site.layout, house, :clay)
@@ -169,6 +169,13 @@ pub fn rebuilt(house: Layout, supplies: Supplies) -> Worksite {
   proof uses_no_more(site.layout, house, :needles)
   proof uses_no_more(site.layout, house, :log)
   site
+}
+
+// Everything goes from the ground up, so a pile that runs out leaves off what was on top, and not
+// what held that up. Stone goes a column at a time, since it has to reach the floor to warm it.
+fn place_in_order(material: Material, spot: Spot) -> Int {
+  (along, up) = (grid.column_of(spot), grid.rows - 1 - grid.row_of(spot))
+  if material == :stone { along * grid.rows + up } else { up * grid.columns + along }
 }
 
 spec fn Worksite.lacks(self, house: Layout, spot: Spot) -> Bool {
