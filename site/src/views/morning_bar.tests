@@ -1,4 +1,4 @@
-import test_tabs { BrowserTab, css }
+import test_tabs { BoundingBox, BrowserTab, becomes_true, css, wait }
 import ../helpers {
   brightness, build_slab, figures, lay_fire, open_worksite, sleep_through, stroke,
 }
@@ -246,4 +246,81 @@ test "the second morning's floor is lettered with its own degrees, in one figure
 
 fn breadth_of_degrees(tab: BrowserTab, along: Int) -> Int {
   breadth([448, 454].flat_map(y => strokes(tab, x_of(along), y, 18)))
+}
+
+fn is_morning(tab: BrowserTab) -> Bool { tab.count(css(".opinion")) == 1 }
+
+type Press = mouse | finger | enter | space
+
+// The middle of a place in the window, as a point of the bar. A press there lands on whatever is
+// there, whether or not that's ready for it.
+fn on_bar(tab: BrowserTab, place: BoundingBox) -> (F64, F64) {
+  bar = tab.bounding_box(css(".bar"))
+  (place.x + place.width / 2.0 - bar.x, place.y + place.height / 2.0 - bar.y)
+}
+
+fn begin_press(tab: BrowserTab, press: Press, button: Str) {
+  (x, y) = on_bar(tab, tab.bounding_box(button))
+  match press {
+    :mouse => {
+      tab.point_at(css(".bar"), x, y)
+      tab.pointer_down()
+    }
+    :finger => tab.finger_down(css(".bar"), x, y)
+    :enter | :space => {
+      tab.focus(button)
+      tab.key_down(press.name)
+    }
+  }
+}
+
+fn end_press(tab: BrowserTab, press: Press) {
+  match press {
+    :mouse => tab.pointer_up()
+    :finger => tab.finger_up()
+    :enter | :space => tab.key_up(press.name)
+  }
+}
+
+fn press_on(tab: BrowserTab, press: Press, button: Str) {
+  begin_press(tab, press, button)
+  end_press(tab, press)
+}
+
+test "a late tap on Skip to dawn doesn't throw the morning away" {
+  set_time_limit(2m)
+  tab = helpers.open_on_device(true)
+  tab.resize(667, 375)
+  tab.click("Roll up your sleeves")
+  tab.click("Light the fire")
+  skip = tab.bounding_box("Skip to dawn")
+  expect becomes_true(1m, () => is_morning(tab))
+  wait(200ms)
+  expect tab.bounding_box("Hear the verdict").overlaps(skip)
+  (x, y) = on_bar(tab, skip)
+  tab.finger_down(css(".bar"), x, y)
+  tab.finger_up()
+  expect is_morning(tab)
+  wait(500ms)
+  press_on(tab, :finger, "Next grandchild")
+  wait(1.3s)
+  expect is_morning(tab)
+  tab.tap("Hear the verdict")
+  expect tab.texts(css("h2")) == ["“My favorite grandchild is the cat.”"]
+}
+
+test "after Skip to dawn, Next grandchild takes a click or Enter only once a second has passed" {
+  set_time_limit(2m)
+  tab = open_worksite()
+  tab.resize(1366, 768)
+  tab.click("Light the fire")
+  wait(500ms)
+  tab.click("Skip to dawn")
+  wait(700ms)
+  press = each(Press.mouse, :enter)
+  press_on(tab, press, "Next grandchild")
+  wait(1.3s)
+  expect is_morning(tab)
+  press_on(tab, press, "Next grandchild")
+  expect tab.texts(css("h2")) == ["Enter grandchild no. 2"]
 }
