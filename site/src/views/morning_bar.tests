@@ -324,3 +324,40 @@ test "after Skip to dawn, Next grandchild takes a click or Enter only once a sec
   press_on(tab, press, "Next grandchild")
   expect tab.texts(css("h2")) == ["Enter grandchild no. 2"]
 }
+
+test "no press that begins in a morning's first second leaves it, however long it's held" {
+  set_time_limit(4m)
+  press = each(Press.all)
+  tab = helpers.open_page()
+  tab.click("Start the picture")
+  for (way_in, way_out) in [
+    ("Crank faster", "Next grandchild"),
+    ("Skip to dawn", "Hear the verdict"),
+  ] {
+    for step in ["Roll up your sleeves", "Light the fire"] {
+      tab.click(step)
+      wait(500ms)
+    }
+
+    tab.click(way_in)
+    expect becomes_true(1m, () => is_morning(tab))
+    for pause in [0ms, 600ms, 350ms] {
+      wait(pause)
+      for button in tab.texts(css("button:not(.pianist)")) {
+        press_on(tab, press, button)
+        expect is_morning(tab)
+      }
+    }
+
+    // This one is let go just after the second is over, and the next is then heard at once.
+    begin_press(tab, press, way_out)
+    wait(100ms)
+    if press is :enter | :space { tab.key_repeat(press.name) }
+    end_press(tab, press)
+    expect is_morning(tab)
+    press_on(tab, press, way_out)
+    expect not is_morning(tab)
+  }
+
+  expect tab.count(css("tbody tr")) == 2
+}
