@@ -52,6 +52,9 @@ a pianist.
 
 ## The morning
 
+- **No press leaves a morning in its first second,** however the morning came, by pointer, touch or
+  keyboard. Its two buttons are greyed out until then. A press that begins in that second isn't kept
+  for later, even if it's held.
 - **The advice is a hint,** and may not be the best one. It names one thing that went wrong, and
   suggests something that this builder could still have done. It asks for more of a material only if
   some was left on its pile, and for stone up to the floor only if a square right under the floor was

@@ -79,7 +79,7 @@ test "the browser asks before leaving exactly when there's a house or a turn to 
   tab = helpers.open_page()
   for (button, _) in steps[..=last] {
     tab.click(button)
-    wait(500ms)
+    wait(1s)
   }
 
   tab.reload()

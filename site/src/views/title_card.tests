@@ -23,16 +23,9 @@ test "the next grandchild hears different words, at the usual speed" {
   tab = open_worksite()
   tab.click("Light the fire")
   wait(1s)
-  for step in [
-    "Crank faster",
-    "Skip to dawn",
-    "Next grandchild",
-    "Roll up your sleeves",
-    "Light the fire",
-  ] {
-    tab.click(step)
-  }
-
+  for step in ["Crank faster", "Skip to dawn"] { tab.click(step) }
+  wait(1s)
+  for step in ["Next grandchild", "Roll up your sleeves", "Light the fire"] { tab.click(step) }
   wait(500ms)
   expect figures(tab)[0] == "8:10 pm"
   wait(500ms)

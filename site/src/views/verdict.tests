@@ -154,6 +154,7 @@ test "the widest name fits wherever it's shown, on a screen of any size" {
   wait(500ms)
   for step in ["Skip to dawn", "Next grandchild", "Nobody else? Hear the verdict"] {
     tab.click(step)
+    wait(1s)
     for (width, height) in [(320, 640), (390, 800), (844, 390), (768, 1024), (1920, 1080)] {
       tab.resize(width, height)
       expect not tab.overflows_horizontally(css("html, .bar, .title-card, tbody tr > *"))
@@ -238,6 +239,7 @@ test "a damper set by the keyboard beats the same house without one, and the ver
   expect figures(tab) == ["8 h 31 min", "cooked", "10:15 pm"]
   expect tab.texts(css(".account li b")) == ["26%", "14%", "16%", "35%", "9%"]
 
+  wait(1s)
   for step in ["Next grandchild", "Roll up your sleeves"] { tab.click(step) }
   expect tab.texts(css("option:checked")) == ["Never"]
   helpers.build_two_layers(tab)
