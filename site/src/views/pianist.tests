@@ -1,5 +1,5 @@
 import test_tabs { BoundingBox, css, wait }
-import ../helpers { open_page }
+import ../helpers { open_page, stroke }
 import ../rules/evening { Evening }
 import ../rules/worksite { Worksite }
 
@@ -48,4 +48,32 @@ test "the piano covers none of the morning's hours, and none of its words" with 
   tab.resize(360, 640)
   tab.tap("Piano")
   expect tab.attribute("Piano", "aria-pressed") == "true"
+}
+
+const screens = [(360, 640), (390, 844), (667, 375), (844, 390), (1366, 768)]
+
+test "the piano is clear of the opening's title and of a beginner's advice" with test_tabs {
+  set_time_limit(3m)
+  (width, height) = each(screens)
+  tab = test_tabs.open_blank_tab()
+  tab.add_touch_screen()
+  tab.resize(width, height)
+  tab.visit("/")
+  tab.set_frame_rate(4)
+  title = tab.bounding_box(css(".marquee"))
+  expect helpers.is_on_screen(title, width, height)
+    and not tab.overflows_horizontally(css(".marquee"))
+  expect not title.overlaps(tab.bounding_box("Piano"))
+
+  for step in ["Start the picture", "Roll up your sleeves"] { tab.click(step) }
+  for (from, to, words, is_playing) in [
+    ((13, 3), (48, 3), "Take stone, and pile it on the shelf, right up to the floor.", true),
+    ((30, 10), (30, 1), "The flue is blocked!", false),
+  ] {
+    stroke(tab, "Clay", from, to)
+    expect tab.has_text(css(".advice"), words)
+    expect not tab.bounding_box(css(".advice")).overlaps(tab.bounding_box("Piano"))
+    tab.tap("Piano")
+    expect tab.attribute("Piano", "aria-pressed") == "{is_playing}"
+  }
 }
