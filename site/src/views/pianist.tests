@@ -1,4 +1,4 @@
-import test_tabs { BoundingBox, css, wait }
+import test_tabs { BoundingBox, BrowserTab, css, wait }
 import ../helpers { open_page, stroke }
 import ../rules/evening { Evening }
 import ../rules/worksite { Worksite }
@@ -76,4 +76,62 @@ test "the piano is clear of the opening's title and of a beginner's advice" with
     tab.tap("Piano")
     expect tab.attribute("Piano", "aria-pressed") == "{is_playing}"
   }
+}
+
+// This is everything but the piano, the pictures, the boxes that only lay things out, and a closed
+// select's options.
+const lettered = css("main :not(.pianist, div, section, canvas, svg, svg *, option)")
+
+fn expect_piano_clear(tab: BrowserTab) {
+  for (width, height) in screens {
+    tab.resize(width, height)
+    piano = tab.bounding_box("Piano")
+    expect not tab.bounding_boxes(lettered).any(part => part.overlaps(piano))
+    was_playing = tab.attribute("Piano", "aria-pressed")
+    tab.click("Piano")
+    expect tab.attribute("Piano", "aria-pressed") != was_playing
+  }
+}
+
+test "in every scene, the piano covers no words and can be pressed" with test_tabs {
+  set_time_limit(6m)
+  tab = test_tabs.open_blank_tab()
+  if each(false, true) { tab.add_touch_screen() }
+  tab.visit("/")
+  tab.set_frame_rate(4)
+  expect_piano_clear(tab)
+  tab.click("Start the picture")
+
+  // Two builders tie under the widest names, which makes the verdict's heading fill its lines.
+  for _ in 0..2 {
+    helpers.call(tab, "W".repeat(16))
+    helpers.lay_fire(tab)
+    helpers.sleep_through(tab)
+    expect_piano_clear(tab)
+    tab.click("Next grandchild")
+  }
+
+  // The third blocks the flue, and so gets the longest advice, and the longest of her remarks.
+  expect_piano_clear(tab)
+  helpers.call(tab, "Mina")
+  expect_piano_clear(tab)
+  helpers.lay_fire(tab)
+  stroke(tab, "Clay", (30, 10), (30, 1))
+  expect_piano_clear(tab)
+  tab.click("Light the fire")
+  expect_piano_clear(tab)
+  wait(2s)
+  expect_piano_clear(tab)
+  expect tab.has_text(css("blockquote"), "Not a wisp from the chimney.")
+  tab.click("Skip to dawn")
+  wait(1s)
+  for step in ["Hear the verdict", "A new night", "Start the picture"] {
+    expect_piano_clear(tab)
+    tab.click(step)
+  }
+
+  expect_piano_clear(tab)
+  helpers.call(tab, "Joon")
+  expect tab.count(css(".last-house")) == 1
+  expect_piano_clear(tab)
 }
