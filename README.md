@@ -94,8 +94,9 @@ a pianist.
   words, and at least 100 pixels wide.
 - At 1366 by 768, 844 by 390, 667 by 375 and 360 by 640, a builder sees the cutaway and all the
   controls without scrolling, "Last night's house" included.
-- The piano button keeps clear of the morning's hours. On a small screen, it spends the morning in the
-  bottom right corner of the controls.
+- At those sizes and at 390 by 844, the piano button covers no words in any scene, overlaps neither the
+  advice nor the opening's title, and can always be pressed. It keeps clear of the morning's hours. On
+  a small screen, it spends the morning in the bottom right corner of the controls.
 - The night runs from 8 pm to 6 am, and has no luck in it. She sleeps where the floor is from 28° to
   46°, even while she rolls. From 58° she gets up and hops on her wooden pillow.
 - She feels the mean of the five squares under her, so one very hot square may not get her up.

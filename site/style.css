@@ -6,6 +6,7 @@
   --ink: #0b0b0b;
   --paper: #eeeeee;
   --faded: #ababab;
+  --piano-room: 3rem;
   --radius: 2px;
   --font-size: 17px;
   --font-sans: Georgia, "Liberation Serif", serif;
@@ -52,6 +53,9 @@
 
 .pianist { z-index: 2; grid-area: 1 / 1; place-self: start end; margin: 0; background: var(--ink) }
 
+/* Centered words that can come as high as the piano leave room for it on both sides. */
+.advice, .title-card :is(h2, blockquote) { max-width: calc(100cqw - 2 * var(--piano-room)) }
+
 .marquee {
   z-index: 1;
   place-self: start center;
@@ -69,7 +73,6 @@
 .advice {
   z-index: 1;
   place-self: start center;
-  max-width: 92%;
   margin: 2.2cqw 0 0;
   padding: 0.9cqw 2.4cqw;
   border: 3px double var(--paper);
@@ -217,7 +220,7 @@ button[aria-pressed="true"] { --faded: #333333; background: var(--paper); color:
 @media (max-width: 56rem), (max-height: 41rem) {
   .pianist:has(~ .account), .account + .bar { grid-area: 3 / 1 }
   .pianist:has(~ .account) { align-self: end }
-  .account + .bar .row { margin-right: 3rem }
+  .account + .bar .row { margin-right: var(--piano-room) }
 }
 
 @media (max-width: 36rem) {
@@ -226,7 +229,7 @@ button[aria-pressed="true"] { --faded: #333333; background: var(--paper); color:
   .account li span { grid-column: auto }
   .figures div { min-width: 5.4rem }
   .tools kbd { display: none }
-  .marquee { margin: 1cqw 0 0 }
+  .marquee { margin: 1cqw var(--piano-room) 0 0 }
   .marquee h1 { font-size: 5.4cqw }
   .marquee p { font-size: 3.2cqw }
   .title-card > div { padding-inline: 2.5cqw }
