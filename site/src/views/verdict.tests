@@ -256,3 +256,45 @@ test "a damper set by the keyboard beats the same house without one, and the ver
   // Both turns now fit at the last of those sizes.
   expect tab.bounding_boxes(css("tbody tr > *")).all(cell => helpers.is_on_screen(cell, 667, 375))
 }
+
+// A test's `texts` would tidy the spaces in a name, so this looks for it in its paper's label.
+fn has_paper(tab: BrowserTab, name: Str) -> Bool {
+  tab.count(css("canvas[aria-label='{name}’s toasted paper']")) == 1
+}
+
+test "a wide or non-breaking space at a name's end doesn't make it new, and one inside it stays" {
+  set_time_limit(3m)
+  tab = helpers.open_page()
+  tab.click("Start the picture")
+  for name in ["Mina", "Mina\u{3000}", "\u{a0}Mina\u{a0}", "Kim\u{3000}Mina"] {
+    call(tab, name)
+    lay_fire(tab)
+    sleep_through(tab)
+    tab.click("Next grandchild")
+  }
+
+  tab.click("Nobody else? Hear the verdict")
+  for name in ["Mina", "Mina 2", "Mina 3", "Kim\u{3000}Mina"] { expect has_paper(tab, name) }
+  expect column(tab, 1) == ["1", "1", "1", "1"]
+  expect tab.has_text(css("h2"), "“Mina and Mina 2 and Mina 3 and Kim")
+}
+
+test "no name begins or ends with any white space that a field can hold" {
+  set_time_limit(3m)
+  tab = helpers.open_page()
+  tab.click("Start the picture")
+  for spaces in [
+    " \t\u{b}\u{c}\u{85}\u{a0}",
+    "\u{1680}\u{2000}\u{2001}\u{2002}\u{2003}\u{2004}",
+    "\u{2005}\u{2006}\u{2007}\u{2008}\u{2009}\u{200a}",
+    "\u{2028}\u{2029}\u{202f}\u{205f}\u{3000}",
+  ] {
+    tab.paste("Your name", "{spaces}Jo{spaces}")
+    tab.click("Roll up your sleeves")
+    sleep_through(tab)
+    tab.click("Next grandchild")
+  }
+
+  tab.click("Nobody else? Hear the verdict")
+  for name in ["Jo", "Jo 2", "Jo 3", "Jo 4"] { expect has_paper(tab, name) }
+}
