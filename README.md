@@ -86,9 +86,10 @@ a pianist.
   that can't draw four frames a second. The fire can be lit early.
 - Those who tie share the win. If nobody gave her any sleep, she prefers the cat.
 - A name that an earlier turn of this contest has, even a stock one, gains a space and the lowest
-  number from 2 that makes it new. Spaces at its ends are dropped first, and capitals count as
-  different. The number may take it past 16 characters, and shows wherever the name does, including
-  the stock name that the empty field offers. A new night starts afresh.
+  number from 2 that makes it new. Every kind of white space is dropped from its ends first, and any
+  inside it is kept. Capitals count as different, as do names that only look alike. The number may
+  take it past 16 characters, and shows wherever the name does, including the stock name that the
+  empty field offers. A new night starts afresh.
 - On screens from 360 pixels wide, upright or sideways, the verdict shows each turn's place, whole
   name, sleep, rice, damper and whole paper without scrolling sideways. A paper is beside its turn's
   words, and at least 100 pixels wide.
@@ -195,7 +196,7 @@ The claims stand beside the code in [rules/](site/src/rules), [words/](site/src/
   gave more. That the verdict names the cat instead, if she got none, is only tested.
 - **No two turns in a contest have exactly the same name.** A repeated name gains the lowest number from
   2 that's free, and any other is kept as it is. Names that only look alike count as different.
-  Dropping the spaces at a name's ends is only tested.
+  Dropping the white space at a name's ends is only tested.
 - **Every builder in a contest gets the same house from "Last night's house".** It's the house that won
   the contest before, as it stood when lit, and a tie goes to the earliest turn. There's none if nobody
   there gave her any sleep.

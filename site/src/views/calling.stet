@@ -1,4 +1,5 @@
 // The card that calls the next grandchild to the hearth.
+import unicode
 import ../rules/contest
 import ../state/double_click
 import ../state/game
@@ -18,7 +19,7 @@ pub view Calling() {
   fn start() {
     hand.reset()
     playback.reset()
-    game.start_turn(if @name.is_blank() { @usual_name } else { @name.trim() })
+    game.start_turn(if @name.is_blank() { @usual_name } else { unicode.trim(@name) })
     Window.focus("film")
   }
 
