@@ -132,18 +132,20 @@ pub fn rebuilt(house: Layout, supplies: Supplies) -> Worksite {
     }
   }
 
-  // So stone that reached the floor still does, wherever it's laid, in all but one column at most.
+  // Stone that's cut short doesn't warm the floor, and at most one column of it is.
   claim every a: grid.Column, b: grid.Column {
     if result.has_cut_short(house, a) and result.has_cut_short(house, b) { a == b }
   }
 
   var site = Worksite(supplies)
   order = grid.spots.sorted_by(spot => place_in_order(house[spot], spot))
+
+  // Every square gets its turn, and the shell has none of the materials that come off a pile.
   prove every spot: Spot { order.has(spot) }
   prove plan.shell.all(material => material == :air or material.is_fixed)
   for i, spot in order {
-    invariant every any_spot: Spot {
-      site.layout[any_spot] == plan.shell[any_spot] or site.layout[any_spot] == house[any_spot]
+    invariant every square: Spot {
+      site.layout[square] == plan.shell[square] or site.layout[square] == house[square]
     }
 
     invariant every done in 0..i { site.has_tried(house, order[done]) }
@@ -160,8 +162,6 @@ pub fn rebuilt(house: Layout, supplies: Supplies) -> Worksite {
     prove every other: Tool {
       if before.left_of(other) == 0 { site.left_of(other) == 0 }
     }
-
-    prove site.has_tried(house, spot)
   }
 
   proof uses_no_more(site.layout, house, :clay)
