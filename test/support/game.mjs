@@ -6,11 +6,16 @@ import { withPage } from "./chromium.mjs";
 // The page gets a frame only when the script gives it one, so a slow machine plays the same game.
 function prepare() {
   let [now, waiting] = [0, []];
+  const requestRealFrame = window.requestAnimationFrame.bind(window);
   window.requestAnimationFrame = (callback) => waiting.push(callback);
-  window.giveFrame = (ms) => {
+
+  // It goes inside one of the browser's own. Otherwise a copy of a canvas that has just been cleared
+  // may still show what was there before.
+  window.giveFrame = async (ms) => {
+    await new Promise(requestRealFrame);
     now += ms;
     for (const callback of waiting.splice(0)) callback(now);
-    return new Promise((resolve) => setTimeout(resolve));
+    await new Promise(requestRealFrame);
   };
 
   window.restored = 0;
