@@ -25,6 +25,33 @@ test "the morning reports the sleep that the same house gives by the rules" {
   expect shade(tab, x_of(expected.diary[570].place), Hours(tab).y_at(570)) > 230
 }
 
+fn expect_opinion(tab: BrowserTab, sleep: Str, opinion: Str) {
+  sleep_through(tab)
+  expect figures(tab)[0] == sleep and tab.texts(css("h2")) == ["“{opinion}”"]
+  for step in ["Next grandchild", "Roll up your sleeves"] { tab.click(step) }
+}
+
+test "her opinion in the morning follows her sleep" {
+  set_time_limit(3m)
+  tab = open_worksite()
+  expect_opinion(tab, "0 min", "I did not sleep. I used the time to think about you.")
+
+  stroke(tab, "Logs", (1, 10), (9, 10))
+  stroke(tab, "Needles", (2, 9), (5, 9))
+  expect_opinion(tab, "43 min", "I have had longer sneezes.")
+
+  tab.type("Damper", "9:00 pm")
+  helpers.lay_woodpile(tab)
+  expect_opinion(tab, "3 h 00 min", "Half a night. You may have half a breakfast.")
+
+  helpers.build_two_layers(tab)
+  expect_opinion(tab, "6 h 46 min", "I have slept worse. There was a war on.")
+
+  tab.type("Damper", "10:15 pm")
+  helpers.build_two_layers(tab)
+  expect_opinion(tab, "8 h 31 min", "Come here. You may have the persimmon I was hiding.")
+}
+
 test "a bare floor's paper is black by the fire, and pale by the chimney" {
   set_time_limit(2m)
   tab = open_worksite()

@@ -135,3 +135,25 @@ test "under a damper at 10:00 pm, she has a card about smoke, and coughs for an 
   expect figures(tab) == ["7 h 23 min", "cooked", "10:00 pm"]
   expect tab.has_text(css(".opinion"), "The damper dropped too soon.")
 }
+
+test "logs heaped under the pot burn the rice, and she says so, sniffs, and gives the lesson" {
+  set_time_limit(2m)
+  tab = open_worksite()
+  stroke(tab, "Clay", (13, 3), (48, 3))
+  stroke(tab, "Stone", (13, 2), (48, 2))
+  stroke(tab, "Clay", (1, 5), (2, 5))
+  for column in [1, 2, 8, 9] { stroke(tab, "Clay", (column, 10), (column, 8)) }
+  for row in reverse 6..=10 { stroke(tab, "Logs", (3, row), (7, row)) }
+  stroke(tab, "Needles", (3, 5), (7, 5))
+  expect helpers.piles(tab) == "50 left, 78 left, 2 left, 9 left"
+
+  tab.click("Light the fire")
+  watch_until(tab, "10:20")
+  expect tab.texts(css("blockquote")) == ["“Something is burning. For once, it is not me.”"]
+  watch_until(tab, "10:30")
+  expect figures(tab)[1] == "sniffing" and figures(tab)[3] == "burnt"
+  tab.click("Skip to dawn")
+  expect figures(tab)[0] == "7 h 55 min"
+  expect tab.texts(css(".opinion p"))
+    == ["The rice burned. Spread the logs out from under the pot."]
+}

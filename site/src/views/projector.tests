@@ -71,3 +71,19 @@ test "Space builds and starts the minute, however the hand was left" {
   wait(1.25s)
   expect piles(tab).starts_with("99 left") and tab.texts(role(:timer)) == ["59"]
 }
+
+test "a right click neither builds nor starts the minute, and a left click there does both" {
+  set_time_limit(2m)
+  tab = open_worksite()
+  point_at(tab, (20, 10))
+  tab.right_click(css("#film"))
+  wait(2s)
+  expect piles(tab).starts_with("100 left")
+  expect tab.texts(css(".countdown > *")) == ["60", "seconds, from your first touch"]
+
+  point_at(tab, (20, 10))
+  tab.pointer_down()
+  tab.pointer_up()
+  expect piles(tab).starts_with("99 left")
+    and tab.texts(css(".countdown small")) == ["seconds left"]
+}

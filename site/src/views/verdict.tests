@@ -298,3 +298,64 @@ test "no name begins or ends with any white space that a field can hold" {
   tab.click("Nobody else? Hear the verdict")
   for name in ["Jo", "Jo 2", "Jo 3", "Jo 4"] { expect has_paper(tab, name) }
 }
+
+test "seven builders with no names get the stock ones, and her cards come round again" {
+  set_time_limit(3m)
+  tab = helpers.open_page()
+  tab.click("Start the picture")
+  var first_cards = List<Text>()
+  for _ in 0..7 {
+    for step in ["Roll up your sleeves", "Light the fire"] { tab.click(step) }
+    wait(1s)
+    first_cards.extend(tab.texts(css("blockquote")))
+    tab.click("Skip to dawn")
+    wait(1s)
+    tab.click("Next grandchild")
+  }
+
+  tab.click("Nobody else? Hear the verdict")
+  expect column(tab, 2)
+    == ["Sun-hui", "Cheol-su", "Yeong-ja", "Man-bok", "Ok-bun", "Dol-soe", "Cousin 7"]
+  expect first_cards.size == 7
+  expect first_cards[2] == "“Ah. We are saving the wood for someone important.”"
+  for turn in [3, 6] {
+    expect first_cards[turn] == "“In my day, we set fire to the fire.”"
+  }
+}
+
+test "the standings sort by the damper's time of night, and each turn keeps its place" {
+  set_time_limit(3m)
+  tab = helpers.open_page()
+  tab.resize(1366, 768)
+  tab.click("Start the picture")
+  for (name, drops_at) in [
+    ("Mina", "Never"), ("Joon", "12:45 am"), ("Ara", "10:15 pm"), ("Bo", "9:00 pm"),
+  ] {
+    call(tab, name)
+    if drops_at != "Never" { tab.type("Damper", drops_at) }
+    helpers.lay_woodpile(tab)
+    sleep_through(tab)
+    tab.click("Next grandchild")
+  }
+
+  tab.click("Nobody else? Hear the verdict")
+  expect column(tab, 2) == ["Ara", "Joon", "Mina", "Bo"]
+  expect column(tab, 3) == ["4 h 17 min", "3 h 36 min", "3 h 33 min", "3 h 00 min"]
+  tab.click(role(:button, "Damper"))
+  expect column(tab, 5) == ["9:00 pm", "10:15 pm", "12:45 am", "Never"]
+  expect column(tab, 1) == ["4", "1", "2", "3"]
+}
+
+test "a name that's only white space gives way to the stock one" {
+  set_time_limit(2m)
+  tab = helpers.open_page()
+  tab.click("Start the picture")
+  for (given, shown) in [("\u{3000}", "Sun-hui"), ("\u{a0}", "Cheol-su"), ("\u{85}", "Yeong-ja")] {
+    tab.paste("Your name", given)
+    expect tab.value("Your name") == given
+    tab.click("Roll up your sleeves")
+    sleep_through(tab)
+    expect tab.texts(css("dt"))[0] == "Sleep from {shown}"
+    tab.click("Next grandchild")
+  }
+}
