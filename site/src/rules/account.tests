@@ -1,12 +1,9 @@
 import ./damper { Setting }
-import ./night { Night }
 import ./plan { Layout }
 import ./samples
 
 fn shares_of(layout: Layout, drops_at: Setting) -> List<Size> {
-  var tonight = Night(:first_frost, layout, drops_at: drops_at)
-  while not tonight.is_over() { tonight.pass_minute() }
-  shares(tonight.house) else []
+  shares(samples.whole_night(layout, drops_at: drops_at).house) else []
 }
 
 test "the sooner the damper drops, the less goes up the chimney, and the more is unburnt" {
@@ -17,8 +14,7 @@ test "the sooner the damper drops, the less goes up the chimney, and the more is
 }
 
 test "a corked chimney leaves it all unburnt, and an empty house has no shares" {
-  var layout: Layout = samples.stoked(2)
-  samples.fill(edit layout, :clay, (52, 3), (53, 3))
+  layout = samples.with_cork(samples.stoked(2))
   expect shares_of(layout, 15) == [0, 0, 0, 0, 100]
   expect shares_of(plan.shell, 15).is_empty()
 }

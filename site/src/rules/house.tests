@@ -23,8 +23,7 @@ test "once the fire is out, the chimney takes only a percent or so of the heat b
 }
 
 test "a plug in the chimney chokes the fire" {
-  var layout: Layout = samples.bare()
-  samples.fill(edit layout, :clay, (52, 3), (53, 3))
+  layout = samples.with_cork(samples.bare())
   house = after(30, layout)
   expect house.is_choked() and house.flames() == 0 and house.heats == heat.cold
 }

@@ -1,10 +1,4 @@
-import ./samples
-
-fn whole_night(layout: Layout) -> Night {
-  var night = Night(:first_frost, layout)
-  while not night.is_over() { night.pass_minute() }
-  night
-}
+import ./samples { whole_night }
 
 test "with no fire she freezes all night, and the rice is raw" {
   night = whole_night(plan.shell)
@@ -47,8 +41,7 @@ test "the rice cooks by the pot's degrees over 25°: 1,500 in all to cook, and 9
 }
 
 test "a fire that misses the pot leaves her hungry for half of each cozy hour" {
-  var layout: Layout = samples.slab(3)
-  samples.fill(edit layout, :clay, (1, 4), (9, 4))
+  layout = samples.with_pot_shield(samples.slab(3))
   night = whole_night(layout)
   expect night.rice() == :raw
   expect night.diary[240..270].all(entry => entry.mood == :hungry)

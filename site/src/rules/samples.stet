@@ -76,3 +76,19 @@ pub fn late_cave_in() -> Layout {
   fill(edit layout, :stone, (9, 7), (9, 8))
   layout
 }
+
+// The corners of a plug that fills the chimney's whole width.
+pub const cork = ((52, 3), (53, 3))
+
+pub fn with_cork(take layout: Layout) -> Layout {
+  fill(edit layout, :clay, cork.0, cork.1)
+  layout
+}
+
+// The corners of a shelf that keeps the fire's heat from the pot.
+pub const pot_shield = ((1, 4), (9, 4))
+
+pub fn with_pot_shield(take layout: Layout) -> Layout {
+  fill(edit layout, :clay, pot_shield.0, pot_shield.1)
+  layout
+}

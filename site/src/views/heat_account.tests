@@ -1,5 +1,6 @@
 import test_tabs { BrowserTab, css }
 import ../helpers { build_two_layers, is_on_screen, open_worksite, sleep_through }
+import ../rules/samples
 
 with test_tabs
 
@@ -49,7 +50,7 @@ test "the account can be read without scrolling, and covers nothing" {
   (drops_at, is_corked) = each(("Never", false), ("10:15 pm", false), ("8:15 pm", true))
   tab.type("Damper", drops_at)
   build_two_layers(tab)
-  if is_corked { helpers.stroke(tab, "Clay", (52, 3), (53, 3)) }
+  if is_corked { helpers.stroke(tab, "Clay", samples.cork.0, samples.cork.1) }
   sleep_through(tab)
   expect tab.texts(css(".account li b")).has("100%") == is_corked
   for (width, height) in [(1366, 768), (844, 390), (667, 375), (360, 640)] {

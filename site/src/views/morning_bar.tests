@@ -2,7 +2,6 @@ import test_tabs { BoundingBox, BrowserTab, becomes_true, css, wait }
 import ../helpers {
   brightness, build_slab, figures, lay_fire, open_worksite, sleep_through, stroke,
 }
-import ../rules/night { Night }
 import ../rules/plan { Layout }
 import ../rules/samples
 
@@ -10,8 +9,7 @@ with test_tabs
 
 test "the morning reports the sleep that the same house gives by the rules" {
   set_time_limit(2m)
-  var expected = Night(:first_frost, samples.slab(4))
-  while not expected.is_over() { expected.pass_minute() }
+  expected = samples.whole_night(samples.slab(4))
   minutes = expected.diary.count(entry => entry.mood == :asleep)
 
   tab = open_full_size()
@@ -112,8 +110,8 @@ fn build(tab: BrowserTab, kind: Build) -> Layout {
   for row in [3, 1] { stroke(tab, "Stone", (13, row), (48, row)) }
   var layout: Layout = samples.slab(3)
   if kind == :hungry {
-    stroke(tab, "Clay", (1, 4), (9, 4))
-    samples.fill(edit layout, :clay, (1, 4), (9, 4))
+    stroke(tab, "Clay", samples.pot_shield.0, samples.pot_shield.1)
+    layout = samples.with_pot_shield(layout)
   }
 
   layout
@@ -122,8 +120,7 @@ fn build(tab: BrowserTab, kind: Build) -> Layout {
 test "all that's drawn beside the hours is where she was then, and whether she slept" {
   set_time_limit(2m)
   tab = open_full_size()
-  var tonight = Night(:first_frost, build(tab, each(Build.all)))
-  while not tonight.is_over() { tonight.pass_minute() }
+  tonight = samples.whole_night(build(tab, each(Build.all)))
   sleep_through(tab)
   hours = Hours(tab)
   blank = shade(tab, x_of(35), hours.y_at(20))
@@ -176,8 +173,7 @@ test "both names of three layers are joined to their marks, below her route" {
 test "every landmark is joined to its name" {
   set_time_limit(2m)
   tab = open_full_size()
-  var tonight = Night(:first_frost, build(tab, each(Build.all)))
-  while not tonight.is_over() { tonight.pass_minute() }
+  tonight = samples.whole_night(build(tab, each(Build.all)))
   sleep_through(tab)
   for landmark in review.landmarks(tonight.hottest) {
     expect [-1, 1].any(step => is_joined_to_name(tab, landmark.along, step))
@@ -237,8 +233,7 @@ test "the key reads her route rightly, as awake at 8 pm and asleep at 6 am" {
   expect figures(tab)[0] == "8 h 40 min"
   expect tab.texts(css(".opinion p"))[0].starts_with("She lay awake until the heat arrived.")
 
-  var tonight = Night(:first_frost, samples.with_slab(samples.late_cave_in(), 2))
-  while not tonight.is_over() { tonight.pass_minute() }
+  tonight = samples.whole_night(samples.with_slab(samples.late_cave_in(), 2))
   hours = Hours(tab)
   for (from, drawn, word) in [(0, Line.dotted, "awake"), (548, Line.solid, "asleep")] {
     route = List.filled_by(50, i => {
@@ -260,8 +255,7 @@ test "the second morning's floor is lettered with its own degrees, in one figure
   var layout: Layout = build(tab, :bare)
   stroke(tab, "Clay", (13, 1), (28, 1))
   samples.fill(edit layout, :clay, (13, 1), (28, 1))
-  var tonight = Night(:first_frost, layout)
-  while not tonight.is_over() { tonight.pass_minute() }
+  tonight = samples.whole_night(layout)
   sleep_through(tab)
 
   marked = [2, 7, 12, 17, 22, 27, 32]

@@ -44,8 +44,7 @@ test "hands are off once the fire is lit" {
 
 test "she's drawn where the warmth first arrives, and her sleep is counted from then" {
   set_time_limit(2m)
-  var expected = Night(:first_frost, samples.slab(4))
-  for _ in 0..140 { expected.pass_minute() }
+  expected = samples.night_after(140, samples.slab(4))
   dozed_off = expected.diary.find_where(entry => entry.mood == :asleep) else panic("she's awake")
 
   tab = open_worksite()

@@ -6,18 +6,8 @@ import ../rules/flue
 import ../rules/grandmother
 import ../rules/grid
 import ../rules/plan { Layout }
-import ../rules/samples
+import ../rules/samples { whole_night }
 import ../rules/worksite { Tool, Worksite }
-
-fn whole_night(
-  layout: Layout,
-  chosen: Evening = :first_frost,
-  drops_at: Setting = damper.left_open,
-) -> Night {
-  var tonight = Night(chosen, layout, drops_at: drops_at)
-  while not tonight.is_over() { tonight.pass_minute() }
-  tonight
-}
 
 fn lesson_of(layout: Layout) -> Text { lesson(whole_night(layout)).cut('.').0 }
 
@@ -76,16 +66,14 @@ test "a gap under the floor, with no logs to spare, is only asked to be packed" 
 }
 
 test "raw rice over the whole woodpile isn't blamed on too few logs" {
-  var layout: Layout = samples.slab(3)
-  samples.fill(edit layout, :clay, (1, 4), (9, 4))
+  layout = samples.with_pot_shield(samples.slab(3))
   tonight = whole_night(layout)
   expect tonight.sleep() == 4 * 60 + 21
   expect lesson(tonight).starts_with("The rice stayed raw. ") and not asks_for_wood(lesson(tonight))
 }
 
 test "a corked chimney is called a blocked flue" {
-  var layout: Layout = samples.slab(3)
-  samples.fill(edit layout, :clay, (52, 3), (53, 3))
+  layout = samples.with_cork(samples.slab(3))
   tonight = whole_night(layout)
   expect tonight.sleep() == 0 and lesson(tonight).starts_with("The flue was blocked. Leave a path")
 }
@@ -158,8 +146,7 @@ test "a cave-in in the night's last minute is blamed, if it leaves a fifth of th
 }
 
 test "a corked chimney is blamed even if no fuel was laid" {
-  var layout: Layout = copy plan.shell
-  samples.fill(edit layout, :clay, (52, 3), (53, 3))
+  layout = samples.with_cork(plan.shell)
   tonight = whole_night(layout)
   expect tonight.sleep() == 0 and lesson(tonight).starts_with("The flue was blocked. Leave a path")
 }
@@ -196,8 +183,7 @@ test "a damper that made no smoke isn't blamed, and isn't called a blocked flue"
 }
 
 test "a corked chimney is still the lesson under a damper" {
-  var layout: Layout = samples.stoked(2)
-  samples.fill(edit layout, :clay, (52, 3), (53, 3))
+  layout = samples.with_cork(samples.stoked(2))
   expect lesson_at(15, layout).starts_with("The flue was blocked. Leave a path")
 }
 
@@ -294,9 +280,9 @@ test "following the hint to drop the damper sooner needn't smoke her out" (seed:
   set_time_limit(2m)
   chosen = Evening.all[seed % 3]
   (built, drops_at) = (any_site(chosen, seed).layout, damper.settings[8 + seed / 3 % 32])
-  tonight = whole_night(built, chosen: chosen, drops_at: drops_at)
+  tonight = whole_night(built, drops_at: drops_at, chosen: chosen)
   if hints.hint_for(:cold_dawn, tonight) == :drop_damper {
-    sooner = whole_night(built, chosen: chosen, drops_at: drops_at - 15)
+    sooner = whole_night(built, drops_at: drops_at - 15, chosen: chosen)
     expect sooner.minutes_spent(:coughing) == 0 and percent_left(sooner) <= 10.0
   }
 }
