@@ -10,7 +10,7 @@ for (const density of [2, 1]) {
     const emptyHouse = await game.pictures();
     await game.layTwoLayers();
     const twoLayers = await game.pictures();
-    await game.layFire();
+    await game.layTumbledFire();
     await game.light();
     await game.press("Skip to dawn");
     await game.press("Hear the verdict");
@@ -27,7 +27,7 @@ for (const density of [2, 1]) {
     await game.resetGraphics();
     await game.expectPictures("Joon's two layers", twoLayers);
     assert.deepEqual(await game.piles(), [64, 78, 27, 14]);
-    await game.layFire();
+    await game.layTumbledFire();
     await game.light();
     await game.press("Skip to dawn");
     await game.press("Hear the verdict");

@@ -21,7 +21,7 @@ await play(2, async (game) => {
   await game.call("Mina");
   await game.setDamper("10:15 pm");
   await game.layTwoLayers();
-  await game.layFire();
+  await game.layTumbledFire();
   await expectSurvival("the worksite");
 
   // The night's clock runs on meanwhile, so it's the morning's score that shows it was unharmed.

@@ -58,29 +58,30 @@ pub fn brightness(tab: BrowserTab, square: (Int, Int)) -> Int {
 
 pub fn piles(tab: BrowserTab) -> Text { tab.texts(css(".tools small"))[..4].join(", ") }
 
-// Lays the same fire as `samples.bare`.
-pub fn lay_fire(tab: BrowserTab) {
+// Lays the same fire as `samples.square_fire`.
+pub fn lay_square_fire(tab: BrowserTab) {
   for row in [10, 9, 8] { stroke(tab, "Logs", (1, row), (9, row)) }
   stroke(tab, "Needles", (2, 7), (5, 7))
 }
 
-// Builds the same floor as `samples.slab(4)`.
-pub fn build_slab(tab: BrowserTab) {
-  stroke(tab, "Clay", (13, 5), (48, 5))
-  for row in [4, 2] { stroke(tab, "Stone", (13, row), (48, row)) }
-}
-
-// Builds the same house as `samples.stoked(2)`.
-pub fn build_two_layers(tab: BrowserTab) {
-  stroke(tab, "Clay", (13, 3), (48, 3))
-  stroke(tab, "Stone", (13, 2), (48, 2))
-  lay_woodpile(tab)
-}
-
-// Lays the same fire as `samples.kindled_woodpile`.
-pub fn lay_woodpile(tab: BrowserTab) {
+// Lays the same fire as `samples.tumbled_fire`.
+pub fn lay_tumbled_fire(tab: BrowserTab) {
   for (row, last) in [(10, 9), (9, 10), (8, 8)] { stroke(tab, "Logs", (1, row), (last, row)) }
   stroke(tab, "Needles", (2, 7), (5, 7))
+}
+
+// Builds the same floor as `samples.with_slab`. A stroke of stone lays two rows.
+pub fn build_slab(tab: BrowserTab, layers: Int) {
+  stroke(tab, "Clay", (13, layers + 1), (48, layers + 1))
+  for below in 0..layers by 2 {
+    stroke(tab, "Stone", (13, layers - below), (48, layers - below))
+  }
+}
+
+// Builds the same house as `samples.tumbled_fire_under`.
+pub fn build_tumbled_fire_under(tab: BrowserTab, layers: Int) {
+  build_slab(tab, layers)
+  lay_tumbled_fire(tab)
 }
 
 pub fn figures(tab: BrowserTab) -> List<Text> { tab.texts(css(".figures dd")) }

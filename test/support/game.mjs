@@ -102,7 +102,7 @@ class Game {
     await this.stroke("Stone", [13, 2], [48, 2]);
   }
 
-  async layFire() {
+  async layTumbledFire() {
     for (const [row, last] of [[10, 9], [9, 10], [8, 8]]) await this.stroke("Logs", [1, row], [last, row]);
     await this.stroke("Needles", [2, 7], [5, 7]);
   }

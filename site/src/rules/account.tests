@@ -7,14 +7,14 @@ fn shares_of(layout: Layout, drops_at: Setting) -> List<Size> {
 }
 
 test "the sooner the damper drops, the less goes up the chimney, and the more is unburnt" {
-  expect shares_of(samples.stoked(2), damper.left_open) == [23, 13, 33, 31, 0]
-  expect shares_of(samples.stoked(2), 135) == [26, 14, 16, 35, 9]
-  expect shares_of(samples.stoked(2), 120) == [24, 14, 12, 32, 18]
-  expect shares_of(samples.stoked(2), 15) == [1, 1, 0, 1, 97]
+  expect shares_of(samples.tumbled_fire_under(2), damper.left_open) == [23, 13, 33, 31, 0]
+  expect shares_of(samples.tumbled_fire_under(2), 135) == [26, 14, 16, 35, 9]
+  expect shares_of(samples.tumbled_fire_under(2), 120) == [24, 14, 12, 32, 18]
+  expect shares_of(samples.tumbled_fire_under(2), 15) == [1, 1, 0, 1, 97]
 }
 
 test "a corked chimney leaves it all unburnt, and an empty house has no shares" {
-  layout = samples.with_cork(samples.stoked(2))
+  layout = samples.with_cork(samples.tumbled_fire_under(2))
   expect shares_of(layout, 15) == [0, 0, 0, 0, 100]
   expect shares_of(plan.shell, 15).is_empty()
 }

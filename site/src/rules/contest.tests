@@ -16,10 +16,10 @@ fn take_turn(edit contest: Contest, name: Str, layout: Layout) {
 
 test "the most sleep wins, and equal houses share the win" {
   var contest = Contest(:first_frost)
-  take_turn(edit contest, "Hasty", samples.bare())
-  take_turn(edit contest, "Careful", samples.slab(4))
+  take_turn(edit contest, "Hasty", samples.square_fire())
+  take_turn(edit contest, "Careful", samples.square_fire_under(4))
   take_turn(edit contest, "Idle", plan.shell)
-  take_turn(edit contest, "Copycat", samples.slab(4))
+  take_turn(edit contest, "Copycat", samples.square_fire_under(4))
   expect contest.winners().map(i => contest.turns[i].name) == ["Careful", "Copycat"]
   expect contest.turns.map(turn => rank(contest.turns, turn)) == [3, 1, 4, 1]
 }
@@ -82,12 +82,12 @@ fn take_turn_by_button(edit contest: Contest) -> Layout {
 
 test "a new night keeps the earliest winner's house, as it stood before it burned" {
   set_time_limit(2m)
-  var with_fifth_heap: Layout = samples.stoked(2)
+  var with_fifth_heap: Layout = samples.tumbled_fire_under(2)
   samples.fill(edit with_fifth_heap, :needles, (30, 10), (30, 10))
   var contest = Contest(:first_frost)
-  take_turn(edit contest, "Hasty", samples.stoked(1))
+  take_turn(edit contest, "Hasty", samples.tumbled_fire_under(1))
   take_turn(edit contest, "Mina", with_fifth_heap)
-  take_turn(edit contest, "Joon", samples.stoked(2))
+  take_turn(edit contest, "Joon", samples.tumbled_fire_under(2))
   expect contest.turns.map(turn => turn.night.sleep()) == [359, 406, 406]
   expect contest.new_night(each(Evening.all)).last_house
     == WinningHouse { builder: "Mina", layout: with_fifth_heap }
@@ -97,18 +97,18 @@ test "every builder gets last night's house, and tonight's winner is kept only f
   set_time_limit(2m)
   var first = Contest(:first_frost)
   expect take_turn_by_button(edit first) == plan.shell
-  take_turn(edit first, "Mina", samples.stoked(1))
+  take_turn(edit first, "Mina", samples.tumbled_fire_under(1))
   var second = first.new_night(:first_frost)
-  expect take_turn_by_button(edit second) == samples.stoked(1)
-  take_turn(edit second, "Joon", samples.stoked(2))
-  expect take_turn_by_button(edit second) == samples.stoked(1)
+  expect take_turn_by_button(edit second) == samples.tumbled_fire_under(1)
+  take_turn(edit second, "Joon", samples.tumbled_fire_under(2))
+  expect take_turn_by_button(edit second) == samples.tumbled_fire_under(1)
   expect second.new_night(:first_frost).last_house
-    == WinningHouse { builder: "Joon", layout: samples.stoked(2) }
+    == WinningHouse { builder: "Joon", layout: samples.tumbled_fire_under(2) }
 }
 
 test "last night's house isn't laid out of turn, and is forgotten after a night that the cat won" {
   var first = Contest(:first_frost)
-  take_turn(edit first, "Mina", samples.stoked(2))
+  take_turn(edit first, "Mina", samples.tumbled_fire_under(2))
   var second = first.new_night(:first_frost)
   second.lay_last_house()
   second.start_turn("Idle")
@@ -131,7 +131,7 @@ test "on The Lean Winter, part of a thick floor still gives her sleep" {
   )
 
   var first = Contest(evening)
-  take_turn(edit first, "Mina", samples.stoked(layers))
+  take_turn(edit first, "Mina", samples.tumbled_fire_under(layers))
   expect first.turns[0].night.sleep() == won_with
 
   var second = first.new_night(:lean_winter)

@@ -3,35 +3,38 @@ import ./grid
 import ./house
 import ./night { Night }
 import ./plan { Layout }
-import ./samples { night_after, stoked, whole_night }
+import ./samples { night_after, tumbled_fire_under, whole_night }
 
 test "the settings are the quarter hours from 8:15 pm to 5:45 am, and then Never" {
   expect settings.size == 40 and settings[..2] == [15, 30] and settings[38..] == [585, left_open]
 }
 
 test "at Never, two layers give the sleep that they did before there was a damper" {
-  tonight = whole_night(stoked(2))
+  tonight = whole_night(tumbled_fire_under(2))
   expect tonight.sleep() == 6 * 60 + 46 and not tonight.house.is_shut
 }
 
 test "dropped at 10:15 pm, it changes nothing until then, and is worth nearly two hours" {
-  (early, open) = (night_after(135, stoked(2), drops_at: 135), night_after(135, stoked(2)))
+  (early, open) = (
+    night_after(135, tumbled_fire_under(2), drops_at: 135),
+    night_after(135, tumbled_fire_under(2)),
+  )
   expect early.house == open.house and early.diary == open.diary
 
-  tonight = whole_night(stoked(2), drops_at: 135)
+  tonight = whole_night(tumbled_fire_under(2), drops_at: 135)
   expect tonight.sleep() == 8 * 60 + 31 and tonight.rice() == :cooked and not tonight.has_smoked
 }
 
 test "over one layer, a quarter of an hour sooner is worth 22 minutes" {
-  expect whole_night(stoked(1), drops_at: 150).sleep() == 7 * 60 + 38
-  expect whole_night(stoked(1), drops_at: 135).sleep() == 8 * 60
+  expect whole_night(tumbled_fire_under(1), drops_at: 150).sleep() == 7 * 60 + 38
+  expect whole_night(tumbled_fire_under(1), drops_at: 135).sleep() == 8 * 60
 }
 
 test "once it has dropped, nothing burns or leaves by the chimney, but heat still soaks" {
   drops_at: Setting = each(15, 120, 585)
   (before, dawn) = (
-    night_after(drops_at, stoked(2), drops_at: drops_at),
-    whole_night(stoked(2), drops_at: drops_at),
+    night_after(drops_at, tumbled_fire_under(2), drops_at: drops_at),
+    whole_night(tumbled_fire_under(2), drops_at: drops_at),
   )
   expect dawn.house.fire == before.house.fire and dawn.house.wasted == before.house.wasted
   expect dawn.house.floor() != before.house.floor()
@@ -48,7 +51,7 @@ test "things still fall once it has dropped" {
 }
 
 test "dropped at 10:00 pm, it costs her an hour of coughing on a cozy floor" {
-  var tonight = Night(:first_frost, stoked(2), drops_at: 120), cozy_minutes = 0
+  var tonight = Night(:first_frost, tumbled_fire_under(2), drops_at: 120), cozy_minutes = 0
   while not tonight.is_over() {
     tonight.pass_minute()
     feel = grandmother.feel_at(tonight.house.floor(), tonight.grandmother.place)
@@ -61,19 +64,19 @@ test "dropped at 10:00 pm, it costs her an hour of coughing on a cozy floor" {
 }
 
 test "dropped at 8:15 pm, it leaves her coughing on a cold floor, and the rice raw" {
-  tonight = whole_night(stoked(2), drops_at: 15)
+  tonight = whole_night(tumbled_fire_under(2), drops_at: 15)
   expect tonight.sleep() == 0 and tonight.rice() == :raw and tonight.minutes_spent(:coughing) == 60
 }
 
 test "there's no smoke from a fire that's choked, unlit or not there" {
-  corked = samples.with_cork(stoked(2))
-  for layout in [corked, samples.with_slab(samples.woodpile(), 2), plan.shell] {
+  corked = samples.with_cork(tumbled_fire_under(2))
+  for layout in [corked, samples.with_slab(samples.tumbled_logs(), 2), plan.shell] {
     expect whole_night(layout, drops_at: 15).minutes_spent(:coughing) == 0
   }
 }
 
 test "there's no smoke once the fire is out, however much wood it missed" {
-  var layout: Layout = stoked(2)
+  var layout: Layout = tumbled_fire_under(2)
   samples.fill(edit layout, :log, (30, 10), (39, 10))
   tonight = whole_night(layout, drops_at: 300)
   expect tonight.house.has_fuel_to_lose() and not tonight.has_smoked
@@ -88,7 +91,7 @@ test "nothing would burn behind stones that fell a moment ago" {
 
 test "she rolls and hops through the smoke as usual" {
   // The stray logs keep more than a tenth unburnt until the floor is about to scorch her.
-  var layout: Layout = samples.bare()
+  var layout: Layout = samples.square_fire()
   samples.fill(edit layout, :log, (30, 10), (33, 10))
   smoky = whole_night(layout, drops_at: 150).diary[150..210]
   expect smoky.all(entry => entry.mood is :coughing | :scorched)
@@ -100,7 +103,7 @@ test "she rolls and hops through the smoke as usual" {
 }
 
 test "smoke runs alongside her hunger, and doesn't put it off" {
-  layout = samples.with_pot_shield(stoked(2))
+  layout = samples.with_pot_shield(tumbled_fire_under(2))
   moods = whole_night(layout, drops_at: 105).diary.map(entry => entry.mood)
   expect moods[105..165].all(mood => mood == :coughing)
   expect moods[165..180].all(mood => mood == :asleep)
@@ -108,11 +111,11 @@ test "smoke runs alongside her hunger, and doesn't put it off" {
 }
 
 test "the fire is timed as it gets down to a tenth, if it ever does" {
-  expect whole_night(stoked(2)).died_down_at == 133
-  expect night_after(132, stoked(2)).house.has_fuel_to_lose()
-  expect not night_after(133, stoked(2)).house.has_fuel_to_lose()
-  expect whole_night(stoked(2), drops_at: 135).died_down_at == 133
-  expect whole_night(stoked(1), drops_at: 150).died_down_at == 131
-  expect whole_night(stoked(2), drops_at: 120).died_down_at is none
+  expect whole_night(tumbled_fire_under(2)).died_down_at == 133
+  expect night_after(132, tumbled_fire_under(2)).house.has_fuel_to_lose()
+  expect not night_after(133, tumbled_fire_under(2)).house.has_fuel_to_lose()
+  expect whole_night(tumbled_fire_under(2), drops_at: 135).died_down_at == 133
+  expect whole_night(tumbled_fire_under(1), drops_at: 150).died_down_at == 131
+  expect whole_night(tumbled_fire_under(2), drops_at: 120).died_down_at is none
   expect whole_night(plan.shell, drops_at: 15).died_down_at is none
 }

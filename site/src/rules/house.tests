@@ -12,18 +12,19 @@ fn after(minutes: Int, layout: Layout) -> House {
 test "a house with no fuel stays cold" { expect after(30, plan.shell).heats == heat.cold }
 
 test "the floor is hottest at the fire's end" {
-  floor = after(90, samples.bare()).floor()
+  floor = after(90, samples.square_fire()).floor()
   expect floor[3] > floor[18] > floor[33] > 0
 }
 
 test "once the fire is out, the chimney takes only a percent or so of the heat by dawn" {
-  (embers, dawn) = (after(300, samples.slab(4)), after(600, samples.slab(4)))
+  (embers, dawn) =
+    (after(300, samples.square_fire_under(4)), after(600, samples.square_fire_under(4)))
   expect embers.flames() == 0
   expect 5 <= 1000 * (dawn.wasted - embers.wasted) / embers.heats.sum() <= 20
 }
 
 test "a plug in the chimney chokes the fire" {
-  layout = samples.with_cork(samples.bare())
+  layout = samples.with_cork(samples.square_fire())
   house = after(30, layout)
   expect house.is_choked() and house.flames() == 0 and house.heats == heat.cold
 }
@@ -39,7 +40,7 @@ test "needles that are walled in show no flame, though the rest of the fire does
 
 // Walls hang from the floor and rise from the ground in turn, and each leaves a gap of one square.
 fn zigzag(walls: Int) -> Layout {
-  var layout: Layout = samples.bare()
+  var layout: Layout = samples.square_fire()
   for wall in 0..walls {
     column = 14 + 2 * wall
     samples.fill(edit layout, :clay, (column, 1 + wall % 2), (column, 9 + wall % 2))
@@ -64,7 +65,9 @@ test "the more a flue winds, the slower its fire, but the heat still reaches the
 // The claims only promise a tenth, which they'd keep even if the draft had died.
 test "any way through a maze of clay draws well enough for a fifth of the usual pace" (seed: u32) {
   set_time_limit(2m)
-  var dice = random.new(seed), layout: Layout = samples.bare(), order: List<Spot> = copy grid.spots
+  var dice = random.new(seed)
+  var layout: Layout = samples.square_fire()
+  var order: List<Spot> = copy grid.spots
   dice.shuffle(edit order)
   for daubs in order.chunks(4) {
     var daubed: Layout = layout
@@ -81,7 +84,7 @@ test "any way through a maze of clay draws well enough for a fifth of the usual 
 
 test "stone that falls during the night can choke the fire" {
   // The stones stand on needles in the only gap, and drop into it when those have burnt.
-  var layout: Layout = samples.bare()
+  var layout: Layout = samples.square_fire()
   samples.fill(edit layout, :needles, (10, 9), (12, 9))
   samples.fill(edit layout, :clay, (10, 7), (10, 8))
   samples.fill(edit layout, :stone, (11, 8), (11, 8))
@@ -95,7 +98,7 @@ test "over the same fire, a thicker slab is hottest later, and is warmer at dawn
   set_time_limit(2m)
   var previous = (0, 0)
   for layers in 1..=4 {
-    var house = House(samples.slab(layers)), history = List<Int>()
+    var house = House(samples.square_fire_under(layers)), history = List<Int>()
     for _ in 0..600 {
       house.pass_minute(60)
       history.push(house.floor().sum())
@@ -107,10 +110,10 @@ test "over the same fire, a thicker slab is hottest later, and is warmer at dawn
   }
 }
 
-// The same floor as `samples.slab`, over so many logs and four heaps of needles.
+// The same floor as `samples.square_fire_under`, over so many logs and four heaps of needles.
 fn slab_over(logs: Int, layers: Int) -> Layout {
-  var layout: Layout =
-    samples.slab(layers).map(material => if material.is_open { :air } else { material })
+  var layout: Layout = samples.square_fire_under(layers)
+    .map(material => if material.is_open { :air } else { material })
   for i in 0..logs + 4 {
     layout[grid.at(1 + i % 9, 10 - i / 9)] = if i < logs { :log } else { :needles }
   }
@@ -141,7 +144,7 @@ test "on each night, over fires of all sizes, each layer warms later and is warm
 
 test "any jumble of materials can be lit" (daubs: List<(worksite.Tool, Spot, Spot)>) {
   set_time_limit(2m)
-  var layout: Layout = samples.bare()
+  var layout: Layout = samples.square_fire()
   for (tool, from, to) in daubs {
     for spot in grid.line(from, to) {
       if not layout[spot].is_fixed { layout[spot] = tool.leaves }

@@ -6,13 +6,13 @@ test "with no fire she freezes all night, and the rice is raw" {
 }
 
 test "a bare floor scorches her and then freezes her" {
-  night = whole_night(samples.bare())
+  night = whole_night(samples.square_fire())
   expect night.minutes_spent(:scorched) > 30 and night.mood() == :freezing
   expect night.sleep() < 4 * 60
 }
 
 test "over thick stone, the same fire reaches her late, and lasts until dawn" {
-  night = whole_night(samples.slab(4))
+  night = whole_night(samples.square_fire_under(4))
   expect night.diary[..90].all(entry => entry.mood != :asleep)
   expect night.sleep() > 7 * 60 and night.mood() == :asleep and night.rice() == :cooked
 }
@@ -41,7 +41,7 @@ test "the rice cooks by the pot's degrees over 25°: 1,500 in all to cook, and 9
 }
 
 test "a fire that misses the pot leaves her hungry for half of each cozy hour" {
-  layout = samples.with_pot_shield(samples.slab(3))
+  layout = samples.with_pot_shield(samples.square_fire_under(3))
   night = whole_night(layout)
   expect night.rice() == :raw
   expect night.diary[240..270].all(entry => entry.mood == :hungry)
@@ -49,5 +49,6 @@ test "a fire that misses the pot leaves her hungry for half of each cozy hour" {
 }
 
 test "the same house always gives the same night" {
-  expect whole_night(samples.slab(2)).diary == whole_night(samples.slab(2)).diary
+  expect whole_night(samples.square_fire_under(2)).diary
+    == whole_night(samples.square_fire_under(2)).diary
 }

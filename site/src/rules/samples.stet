@@ -12,17 +12,36 @@ pub fn fill(edit layout: Layout, material: Material, from: (Int, Int), to: (Int,
   }
 }
 
-// A good fire, and nothing at all under the floor.
-pub fn bare() -> Layout {
+// There are two good fires. Each has First Frost's 27 logs, and four heaps of needles on top. They
+// differ in one log's place, and so give slightly different nights.
+
+// The logs are stacked square, so the one at the top corner is about to tumble into the throat.
+pub fn square_fire() -> Layout {
   var layout: Layout = plan.shell
   fill(edit layout, :log, (1, 8), (9, 10))
+  with_needles(layout)
+}
+
+// That log has already tumbled, so nothing is about to fall.
+pub fn tumbled_fire() -> Layout { with_needles(tumbled_logs()) }
+
+pub fn tumbled_logs() -> Layout {
+  var layout: Layout = plan.shell
+  fill(edit layout, :log, (1, 9), (9, 10))
+  fill(edit layout, :log, (1, 8), (8, 8))
+  fill(edit layout, :log, (10, 9), (10, 9))
+  layout
+}
+
+fn with_needles(take layout: Layout) -> Layout {
   fill(edit layout, :needles, (2, 7), (5, 7))
   layout
 }
 
-// The same fire, under even layers of stone on a shelf of clay.
-pub fn slab(layers: Int) -> Layout { with_slab(bare(), layers) }
+pub fn square_fire_under(layers: Int) -> Layout { with_slab(square_fire(), layers) }
+pub fn tumbled_fire_under(layers: Int) -> Layout { with_slab(tumbled_fire(), layers) }
 
+// Even layers of stone, on a shelf of clay.
 pub fn with_slab(take layout: Layout, layers: Int) -> Layout {
   fill(edit layout, :stone, (13, 1), (48, layers))
   fill(edit layout, :clay, (13, layers + 1), (48, layers + 1))
@@ -31,7 +50,7 @@ pub fn with_slab(take layout: Layout, layers: Int) -> Layout {
 
 // The stone is thickest by the fire, where the smoke is hottest.
 pub fn wedge(near_row: Int, far_row: Int) -> Layout {
-  var layout: Layout = bare()
+  var layout: Layout = square_fire()
   for spot in grid.line(grid.at(13, near_row), grid.at(48, far_row)) {
     layout[spot] = :clay
     fill(edit layout, :stone, (grid.column_of(spot), 1), (grid.column_of(spot), grid.row_of(spot)))
@@ -39,24 +58,6 @@ pub fn wedge(near_row: Int, far_row: Int) -> Layout {
 
   layout
 }
-
-// First Frost's whole woodpile, heaped so that none of it falls.
-pub fn woodpile() -> Layout {
-  var layout: Layout = plan.shell
-  fill(edit layout, :log, (1, 9), (9, 10))
-  fill(edit layout, :log, (1, 8), (8, 8))
-  fill(edit layout, :log, (10, 9), (10, 9))
-  layout
-}
-
-pub fn kindled_woodpile() -> Layout {
-  var layout: Layout = woodpile()
-  fill(edit layout, :needles, (2, 7), (5, 7))
-  layout
-}
-
-// That fire, under even layers of stone.
-pub fn stoked(layers: Int) -> Layout { with_slab(kindled_woodpile(), layers) }
 
 // A long fuse leads under a baffle, to a log with two stones on it. They fall in the last minute.
 pub fn long_fuse() -> Layout {
@@ -69,9 +70,9 @@ pub fn long_fuse() -> Layout {
   layout
 }
 
-// Four loose stones on a good fire, which fall into the throat as the last of it burns.
+// Four loose stones on the tumbled fire, which fall into the throat as the last of it burns.
 pub fn late_cave_in() -> Layout {
-  var layout: Layout = kindled_woodpile()
+  var layout: Layout = tumbled_fire()
   fill(edit layout, :stone, (8, 6), (8, 7))
   fill(edit layout, :stone, (9, 7), (9, 8))
   layout

@@ -1,6 +1,7 @@
 // The nights that the tests share.
 import ./damper { Setting }
 import ./evening { Evening }
+import ./gravity
 import ./night { Night }
 
 pub fn night_after(
@@ -22,4 +23,10 @@ pub fn whole_night(
   dawn = night_after(night.length, layout, drops_at: drops_at, chosen: chosen)
   expect dawn.is_over()
   dawn
+}
+
+test "the square fire becomes the tumbled one as its corner log falls" {
+  var layout: Layout = square_fire()
+  expect gravity.settle(edit layout).size == 1 and layout == tumbled_fire()
+  expect gravity.settle(edit layout).is_empty()
 }

@@ -40,9 +40,9 @@ fn piles(site: Worksite) -> List<Int> { Tool.all.filter_map(tool => site.left_of
 
 test "a house is laid square for square, and comes off tonight's piles" {
   (evening, left) = each((Evening.first_frost, [64, 78, 0, 10]), (:great_cold, [64, 108, 9, 10]))
-  site = laid_on(evening, samples.stoked(2))
-  expect site.layout == samples.stoked(2) and piles(site) == left
-  expect site.supplies.cover(samples.stoked(2))
+  site = laid_on(evening, samples.tumbled_fire_under(2))
+  expect site.layout == samples.tumbled_fire_under(2) and piles(site) == left
+  expect site.supplies.cover(samples.tumbled_fire_under(2))
 }
 
 test "too little stone is laid by columns, and too few logs by rows, from the kitchen's end" {
@@ -59,23 +59,23 @@ test "too little stone is laid by columns, and too few logs by rows, from the ki
   samples.fill(edit expected, :log, (1, 10), (9, 10))
   samples.fill(edit expected, :log, (1, 9), (8, 9))
   samples.fill(edit expected, :needles, (2, 7), (5, 7))
-  site = laid_on(:lean_winter, samples.stoked(layers))
+  site = laid_on(:lean_winter, samples.tumbled_fire_under(layers))
   expect site.layout == expected and piles(site) == [64, stone_left, 0, 10]
-  expect not site.supplies.cover(samples.stoked(layers))
+  expect not site.supplies.cover(samples.tumbled_fire_under(layers))
 }
 
 test "a house is laid only while there's time, and nothing else is laid" {
   var site = Worksite(Evening.first_frost.supplies())
   site.use_tool(each(Tool.clay, :stone, :logs, :needles), grid.at(30, 10))
   begun = site
-  site.lay_house(samples.stoked(2))
+  site.lay_house(samples.tumbled_fire_under(2))
   expect site == begun
 
   site.use_tool(:dig, grid.at(30, 10))
   ms = each(59_999, 60_000)
   site.spend(ms)
-  site.lay_house(samples.stoked(2))
-  expect site.layout == if ms < 60_000 { samples.stoked(2) } else { plan.shell }
+  site.lay_house(samples.tumbled_fire_under(2))
+  expect site.layout == if ms < 60_000 { samples.tumbled_fire_under(2) } else { plan.shell }
 }
 
 test "a shelf that was left short of the wall stays so, and what was in the air then falls" {

@@ -1,5 +1,5 @@
 import test_tabs { BrowserTab, css }
-import ../helpers { build_two_layers, is_on_screen, open_worksite, sleep_through }
+import ../helpers { build_tumbled_fire_under, is_on_screen, open_worksite, sleep_through }
 import ../rules/samples
 
 with test_tabs
@@ -7,7 +7,7 @@ with test_tabs
 fn morning_after(drops_at: Str) -> BrowserTab {
   tab = open_worksite()
   tab.type("Damper", drops_at)
-  build_two_layers(tab)
+  build_tumbled_fire_under(tab, 2)
   sleep_through(tab)
   tab
 }
@@ -49,7 +49,7 @@ test "the account can be read without scrolling, and covers nothing" {
   tab = open_worksite()
   (drops_at, is_corked) = each(("Never", false), ("10:15 pm", false), ("8:15 pm", true))
   tab.type("Damper", drops_at)
-  build_two_layers(tab)
+  build_tumbled_fire_under(tab, 2)
   if is_corked { helpers.stroke(tab, "Clay", samples.cork.0, samples.cork.1) }
   sleep_through(tab)
   expect tab.texts(css(".account li b")).has("100%") == is_corked

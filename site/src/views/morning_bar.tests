@@ -1,6 +1,6 @@
 import test_tabs { BoundingBox, BrowserTab, becomes_true, css, wait }
 import ../helpers {
-  brightness, build_slab, figures, lay_fire, open_worksite, sleep_through, stroke,
+  brightness, build_slab, figures, lay_square_fire, open_worksite, sleep_through, stroke,
 }
 import ../rules/plan { Layout }
 import ../rules/samples
@@ -9,12 +9,12 @@ with test_tabs
 
 test "the morning reports the sleep that the same house gives by the rules" {
   set_time_limit(2m)
-  expected = samples.whole_night(samples.slab(4))
+  expected = samples.whole_night(samples.square_fire_under(4))
   minutes = expected.diary.count(entry => entry.mood == :asleep)
 
   tab = open_full_size()
-  build_slab(tab)
-  lay_fire(tab)
+  build_slab(tab, 4)
+  lay_square_fire(tab)
   sleep_through(tab)
   expect figures(tab) == ["7 h {minutes - 420} min", "cooked", "Never"]
   expect tab.texts(css("h2")) == ["“Not bad. I shall tell the neighbors I built it.”"]
@@ -39,21 +39,21 @@ test "her opinion in the morning follows her sleep" {
   expect_opinion(tab, "43 min", "I have had longer sneezes.")
 
   tab.type("Damper", "9:00 pm")
-  helpers.lay_woodpile(tab)
+  helpers.lay_tumbled_fire(tab)
   expect_opinion(tab, "3 h 00 min", "Half a night. You may have half a breakfast.")
 
-  helpers.build_two_layers(tab)
+  helpers.build_tumbled_fire_under(tab, 2)
   expect_opinion(tab, "6 h 46 min", "I have slept worse. There was a war on.")
 
   tab.type("Damper", "10:15 pm")
-  helpers.build_two_layers(tab)
+  helpers.build_tumbled_fire_under(tab, 2)
   expect_opinion(tab, "8 h 31 min", "Come here. You may have the persimmon I was hiding.")
 }
 
 test "a bare floor's paper is black by the fire, and pale by the chimney" {
   set_time_limit(2m)
   tab = open_worksite()
-  lay_fire(tab)
+  lay_square_fire(tab)
   sleep_through(tab)
   expect brightness(tab, (17, -4)) < 50 and brightness(tab, (48, -8)) > 160
   expect tab.attribute(css("#film"), "aria-label") is some(label) and label.contains("Mount Cinder")
@@ -88,7 +88,7 @@ fn Hours.y_at(self, minute: Int) -> Int { @dusk + ((@dawn - @dusk) * minute + 30
 test "Mount Cinder had cooled by 1 am, so neither it nor its scorch is drawn at that hour" {
   set_time_limit(2m)
   tab = open_full_size()
-  lay_fire(tab)
+  lay_square_fire(tab)
   sleep_through(tab)
   expect figures(tab)[0] == "3 h 33 min"
   expect tab.name_of(css("#film")).contains("Mount Cinder, 140°") and is_joined_to_name(tab, 1, -1)
@@ -104,11 +104,10 @@ type Build = empty | bare | three_layers | hungry
 // Builds a house on the page, and returns the same one for the rules.
 fn build(tab: BrowserTab, kind: Build) -> Layout {
   if kind == :empty { return plan.shell }
-  lay_fire(tab)
-  if kind == :bare { return samples.bare() }
-  stroke(tab, "Clay", (13, 4), (48, 4))
-  for row in [3, 1] { stroke(tab, "Stone", (13, row), (48, row)) }
-  var layout: Layout = samples.slab(3)
+  lay_square_fire(tab)
+  if kind == :bare { return samples.square_fire() }
+  build_slab(tab, 3)
+  var layout: Layout = samples.square_fire_under(3)
   if kind == :hungry {
     stroke(tab, "Clay", samples.pot_shield.0, samples.pot_shield.1)
     layout = samples.with_pot_shield(layout)
@@ -227,7 +226,7 @@ fn word_beside(tab: BrowserTab, wanted: Line) -> Text {
 test "the key reads her route rightly, as awake at 8 pm and asleep at 6 am" {
   set_time_limit(2m)
   tab = open_full_size()
-  helpers.build_two_layers(tab)
+  helpers.build_tumbled_fire_under(tab, 2)
   stroke(tab, "Stone", (8, 7), (9, 8))
   sleep_through(tab)
   expect figures(tab)[0] == "8 h 40 min"

@@ -1,7 +1,7 @@
 import math { tau }
 import test_tabs { BrowserTab, css, wait }
 import ../helpers {
-  brightness, build_slab, figures, lay_fire, open_worksite, point_at, stroke, watch_until,
+  brightness, build_slab, figures, lay_square_fire, open_worksite, point_at, stroke, watch_until,
 }
 import ../rules/samples
 
@@ -22,7 +22,7 @@ test "with no fire the night runs at twenty minutes a second, or eighty in a hur
 test "the floor glows from the fire's end first" {
   set_time_limit(2m)
   tab = open_worksite()
-  lay_fire(tab)
+  lay_square_fire(tab)
   expect brightness(tab, (13, 0)) < 90
   tab.click("Light the fire")
   tab.click("Crank faster")
@@ -44,12 +44,12 @@ test "hands are off once the fire is lit" {
 
 test "she's drawn where the warmth first arrives, and her sleep is counted from then" {
   set_time_limit(2m)
-  expected = samples.night_after(140, samples.slab(4))
+  expected = samples.night_after(140, samples.square_fire_under(4))
   dozed_off = expected.diary.find_where(entry => entry.mood == :asleep) else panic("she's awake")
 
   tab = open_worksite()
-  build_slab(tab)
-  lay_fire(tab)
+  build_slab(tab, 4)
+  lay_square_fire(tab)
   tab.click("Light the fire")
   tab.click("Crank faster")
   watch_until(tab, "9:5")
@@ -121,7 +121,7 @@ test "under a damper at 10:00 pm, she has a card about smoke, and coughs for an 
   set_time_limit(2m)
   tab = open_worksite()
   tab.type("Damper", "10:00 pm")
-  helpers.build_two_layers(tab)
+  helpers.build_tumbled_fire_under(tab, 2)
   tab.click("Light the fire")
   watch_until(tab, "10:10")
   expect tab.texts(css("blockquote")) == ["“I asked to be warmed, child. Not cured.”"]
@@ -138,8 +138,7 @@ test "under a damper at 10:00 pm, she has a card about smoke, and coughs for an 
 test "logs heaped under the pot burn the rice, and she says so, sniffs, and gives the lesson" {
   set_time_limit(2m)
   tab = open_worksite()
-  stroke(tab, "Clay", (13, 3), (48, 3))
-  stroke(tab, "Stone", (13, 2), (48, 2))
+  build_slab(tab, 2)
   stroke(tab, "Clay", (1, 5), (2, 5))
   for column in [1, 2, 8, 9] { stroke(tab, "Clay", (column, 10), (column, 8)) }
   for row in reverse 6..=10 { stroke(tab, "Logs", (3, row), (7, row)) }

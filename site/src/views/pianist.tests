@@ -24,7 +24,7 @@ test "the piano covers none of the morning's hours, and none of its words" with 
   set_time_limit(3m)
   tab = helpers.open_on_device(each(false, true))
   tab.click("Roll up your sleeves")
-  helpers.build_two_layers(tab)
+  helpers.build_tumbled_fire_under(tab, 2)
   helpers.sleep_through(tab)
 
   // The last two are just large enough for the piano to stay on the picture.
@@ -105,7 +105,7 @@ test "in every scene, the piano covers no words and can be pressed" with test_ta
   // Two builders tie under the widest names, which makes the verdict's heading fill its lines.
   for _ in 0..2 {
     helpers.call(tab, "W".repeat(16))
-    helpers.lay_fire(tab)
+    helpers.lay_square_fire(tab)
     helpers.sleep_through(tab)
     expect_piano_clear(tab)
     tab.click("Next grandchild")
@@ -115,7 +115,7 @@ test "in every scene, the piano covers no words and can be pressed" with test_ta
   expect_piano_clear(tab)
   helpers.call(tab, "Mina")
   expect_piano_clear(tab)
-  helpers.lay_fire(tab)
+  helpers.lay_square_fire(tab)
   stroke(tab, "Clay", (30, 10), (30, 1))
   expect_piano_clear(tab)
   tab.click("Light the fire")

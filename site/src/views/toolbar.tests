@@ -1,5 +1,7 @@
 import test_tabs { BrowserTab, css, role, wait }
-import ../helpers { build_two_layers, call, figures, open_worksite, piles, sleep_through, stroke }
+import ../helpers {
+  build_tumbled_fire_under, call, figures, open_worksite, piles, sleep_through, stroke,
+}
 
 with test_tabs
 
@@ -101,12 +103,6 @@ fn begin_new_night(tab: BrowserTab, evening: Str) {
   for step in ["Start the picture", "Roll up your sleeves"] { tab.click(step) }
 }
 
-fn build_one_layer(tab: BrowserTab) {
-  stroke(tab, "Clay", (13, 2), (48, 2))
-  stroke(tab, "Stone", (13, 1), (48, 1))
-  helpers.lay_woodpile(tab)
-}
-
 // Plays the opening contest, and calls the first builder of the next.
 fn after_opening_contest(evening: Str) -> BrowserTab {
   tab = helpers.open_page()
@@ -114,12 +110,12 @@ fn after_opening_contest(evening: Str) -> BrowserTab {
   call(tab, "Mina")
   expect tab.count(last_house) == 0
   tab.type("Damper", "10:15 pm")
-  build_two_layers(tab)
+  build_tumbled_fire_under(tab, 2)
   sleep_through(tab)
   expect figures(tab)[0] == "8 h 31 min"
   call_next(tab, "Joon")
   expect tab.count(last_house) == 0
-  build_one_layer(tab)
+  build_tumbled_fire_under(tab, 1)
   sleep_through(tab)
   expect figures(tab)[0] == "5 h 59 min"
   begin_new_night(tab, evening)
@@ -143,7 +139,7 @@ test "every builder gets last night's house, whoever leads tonight, and keeps th
 
   call_next(tab, "Second")
   tab.type("Damper", "10:15 pm")
-  build_one_layer(tab)
+  build_tumbled_fire_under(tab, 1)
   sleep_through(tab)
   expect figures(tab)[0] == "8 h 00 min"
 
@@ -185,8 +181,7 @@ test "the house that the chalk teaches keeps its stone against the floor on a le
   tab = helpers.open_page()
   tab.click("Start the picture")
   call(tab, "Mina")
-  helpers.build_slab(tab)
-  helpers.lay_woodpile(tab)
+  build_tumbled_fire_under(tab, 4)
   sleep_through(tab)
   expect figures(tab)[0] == "7 h 59 min"
   begin_new_night(tab, "The Lean Winter")
@@ -228,12 +223,12 @@ test "of tied winners, last night's house is the earlier one's" {
   tab = helpers.open_page()
   tab.click("Start the picture")
   call(tab, "Mina")
-  build_two_layers(tab)
+  build_tumbled_fire_under(tab, 2)
   stroke(tab, "Needles", (30, 10), (30, 10))
   sleep_through(tab)
   expect figures(tab)[0] == "6 h 46 min"
   call_next(tab, "Joon")
-  build_two_layers(tab)
+  build_tumbled_fire_under(tab, 2)
   sleep_through(tab)
   expect figures(tab)[0] == "6 h 46 min"
   begin_new_night(tab, "First Frost")
@@ -259,7 +254,7 @@ test "there's no last night's house after the cat has won, or after a reload" {
 test "a late challenger who wins after the verdict was had back gives the house" {
   set_time_limit(2m)
   tab = open_worksite()
-  build_one_layer(tab)
+  build_tumbled_fire_under(tab, 1)
   sleep_through(tab)
   for step in ["Hear the verdict", "A new night", "Back to the verdict", "Another challenger"] {
     tab.click(step)
@@ -267,7 +262,7 @@ test "a late challenger who wins after the verdict was had back gives the house"
 
   call(tab, "Sun-hui")
   expect tab.count(last_house) == 0
-  build_two_layers(tab)
+  build_tumbled_fire_under(tab, 2)
   sleep_through(tab)
   begin_new_night(tab, "First Frost")
   tab.click(last_house)
@@ -285,7 +280,7 @@ test "last night's house is in view with the other controls, however long its bu
   call(tab, name)
   sleep_through(tab)
   call_next(tab, name)
-  helpers.lay_woodpile(tab)
+  helpers.lay_tumbled_fire(tab)
   sleep_through(tab)
   begin_new_night(tab, evening)
   expect whose(tab) == shown

@@ -1,5 +1,5 @@
 import test_tabs { BoundingBox, BrowserTab, css, role, wait }
-import ../helpers { call, figures, lay_fire, open_worksite, piles, sleep_through }
+import ../helpers { call, figures, lay_square_fire, open_worksite, piles, sleep_through }
 
 with test_tabs
 
@@ -14,7 +14,7 @@ test "rivals start afresh, and the one who gives the most sleep wins" {
   tab.click("Next grandchild")
   call(tab, " Ada 3 ")
   expect tab.texts(css(".tools [aria-pressed=true] b")) == ["Clay"]
-  lay_fire(tab)
+  lay_square_fire(tab)
   sleep_through(tab)
   best = figures(tab)[0]
   tab.click("Next grandchild")
@@ -62,12 +62,12 @@ test "the standings can be had back until the new night is started" {
 test "equal fires share the prize" {
   set_time_limit(2m)
   tab = open_worksite()
-  lay_fire(tab)
+  lay_square_fire(tab)
   sleep_through(tab)
   tab.click("Hear the verdict")
   tab.click("Another challenger")
   call(tab, "Twin")
-  lay_fire(tab)
+  lay_square_fire(tab)
   sleep_through(tab)
   tab.click("Hear the verdict")
   expect tab.texts(css("h2")) == ["“Sun-hui and Twin may share the persimmon.”"]
@@ -79,7 +79,7 @@ test "a repeated name is numbered, until a new night begins" {
   tab.click("Start the picture")
   for name in ["Mina", "Mina 2", "Mina", "mina"] {
     call(tab, name)
-    if name == "Mina" { lay_fire(tab) }
+    if name == "Mina" { lay_square_fire(tab) }
     sleep_through(tab)
     tab.click("Next grandchild")
   }
@@ -107,7 +107,7 @@ test "a stock name is numbered too, wherever it shows" {
   tab.click("Next grandchild")
   expect tab.attribute("Your name", "placeholder") == "Cheol-su 2"
   call(tab, "")
-  lay_fire(tab)
+  lay_square_fire(tab)
   sleep_through(tab)
   expect tab.texts(css("dt"))[0] == "Sleep from Cheol-su 2"
   tab.click("Next grandchild")
@@ -133,7 +133,7 @@ test "the winner's name can be read in the standings" {
   tab = helpers.open_page()
   tab.click("Start the picture")
   call(tab, "Margaret Hwang")
-  lay_fire(tab)
+  lay_square_fire(tab)
   sleep_through(tab)
   tab.click("Hear the verdict")
   expect not tab.overflows_horizontally(css("html, tbody tr > *"))
@@ -149,7 +149,7 @@ test "the widest name fits wherever it's shown, on a screen of any size" {
 
   // Given again, it's wider still by its number.
   call(tab, "W".repeat(16))
-  lay_fire(tab)
+  lay_square_fire(tab)
   tab.click("Light the fire")
   wait(500ms)
   for step in ["Skip to dawn", "Next grandchild", "Nobody else? Hear the verdict"] {
@@ -208,7 +208,7 @@ test "the standings are whole on every screen from 360 pixels wide, upright or s
   tab.click("Start the picture")
   call(tab, "W".repeat(16))
   tab.type("Damper", "12:45 am")
-  lay_fire(tab)
+  lay_square_fire(tab)
   sleep_through(tab)
   tab.click("Next grandchild")
   call(tab, "W".repeat(16))
@@ -233,7 +233,7 @@ test "a damper set by the keyboard beats the same house without one, and the ver
   for _ in 0..9 { tab.press("down") }
   wait(1.25s)
   expect tab.texts(role(:timer)) == ["59"]
-  helpers.build_two_layers(tab)
+  helpers.build_tumbled_fire_under(tab, 2)
   wait(60s)
   tab.click("Skip to dawn")
   expect figures(tab) == ["8 h 31 min", "cooked", "10:15 pm"]
@@ -242,7 +242,7 @@ test "a damper set by the keyboard beats the same house without one, and the ver
   wait(1s)
   for step in ["Next grandchild", "Roll up your sleeves"] { tab.click(step) }
   expect tab.texts(css("option:checked")) == ["Never"]
-  helpers.build_two_layers(tab)
+  helpers.build_tumbled_fire_under(tab, 2)
   sleep_through(tab)
   tab.click("Hear the verdict")
   expect tab.texts(css("h2")) == ["“I have no favorites. It is Sun-hui.”"]
@@ -268,7 +268,7 @@ test "a wide or non-breaking space at a name's end doesn't make it new, and one 
   tab.click("Start the picture")
   for name in ["Mina", "Mina\u{3000}", "\u{a0}Mina\u{a0}", "Kim\u{3000}Mina"] {
     call(tab, name)
-    lay_fire(tab)
+    lay_square_fire(tab)
     sleep_through(tab)
     tab.click("Next grandchild")
   }
@@ -333,7 +333,7 @@ test "the standings sort by the damper's time of night, and each turn keeps its 
   ] {
     call(tab, name)
     if drops_at != "Never" { tab.type("Damper", drops_at) }
-    helpers.lay_woodpile(tab)
+    helpers.lay_tumbled_fire(tab)
     sleep_through(tab)
     tab.click("Next grandchild")
   }

@@ -14,13 +14,13 @@ fn topics_over(layout: Layout, drops_at: Setting = damper.left_open) -> List<Top
 
 test "she tells a fire that was never lit from one that's choked" {
   expect topics_over(plan.shell) == [:unlit, :hunger, :still_cold]
-  expect topics_over(samples.slab(9)) == [:choked, :hunger, :still_cold]
+  expect topics_over(samples.square_fire_under(9)) == [:choked, :hunger, :still_cold]
 }
 
 test "she's only done underneath if the floor is too thin" {
-  thin = topics_over(samples.bare())
+  thin = topics_over(samples.square_fire())
   expect thin.has(:scorched) and thin.has(:cold_again) and not thin.has(:deep_sleep)
-  thick = topics_over(samples.slab(4))
+  thick = topics_over(samples.square_fire_under(4))
   expect thick.has(:waiting) and thick.has(:deep_sleep) and not thick.has(:scorched)
 }
 
@@ -30,12 +30,12 @@ test "she says nothing of a cave-in that came when the fire was all but out" {
 
 test "she has a card about smoke, and doesn't take the damper for a choked flue" {
   drops_at: Setting = each(15, 120, 135)
-  topics = topics_over(samples.stoked(2), drops_at: drops_at)
+  topics = topics_over(samples.tumbled_fire_under(2), drops_at: drops_at)
   expect topics.has(:smoke) == (drops_at < 135) and not topics.has(:choked)
 }
 
 test "a damper over an unlit fire leaves her first card as it was" {
-  topics = topics_over(samples.with_slab(samples.woodpile(), 2), drops_at: 15)
+  topics = topics_over(samples.with_slab(samples.tumbled_logs(), 2), drops_at: 15)
   expect topics == [:unlit, :hunger, :still_cold]
 }
 

@@ -16,8 +16,8 @@ fn asks_for_packing(words: Str) -> Bool { words.contains("up to the floor") }
 
 test "the lesson names the mistake" {
   expect lesson_of(plan.shell) == "Nothing caught"
-  expect lesson_of(samples.slab(9)) == "The flue was blocked"
-  expect lesson_of(samples.bare()) == "The floor ran too hot"
+  expect lesson_of(samples.square_fire_under(9)) == "The flue was blocked"
+  expect lesson_of(samples.square_fire()) == "The floor ran too hot"
 
   var layout: Layout = copy plan.shell
   layout[grid.at(2, 10)] = :needles
@@ -39,7 +39,7 @@ test "a lean winter's builder who followed the chalk isn't asked for more wood, 
 }
 
 test "a packed floor that used the whole woodpile isn't asked for either" {
-  tonight = whole_night(samples.slab(3))
+  tonight = whole_night(samples.square_fire_under(3))
   words = lesson(tonight)
   expect tonight.sleep() == 7 * 60 + 36 and words.starts_with("The floor was cold at dawn. ")
   expect not asks_for_wood(words) and not asks_for_packing(words)
@@ -57,7 +57,7 @@ test "a packed floor with logs to spare is asked only for wood" {
 }
 
 test "a gap under the floor, with no logs to spare, is only asked to be packed" {
-  var layout: Layout = samples.bare()
+  var layout: Layout = samples.square_fire()
   samples.fill(edit layout, :stone, (13, 2), (48, 3))
   samples.fill(edit layout, :clay, (13, 4), (48, 4))
   tonight = whole_night(layout)
@@ -66,14 +66,14 @@ test "a gap under the floor, with no logs to spare, is only asked to be packed" 
 }
 
 test "raw rice over the whole woodpile isn't blamed on too few logs" {
-  layout = samples.with_pot_shield(samples.slab(3))
+  layout = samples.with_pot_shield(samples.square_fire_under(3))
   tonight = whole_night(layout)
   expect tonight.sleep() == 4 * 60 + 21
   expect lesson(tonight).starts_with("The rice stayed raw. ") and not asks_for_wood(lesson(tonight))
 }
 
 test "a corked chimney is called a blocked flue" {
-  layout = samples.with_cork(samples.slab(3))
+  layout = samples.with_cork(samples.square_fire_under(3))
   tonight = whole_night(layout)
   expect tonight.sleep() == 0 and lesson(tonight).starts_with("The flue was blocked. Leave a path")
 }
@@ -93,7 +93,7 @@ test "stray needles aren't called unburnt wood" {
 }
 
 test "a builder whose flue caved in isn't told to leave a path" {
-  var layout: Layout = samples.slab(3)
+  var layout: Layout = samples.square_fire_under(3)
   samples.fill(edit layout, :clay, (7, 7), (8, 7))
   samples.fill(edit layout, :stone, (7, 2), (9, 7))
   tonight = whole_night(layout)
@@ -152,7 +152,7 @@ test "a corked chimney is blamed even if no fuel was laid" {
 }
 
 test "stone and logs that were all put in the wrong place are to be moved" {
-  var layout: Layout = samples.bare()
+  var layout: Layout = samples.square_fire()
   samples.fill(edit layout, :stone, (13, 8), (48, 10))
   samples.fill(edit layout, :stone, (15, 7), (46, 7))
   samples.fill(edit layout, :stone, (25, 6), (34, 6))
@@ -172,31 +172,32 @@ fn lesson_at(drops_at: Setting, layout: Layout) -> Text {
 }
 
 test "after smoke the damper is the lesson, even with raw rice and unburnt wood" {
-  expect lesson_at(each(15, 120), samples.stoked(2))
+  expect lesson_at(each(15, 120), samples.tumbled_fire_under(2))
     == "The damper dropped too soon. Set it later, or not at all."
 }
 
 test "a damper that made no smoke isn't blamed, and isn't called a blocked flue" {
-  expect lesson_at(135, samples.stoked(2)).starts_with("She lay awake until the heat arrived.")
-  expect lesson_at(15, samples.with_slab(samples.woodpile(), 2)).starts_with("Nothing caught.")
+  expect lesson_at(135, samples.tumbled_fire_under(2))
+    .starts_with("She lay awake until the heat arrived.")
+  expect lesson_at(15, samples.with_slab(samples.tumbled_logs(), 2)).starts_with("Nothing caught.")
   expect lesson_at(15, plan.shell).starts_with("Nothing caught.")
 }
 
 test "a corked chimney is still the lesson under a damper" {
-  layout = samples.with_cork(samples.stoked(2))
+  layout = samples.with_cork(samples.tumbled_fire_under(2))
   expect lesson_at(15, layout).starts_with("The flue was blocked. Leave a path")
 }
 
 test "a cold dawn calls for the damper, unless no earlier setting was safe" {
   wanted = "The floor was cold at dawn. Drop the damper as the fire dies down."
-  expect lesson_at(damper.left_open, samples.stoked(2)) == wanted
-  expect lesson_at(150, samples.stoked(1)) == wanted
-  expect lesson_at(135, samples.stoked(1))
+  expect lesson_at(damper.left_open, samples.tumbled_fire_under(2)) == wanted
+  expect lesson_at(150, samples.tumbled_fire_under(1)) == wanted
+  expect lesson_at(135, samples.tumbled_fire_under(1))
     == "The floor was cold at dawn. Narrow a wide part of the flue with more clay, to slow the fire."
 }
 
 test "the damper takes the place of moving clay too" {
-  var layout: Layout = samples.stoked(1)
+  var layout: Layout = samples.tumbled_fire_under(1)
   samples.fill(edit layout, :clay, (14, 9), (45, 10))
   expect worksite.amount(layout, :clay) == 100
   expect hints.hint_for(:cold_dawn, whole_night(layout)) == :drop_damper
