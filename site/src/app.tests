@@ -130,8 +130,7 @@ test "a double click on the match doesn't skip the night" {
 
 test "a double click on the sleeves doesn't start the minute, or daub any clay" {
   set_time_limit(2m)
-  tab = helpers.open_page()
-  tab.click("Start the picture")
+  tab = helpers.open_contest()
   tab.double_click("Roll up your sleeves")
   wait(2s)
   expect tab.texts(role(:timer)) == ["60"] and piles(tab).starts_with("100 left")

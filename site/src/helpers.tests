@@ -1,28 +1,33 @@
 // The steps that the page's tests share.
-import test_tabs { BoundingBox, BrowserTab, css, open_tab, wait }
+import test_tabs { BoundingBox, BrowserTab, css, open_blank_tab, wait }
+
+// Opens the page at its titles. A touch screen has larger buttons.
+pub fn open_on_device(has_touch_screen: Bool, screen: (Int, Int)? = none) -> BrowserTab {
+  tab = open_blank_tab()
+  if has_touch_screen { tab.add_touch_screen() }
+  if screen is some((width, height)) { tab.resize(width, height) }
+  tab.visit("/")
+  tab.set_frame_rate(4)
+  tab
+}
 
 // Less motion means no dust or flicker, which would change the pixels that tests read.
 pub fn open_page() -> BrowserTab {
-  tab = open_tab("/")
-  tab.set_frame_rate(4)
+  tab = open_on_device(false)
   tab.set_reduced_motion(true)
   tab
 }
 
-pub fn open_worksite() -> BrowserTab {
+// Goes on to the card that calls the first builder.
+pub fn open_contest() -> BrowserTab {
   tab = open_page()
   tab.click("Start the picture")
-  tab.click("Roll up your sleeves")
   tab
 }
 
-// A touch screen has larger buttons.
-pub fn open_on_device(has_touch_screen: Bool) -> BrowserTab {
-  tab = test_tabs.open_blank_tab()
-  if has_touch_screen { tab.add_touch_screen() }
-  tab.visit("/")
-  tab.set_frame_rate(4)
-  tab.click("Start the picture")
+pub fn open_worksite() -> BrowserTab {
+  tab = open_contest()
+  tab.click("Roll up your sleeves")
   tab
 }
 
@@ -31,10 +36,32 @@ pub fn call(tab: BrowserTab, name: Str) {
   tab.click("Roll up your sleeves")
 }
 
-// The middle of a square, in the canvas's pixels on the screen.
+// The picture is 1280 pixels wide, whatever its size on the screen. Squares above the floor have
+// negative rows. These figures don't come from frame.stet, so that a slip there shows.
+fn middle_of(square: (Int, Int)) -> (Int, Int) { (35 + 22 * square.0, 451 + 22 * square.1) }
+
+fn film_scale(tab: BrowserTab) -> F64 { tab.bounding_box(css("#film")).width / 1280.0 }
+
+// The middle of a square, in the screen's pixels from the canvas's corner.
 pub fn on_screen(tab: BrowserTab, square: (Int, Int)) -> (F64, F64) {
-  scale = tab.bounding_box(css("#film")).width / 1280.0
-  (F64(35 + 22 * square.0) * scale, F64(451 + 22 * square.1) * scale)
+  ((x, y), scale) = (middle_of(square), film_scale(tab))
+  (F64(x) * scale, F64(y) * scale)
+}
+
+// Reads the picture's pixels, for as long as the window keeps its size.
+pub type Film { tab: BrowserTab, scale: F64 }
+
+pub fn Film.new(tab: BrowserTab) -> Film { Film { tab, scale: film_scale(tab) } }
+
+// This runs from 0 to 255. It aims at the pixel's middle, since its edge can round to a neighbor.
+pub fn Film.shade(self, x: Int, y: Int) -> Int {
+  @tab.color_at(css("#film"), (F64(x) + 0.5) * @scale, (F64(y) + 0.5) * @scale).r
+}
+
+// The shade in the middle of a square.
+pub fn brightness(tab: BrowserTab, square: (Int, Int)) -> Int {
+  (x, y) = middle_of(square)
+  Film(tab).shade(x, y)
 }
 
 pub fn point_at(tab: BrowserTab, square: (Int, Int)) {
@@ -48,12 +75,6 @@ pub fn stroke(tab: BrowserTab, tool: Str, from: (Int, Int), to: (Int, Int)) {
   tab.pointer_down()
   point_at(tab, to)
   tab.pointer_up()
-}
-
-// This runs from 0 to 255. Squares above the floor have negative rows.
-pub fn brightness(tab: BrowserTab, square: (Int, Int)) -> Int {
-  (x, y) = on_screen(tab, square)
-  tab.color_at(css("#film"), x, y).r
 }
 
 pub fn piles(tab: BrowserTab) -> Text { tab.texts(css(".tools small"))[..4].join(", ") }

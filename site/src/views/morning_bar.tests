@@ -1,6 +1,6 @@
 import test_tabs { BoundingBox, BrowserTab, becomes_true, css, wait }
 import ../helpers {
-  brightness, build_slab, figures, lay_square_fire, open_worksite, sleep_through, stroke,
+  Film, brightness, build_slab, figures, lay_square_fire, open_worksite, sleep_through, stroke,
 }
 import ../rules/plan { Layout }
 import ../rules/samples
@@ -13,6 +13,7 @@ test "the morning reports the sleep that the same house gives by the rules" {
   minutes = expected.diary.count(entry => entry.mood == :asleep)
 
   tab = open_full_size()
+  film = Film(tab)
   build_slab(tab, 4)
   lay_square_fire(tab)
   sleep_through(tab)
@@ -20,7 +21,7 @@ test "the morning reports the sleep that the same house gives by the rules" {
   expect tab.texts(css("h2")) == ["“Not bad. I shall tell the neighbors I built it.”"]
 
   // The white line of her sleep passes through her place at 5:30.
-  expect shade(tab, x_of(expected.diary[570].place), Hours(tab).y_at(570)) > 230
+  expect film.shade(x_of(expected.diary[570].place), Hours(film).y_at(570)) > 230
 }
 
 fn expect_opinion(tab: BrowserTab, sleep: Str, opinion: Str) {
@@ -68,18 +69,13 @@ fn open_full_size() -> BrowserTab {
   tab
 }
 
-// This aims at the pixel's middle, since a point on its edge can round to its neighbor.
-fn shade(tab: BrowserTab, x: Int, y: Int) -> Int {
-  tab.color_at(css("#film"), F64(x) + 0.5, F64(y) + 0.5).r
-}
-
 fn x_of(along: Int) -> Int { 321 + 22 * along }
 
 // The heights of the first and last hours, read off their ticks as a builder would.
 type Hours { dusk: Int, dawn: Int }
 
-fn Hours.new(tab: BrowserTab) -> Hours {
-  ticks = List.filled_by(435, y => y).filter(y => shade(tab, 1109, y) > 100)
+fn Hours.new(film: Film) -> Hours {
+  ticks = List.filled_by(435, y => y).filter(y => film.shade(1109, y) > 100)
   Hours { dusk: ticks[0], dawn: ticks[ticks.size - 1] }
 }
 
@@ -88,13 +84,14 @@ fn Hours.y_at(self, minute: Int) -> Int { @dusk + ((@dawn - @dusk) * minute + 30
 test "Mount Cinder had cooled by 1 am, so neither it nor its scorch is drawn at that hour" {
   set_time_limit(2m)
   tab = open_full_size()
+  film = Film(tab)
   lay_square_fire(tab)
   sleep_through(tab)
   expect figures(tab)[0] == "3 h 33 min"
-  expect tab.name_of(css("#film")).contains("Mount Cinder, 140°") and is_joined_to_name(tab, 1, -1)
-  hours = Hours(tab)
+  expect tab.name_of(css("#film")).contains("Mount Cinder, 140°") and is_joined_to_name(film, 1, -1)
+  hours = Hours(film)
   for along in 0..4 {
-    expect shade(tab, x_of(along), hours.y_at(300)) == shade(tab, x_of(35), hours.y_at(20))
+    expect film.shade(x_of(along), hours.y_at(300)) == film.shade(x_of(35), hours.y_at(20))
   }
 }
 
@@ -119,10 +116,11 @@ fn build(tab: BrowserTab, kind: Build) -> Layout {
 test "all that's drawn beside the hours is where she was then, and whether she slept" {
   set_time_limit(2m)
   tab = open_full_size()
+  film = Film(tab)
   tonight = samples.whole_night(build(tab, each(Build.all)))
   sleep_through(tab)
-  hours = Hours(tab)
-  blank = shade(tab, x_of(35), hours.y_at(20))
+  hours = Hours(film)
+  blank = film.shade(x_of(35), hours.y_at(20))
   for minute in 22..590 by 15 {
     (y, now) = (hours.y_at(minute), tonight.diary[minute])
 
@@ -130,24 +128,24 @@ test "all that's drawn beside the hours is where she was then, and whether she s
     nearby = tonight.diary[minute - 12..=minute + 12]
     for along in 0..plan.floor_width {
       if nearby.any(entry => entry.place == along) { continue }
-      expect (shade(tab, x_of(along), y) - blank).abs() < 20
+      expect (film.shade(x_of(along), y) - blank).abs() < 20
     }
 
     is_asleep = now.mood == :asleep
     if tonight.diary[minute - 5..=minute + 5].all(entry => (entry.mood == :asleep) == is_asleep) {
-      expect (shade(tab, x_of(now.place), y) > 230) == is_asleep
+      expect (film.shade(x_of(now.place), y) > 230) == is_asleep
     }
   }
 }
 
 // Marks stand on the paper's middle line. This follows the white from one, up or down, until it
 // widens into a slip, and says whether there's lettering on that.
-fn is_joined_to_name(tab: BrowserTab, along: Int, step: Int) -> Bool {
+fn is_joined_to_name(film: Film, along: Int, step: Int) -> Bool {
   inward = if along < 18 { 1 } else { -1 }
   var y = 337
-  while shade(tab, x_of(along), y) > 230 {
-    if [40, 80].all(across => shade(tab, x_of(along) + inward * across, y) > 230) {
-      row = List.filled_by(80, across => shade(tab, x_of(along) + inward * across, y + 16 * step))
+  while film.shade(x_of(along), y) > 230 {
+    if [40, 80].all(across => film.shade(x_of(along) + inward * across, y) > 230) {
+      row = List.filled_by(80, across => film.shade(x_of(along) + inward * across, y + 16 * step))
       return 5 < row.count(level => level < 100) < 50
     }
 
@@ -160,11 +158,12 @@ fn is_joined_to_name(tab: BrowserTab, along: Int, step: Int) -> Bool {
 test "both names of three layers are joined to their marks, below her route" {
   set_time_limit(2m)
   tab = open_full_size()
+  film = Film(tab)
   _ = build(tab, :three_layers)
   sleep_through(tab)
   expect tab.attribute(css("#film"), "aria-label")
     == "The toasted paper: The Toasted Hills, 69°; The Pleasant Plains, 39°"
-  expect is_joined_to_name(tab, 0, -1) and is_joined_to_name(tab, 35, 1)
+  expect is_joined_to_name(film, 0, -1) and is_joined_to_name(film, 35, 1)
   expect tab.texts(css(".opinion p"))
     == ["The floor was cold at dawn. Drop the damper as the fire dies down."]
 }
@@ -172,10 +171,11 @@ test "both names of three layers are joined to their marks, below her route" {
 test "every landmark is joined to its name" {
   set_time_limit(2m)
   tab = open_full_size()
+  film = Film(tab)
   tonight = samples.whole_night(build(tab, each(Build.all)))
   sleep_through(tab)
   for landmark in review.landmarks(tonight.hottest) {
-    expect [-1, 1].any(step => is_joined_to_name(tab, landmark.along, step))
+    expect [-1, 1].any(step => is_joined_to_name(film, landmark.along, step))
   }
 }
 
@@ -183,8 +183,8 @@ test "every landmark is joined to its name" {
 // canvas, in ways that don't depend on the machine's fonts.
 
 // How far from x each pixel of pale lettering is, along one line of the picture.
-fn strokes(tab: BrowserTab, x: Int, y: Int, reach: Int) -> List<Int> {
-  List.filled_by(2 * reach, i => i - reach).filter(across => shade(tab, x + across, y) > 150)
+fn strokes(film: Film, x: Int, y: Int, reach: Int) -> List<Int> {
+  List.filled_by(2 * reach, i => i - reach).filter(across => film.shade(x + across, y) > 150)
 }
 
 fn breadth(found: [Int]) -> Int { (found.max() else 0) - (found.min() else 0) }
@@ -192,9 +192,10 @@ fn breadth(found: [Int]) -> Int { (found.max() else 0) - (found.min() else 0) }
 test "each tick has a different hour beside it, and ten and twelve o'clock are the longest" {
   set_time_limit(2m)
   tab = open_full_size()
+  film = Film(tab)
   sleep_through(tab)
-  hours = Hours(tab)
-  times = List.filled_by(6, tick => strokes(tab, 1164, hours.y_at(120 * tick) + 2, 48))
+  hours = Hours(film)
+  times = List.filled_by(6, tick => strokes(film, 1164, hours.y_at(120 * tick) + 2, 48))
   expect Set.of(times).size == 6
   for short in [0, 3, 4, 5] {
     expect 40 < breadth(times[short]) < min(breadth(times[1]), breadth(times[2]))
@@ -212,20 +213,21 @@ fn line_of(shades: [Int]) -> Line {
 
 // Finds this line in the key, and reads the word beside it. Of the two words, only "asleep" has a
 // letter with a tail.
-fn word_beside(tab: BrowserTab, wanted: Line) -> Text {
+fn word_beside(film: Film, wanted: Line) -> Text {
   rows = List.filled_by(60, i => 65 + i).filter(y => {
-    line_of(List.filled_by(15, across => shade(tab, 80 + across, y))) == wanted
+    line_of(List.filled_by(15, across => film.shade(80 + across, y))) == wanted
   })
 
   expect not rows.is_empty()
   middle = rows[rows.size / 2]
-  expect breadth(strokes(tab, 172, middle + 2, 45)) > 35
-  if strokes(tab, 172, middle + 8, 45).is_empty() { "awake" } else { "asleep" }
+  expect breadth(strokes(film, 172, middle + 2, 45)) > 35
+  if strokes(film, 172, middle + 8, 45).is_empty() { "awake" } else { "asleep" }
 }
 
 test "the key reads her route rightly, as awake at 8 pm and asleep at 6 am" {
   set_time_limit(2m)
   tab = open_full_size()
+  film = Film(tab)
   helpers.build_tumbled_fire_under(tab, 2)
   stroke(tab, "Stone", (8, 7), (9, 8))
   sleep_through(tab)
@@ -233,21 +235,22 @@ test "the key reads her route rightly, as awake at 8 pm and asleep at 6 am" {
   expect tab.texts(css(".opinion p"))[0].starts_with("She lay awake until the heat arrived.")
 
   tonight = samples.whole_night(samples.with_slab(samples.late_cave_in(), 2))
-  hours = Hours(tab)
+  hours = Hours(film)
   for (from, drawn, word) in [(0, Line.dotted, "awake"), (548, Line.solid, "asleep")] {
     route = List.filled_by(50, i => {
-      shade(tab, x_of(tonight.diary[from + i].place), hours.y_at(from + i))
+      film.shade(x_of(tonight.diary[from + i].place), hours.y_at(from + i))
     })
 
-    expect line_of(route) == drawn and word_beside(tab, drawn) == word
+    expect line_of(route) == drawn and word_beside(film, drawn) == word
   }
 }
 
 test "the second morning's floor is lettered with its own degrees, in one figure or two" {
   set_time_limit(2m)
   tab = open_full_size()
+  film = Film(tab)
   sleep_through(tab)
-  zero = breadth_of_degrees(tab, 2)
+  zero = breadth_of_degrees(film, 2)
   expect zero > 6
   tab.click("Next grandchild")
   tab.click("Roll up your sleeves")
@@ -260,12 +263,12 @@ test "the second morning's floor is lettered with its own degrees, in one figure
   marked = [2, 7, 12, 17, 22, 27, 32]
   has_two_figures = marked.map(along => tonight.house.floor()[along] >= 10)
   expect has_two_figures.has(true) and has_two_figures.has(false)
-  expect marked.map(along => breadth_of_degrees(tab, along) > zero + 3) == has_two_figures
+  expect marked.map(along => breadth_of_degrees(film, along) > zero + 3) == has_two_figures
   expect tab.name_of(css("#film")).contains(", {tonight.hottest.max() else 0}°;")
 }
 
-fn breadth_of_degrees(tab: BrowserTab, along: Int) -> Int {
-  breadth([448, 454].flat_map(y => strokes(tab, x_of(along), y, 18)))
+fn breadth_of_degrees(film: Film, along: Int) -> Int {
+  breadth([448, 454].flat_map(y => strokes(film, x_of(along), y, 18)))
 }
 
 fn is_morning(tab: BrowserTab) -> Bool { tab.count(css(".opinion")) == 1 }
@@ -310,6 +313,7 @@ fn press_on(tab: BrowserTab, press: Press, button: Str) {
 test "a late tap on Skip to dawn doesn't throw the morning away" {
   set_time_limit(2m)
   tab = helpers.open_on_device(true)
+  tab.click("Start the picture")
   tab.resize(667, 375)
   tab.click("Roll up your sleeves")
   tab.click("Light the fire")
@@ -348,8 +352,7 @@ test "after Skip to dawn, Next grandchild takes a click or Enter only once a sec
 test "no press that begins in a morning's first second leaves it, however long it's held" {
   set_time_limit(4m)
   press = each(Press.all)
-  tab = helpers.open_page()
-  tab.click("Start the picture")
+  tab = helpers.open_contest()
   for (way_in, way_out) in [
     ("Crank faster", "Next grandchild"),
     ("Skip to dawn", "Hear the verdict"),

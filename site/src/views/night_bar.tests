@@ -1,7 +1,8 @@
 import math { tau }
 import test_tabs { BrowserTab, css, wait }
 import ../helpers {
-  brightness, build_slab, figures, lay_square_fire, open_worksite, point_at, stroke, watch_until,
+  Film, brightness, build_slab, figures, lay_square_fire, open_worksite, point_at, stroke,
+  watch_until,
 }
 import ../rules/samples
 
@@ -61,12 +62,14 @@ test "she's drawn where the warmth first arrives, and her sleep is counted from 
   expect figures(tab)[1..3] == ["asleep", "{minute - dozed_off} min"]
 }
 
+fn pixel_at(place: F64) -> Int { place.floor().to_int() else panic("it's off the picture") }
+
 // The numerals that a hand of the wall clock points at, this far from its middle.
-fn numerals(tab: BrowserTab, reach: F64) -> List<Int> {
+fn numerals(film: Film, reach: F64) -> List<Int> {
   List.filled_by(12, i => i + 1).filter(numeral => {
     angle = tau * F64(numeral) / 12.0
     (x, y) = (895.0 + reach * angle.sin(), 252.0 - reach * angle.cos())
-    shade(tab, x, y) < 120
+    film.shade(pixel_at(x), pixel_at(y)) < 120
   })
 }
 
@@ -81,23 +84,20 @@ test "the wall clock tells the time of night" {
     ("1:15", 3, [1, 3]),
   ] {
     watch_until(tab, time)
-    expect numerals(tab, 14.5) == [long_hand] and numerals(tab, 9.0) == both
+    expect numerals(Film(tab), 14.5) == [long_hand] and numerals(Film(tab), 9.0) == both
   }
-}
-
-fn shade(tab: BrowserTab, x: F64, y: F64) -> Int {
-  scale = tab.bounding_box(css("#film")).width / 1280.0
-  tab.color_at(css("#film"), x * scale, y * scale).r
 }
 
 // How much of the incense stick is left, in fives of pixels.
 fn incense(tab: BrowserTab) -> Int {
-  List.filled_by(22, i => 1240.0 - 5.0 * F64(i)).count(x => shade(tab, x, 372.0) > 170)
+  film = Film(tab)
+  List.filled_by(22, i => 1240 - 5 * i).count(x => film.shade(x, 372) > 170)
 }
 
 // Whether the slate is up in the air, and whether it's on the chimney.
 fn slate(tab: BrowserTab) -> (Bool, Bool) {
-  (shade(tab, 1190.0, 232.0) > 150, shade(tab, 1190.0, 273.0) > 150)
+  film = Film(tab)
+  (film.shade(1190, 232) > 150, film.shade(1190, 273) > 150)
 }
 
 test "the incense burns toward the cord, and the slate falls at the damper's time" {
@@ -126,10 +126,10 @@ test "under a damper at 10:00 pm, she has a card about smoke, and coughs for an 
   watch_until(tab, "10:10")
   expect tab.texts(css("blockquote")) == ["“I asked to be warmed, child. Not cured.”"]
   watch_until(tab, "10:30")
-  smoky_wall = shade(tab, 930.0, 330.0)
+  smoky_wall = Film(tab).shade(930, 330)
   expect figures(tab)[1] == "coughing" and figures(tab)[4] == "10:00 pm"
   watch_until(tab, "11:1")
-  expect figures(tab)[1] == "asleep" and shade(tab, 930.0, 330.0) > smoky_wall + 30
+  expect figures(tab)[1] == "asleep" and Film(tab).shade(930, 330) > smoky_wall + 30
   tab.click("Skip to dawn")
   expect figures(tab) == ["7 h 23 min", "cooked", "10:00 pm"]
   expect tab.has_text(css(".opinion"), "The damper dropped too soon.")

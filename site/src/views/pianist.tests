@@ -1,5 +1,5 @@
 import test_tabs { BoundingBox, BrowserTab, css, wait }
-import ../helpers { open_page, stroke }
+import ../helpers { open_contest, open_on_device, stroke }
 import ../rules/evening { Evening }
 import ../rules/worksite { Worksite }
 
@@ -12,8 +12,7 @@ test "the pianist speeds up as the minute runs out" {
 
 test "the piano is off until it's asked for, and gets through the whole tune" with test_tabs {
   set_time_limit(2m)
-  tab = open_page()
-  tab.click("Start the picture")
+  tab = open_contest()
   expect tab.attribute("Piano", "aria-pressed") == "false"
   tab.click("Piano")
   wait(25s)
@@ -22,7 +21,8 @@ test "the piano is off until it's asked for, and gets through the whole tune" wi
 
 test "the piano covers none of the morning's hours, and none of its words" with test_tabs {
   set_time_limit(3m)
-  tab = helpers.open_on_device(each(false, true))
+  tab = open_on_device(each(false, true))
+  tab.click("Start the picture")
   tab.click("Roll up your sleeves")
   helpers.build_tumbled_fire_under(tab, 2)
   helpers.sleep_through(tab)
@@ -55,11 +55,7 @@ const screens = [(360, 640), (390, 844), (667, 375), (844, 390), (1366, 768)]
 test "the piano is clear of the opening's title and of a beginner's advice" with test_tabs {
   set_time_limit(3m)
   (width, height) = each(screens)
-  tab = test_tabs.open_blank_tab()
-  tab.add_touch_screen()
-  tab.resize(width, height)
-  tab.visit("/")
-  tab.set_frame_rate(4)
+  tab = open_on_device(true, screen: (width, height))
   title = tab.bounding_box(css(".marquee"))
   expect helpers.is_on_screen(title, width, height)
     and not tab.overflows_horizontally(css(".marquee"))
@@ -95,10 +91,7 @@ fn expect_piano_clear(tab: BrowserTab) {
 
 test "in every scene, the piano covers no words and can be pressed" with test_tabs {
   set_time_limit(6m)
-  tab = test_tabs.open_blank_tab()
-  if each(false, true) { tab.add_touch_screen() }
-  tab.visit("/")
-  tab.set_frame_rate(4)
+  tab = open_on_device(each(false, true))
   expect_piano_clear(tab)
   tab.click("Start the picture")
 

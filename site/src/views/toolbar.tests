@@ -86,6 +86,7 @@ fn expect_all_in_view(tab: BrowserTab, count: Int) {
 test "a builder sees the cutaway and all the controls without scrolling" {
   set_time_limit(2m)
   tab = helpers.open_on_device(each(false, true))
+  tab.click("Start the picture")
   tab.click("Roll up your sleeves")
   expect_all_in_view(tab, 11)
 }
@@ -105,8 +106,7 @@ fn begin_new_night(tab: BrowserTab, evening: Str) {
 
 // Plays the opening contest, and calls the first builder of the next.
 fn after_opening_contest(evening: Str) -> BrowserTab {
-  tab = helpers.open_page()
-  tab.click("Start the picture")
+  tab = helpers.open_contest()
   call(tab, "Mina")
   expect tab.count(last_house) == 0
   tab.type("Damper", "10:15 pm")
@@ -178,8 +178,7 @@ test "on a leaner night, the button says that it lays only part of the house" {
 
 test "the house that the chalk teaches keeps its stone against the floor on a leaner night" {
   set_time_limit(2m)
-  tab = helpers.open_page()
-  tab.click("Start the picture")
+  tab = helpers.open_contest()
   call(tab, "Mina")
   build_tumbled_fire_under(tab, 4)
   sleep_through(tab)
@@ -220,8 +219,7 @@ test "last night's house is greyed out while anything is laid, and can be dug ou
 
 test "of tied winners, last night's house is the earlier one's" {
   set_time_limit(2m)
-  tab = helpers.open_page()
-  tab.click("Start the picture")
+  tab = helpers.open_contest()
   call(tab, "Mina")
   build_tumbled_fire_under(tab, 2)
   stroke(tab, "Needles", (30, 10), (30, 10))
@@ -272,6 +270,7 @@ test "a late challenger who wins after the verdict was had back gives the house"
 test "last night's house is in view with the other controls, however long its builder's name" {
   set_time_limit(4m)
   tab = helpers.open_on_device(each(false, true))
+  tab.click("Start the picture")
   (name, evening, shown) = each(
     ("Mina", "First Frost", "Mina 2’s"),
     ("WWWWWWWWWWWWWWWW", "The Lean Winter", "part of WWWWWWWWWWWWWWWW 2’s"),

@@ -75,8 +75,7 @@ test "equal fires share the prize" {
 
 test "a repeated name is numbered, until a new night begins" {
   set_time_limit(2m)
-  tab = helpers.open_page()
-  tab.click("Start the picture")
+  tab = helpers.open_contest()
   for name in ["Mina", "Mina 2", "Mina", "mina"] {
     call(tab, name)
     if name == "Mina" { lay_square_fire(tab) }
@@ -100,8 +99,7 @@ test "a repeated name is numbered, until a new night begins" {
 
 test "a stock name is numbered too, wherever it shows" {
   set_time_limit(2m)
-  tab = helpers.open_page()
-  tab.click("Start the picture")
+  tab = helpers.open_contest()
   call(tab, "Cheol-su")
   sleep_through(tab)
   tab.click("Next grandchild")
@@ -130,8 +128,7 @@ test "a small paper is whole, on a screen of any size" {
 
 test "the winner's name can be read in the standings" {
   set_time_limit(2m)
-  tab = helpers.open_page()
-  tab.click("Start the picture")
+  tab = helpers.open_contest()
   call(tab, "Margaret Hwang")
   lay_square_fire(tab)
   sleep_through(tab)
@@ -141,8 +138,7 @@ test "the winner's name can be read in the standings" {
 
 test "the widest name fits wherever it's shown, on a screen of any size" {
   set_time_limit(2m)
-  tab = helpers.open_page()
-  tab.click("Start the picture")
+  tab = helpers.open_contest()
   call(tab, "W".repeat(16))
   sleep_through(tab)
   tab.click("Next grandchild")
@@ -204,8 +200,7 @@ fn is_within(inner: BoundingBox, outer: BoundingBox) -> Bool {
 
 test "the standings are whole on every screen from 360 pixels wide, upright or sideways" {
   set_time_limit(4m)
-  tab = helpers.open_page()
-  tab.click("Start the picture")
+  tab = helpers.open_contest()
   call(tab, "W".repeat(16))
   tab.type("Damper", "12:45 am")
   lay_square_fire(tab)
@@ -264,8 +259,7 @@ fn has_paper(tab: BrowserTab, name: Str) -> Bool {
 
 test "a wide or non-breaking space at a name's end doesn't make it new, and one inside it stays" {
   set_time_limit(3m)
-  tab = helpers.open_page()
-  tab.click("Start the picture")
+  tab = helpers.open_contest()
   for name in ["Mina", "Mina\u{3000}", "\u{a0}Mina\u{a0}", "Kim\u{3000}Mina"] {
     call(tab, name)
     lay_square_fire(tab)
@@ -281,8 +275,7 @@ test "a wide or non-breaking space at a name's end doesn't make it new, and one 
 
 test "no name begins or ends with any white space that a field can hold" {
   set_time_limit(3m)
-  tab = helpers.open_page()
-  tab.click("Start the picture")
+  tab = helpers.open_contest()
   for spaces in [
     " \t\u{b}\u{c}\u{85}\u{a0}",
     "\u{1680}\u{2000}\u{2001}\u{2002}\u{2003}\u{2004}",
@@ -301,8 +294,7 @@ test "no name begins or ends with any white space that a field can hold" {
 
 test "seven builders with no names get the stock ones, and her cards come round again" {
   set_time_limit(3m)
-  tab = helpers.open_page()
-  tab.click("Start the picture")
+  tab = helpers.open_contest()
   var first_cards = List<Text>()
   for _ in 0..7 {
     for step in ["Roll up your sleeves", "Light the fire"] { tab.click(step) }
@@ -348,8 +340,7 @@ test "the standings sort by the damper's time of night, and each turn keeps its 
 
 test "a name that's only white space gives way to the stock one" {
   set_time_limit(2m)
-  tab = helpers.open_page()
-  tab.click("Start the picture")
+  tab = helpers.open_contest()
   for (given, shown) in [("\u{3000}", "Sun-hui"), ("\u{a0}", "Cheol-su"), ("\u{85}", "Yeong-ja")] {
     tab.paste("Your name", given)
     expect tab.value("Your name") == given
