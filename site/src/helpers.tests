@@ -125,3 +125,17 @@ pub fn sleep_through(tab: BrowserTab) {
 pub fn is_on_screen(part: BoundingBox, width: Int, height: Int) -> Bool {
   0.0 <= part.x <= F64(width) - part.width and 0.0 <= part.y <= F64(height) - part.height
 }
+
+// The cutaway and the builder's controls, which are `count` in all, show whole and apart.
+pub fn expect_worksite_in_view(tab: BrowserTab, count: Int) {
+  for (width, height) in [(1366, 768), (1366, 650), (844, 390), (667, 375), (360, 640)] {
+    tab.resize(width, height)
+    parts = tab.bounding_boxes(css("#film, .bar button, .damper > *, .countdown"))
+    expect parts.size == count and tab.bounding_box(css("html")).height <= F64(height)
+    expect not tab.overflows_horizontally(css("html, .bar button"))
+    for i, part in parts {
+      expect is_on_screen(part, width, height)
+      expect not parts[..i].any(other => other.overlaps(part))
+    }
+  }
+}

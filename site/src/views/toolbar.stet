@@ -1,13 +1,13 @@
 // The builder's materials, last night's house, the damper, and the time that's left.
 import icons { Icon }
 import widgets/shortcuts
-import ../rules/contest { WinningHouse }
 import ../rules/damper { Setting }
 import ../rules/worksite { Tool, Worksite }
 import ../state/game
 import ../state/hand
 import ../words/advice
 import ../words/phrases
+import ./last_house { LastHouse }
 
 table label(tool: Tool) -> Str {
   :clay    => "Clay"
@@ -33,22 +33,6 @@ pub view Advice(site: Worksite) {
   live hint = advice.for_site(site)
 
   <p class="advice" class.urgent={@hint == :unblock} role="status">{@hint.words}</p>
-}
-
-view LastHouse(house: WinningHouse, site: Worksite) {
-  // The button is greyed out by its own press, so it can't keep the focus.
-  fn lay() {
-    hand.lay_last_house()
-    Window.focus("film")
-  }
-
-  <button class="last-house" disabled={not site.is_empty()} on.click={lay()}>
-    <b>"Last night’s house"</b>
-    <small>
-      if not site.supplies.cover(house.layout) { "part of " }
-      "{house.builder}’s"
-    </small>
-  </button>
 }
 
 // Never is the latest setting, but it's listed first, so that the likely times are a few keys away.
