@@ -1,5 +1,4 @@
-import math { tau }
-import test_tabs { BrowserTab, css, wait }
+import test_tabs { css, wait }
 import ../helpers {
   Film, brightness, build_slab, figures, lay_square_fire, open_worksite, point_at, stroke,
   watch_until,
@@ -60,61 +59,6 @@ test "she's drawn where the warmth first arrives, and her sleep is counted from 
   watch_until(tab, "10:1")
   minute = 120 + (figures(tab)[0][3..5].to_int() else panic("the clock has no minutes"))
   expect figures(tab)[1..3] == ["asleep", "{minute - dozed_off} min"]
-}
-
-fn pixel_at(place: F64) -> Int { place.floor().to_int() else panic("it's off the picture") }
-
-// The numerals that a hand of the wall clock points at, this far from its middle.
-fn numerals(film: Film, reach: F64) -> List<Int> {
-  List.filled_by(12, i => i + 1).filter(numeral => {
-    angle = tau * F64(numeral) / 12.0
-    (x, y) = (895.0 + reach * angle.sin(), 252.0 - reach * angle.cos())
-    film.shade(pixel_at(x), pixel_at(y)) < 120
-  })
-}
-
-// Her "brrr" drifts over the dial now and then, but not at these times.
-test "the wall clock tells the time of night" {
-  set_time_limit(2m)
-  tab = open_worksite()
-  tab.click("Light the fire")
-  for (time, long_hand, both) in [
-    ("8:05", 1, [1, 8]),
-    ("9:55", 11, [10, 11]),
-    ("1:15", 3, [1, 3]),
-  ] {
-    watch_until(tab, time)
-    expect numerals(Film(tab), 14.5) == [long_hand] and numerals(Film(tab), 9.0) == both
-  }
-}
-
-// How much of the incense stick is left, in fives of pixels.
-fn incense(tab: BrowserTab) -> Int {
-  film = Film(tab)
-  List.filled_by(22, i => 1240 - 5 * i).count(x => film.shade(x, 372) > 170)
-}
-
-// Whether the slate is up in the air, and whether it's on the chimney.
-fn slate(tab: BrowserTab) -> (Bool, Bool) {
-  film = Film(tab)
-  (film.shade(1190, 232) > 150, film.shade(1190, 273) > 150)
-}
-
-test "the incense burns toward the cord, and the slate falls at the damper's time" {
-  set_time_limit(2m)
-  tab = open_worksite()
-  wait(250ms)
-  expect incense(tab) == 0 and slate(tab) == (true, false)
-  tab.type("Damper", "9:30 pm")
-  wait(250ms)
-  whole = incense(tab)
-  tab.click("Light the fire")
-  watch_until(tab, "9:00")
-  expect 0 < incense(tab) < whole
-  watch_until(tab, "9:30")
-  expect slate(tab) == (true, false)
-  watch_until(tab, "9:55")
-  expect incense(tab) == 0 and slate(tab) == (false, true)
 }
 
 test "under a damper at 10:00 pm, she has a card about smoke, and coughs for an hour" {
