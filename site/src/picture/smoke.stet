@@ -36,7 +36,7 @@ pub fn Smoke.advance(edit self, house: House, seconds: F64) {
 fn Puff.drift(edit self, house: House, seconds: F64) {
   @age += seconds
   spot = spot_under(@x, @y) else return @rise(seconds, house.is_shut)
-  @opacity -= seconds * (if house.is_choked() or house.is_shut { 0.6 } else { 0.06 })
+  @opacity -= seconds * (if house.was_choked_last_minute() or house.is_shut { 0.6 } else { 0.06 })
 
   (across, down) = wind_at(house, spot)
   curl = @age * (2.0 + 3.0 * wobble(@seed)) + F64(@seed)

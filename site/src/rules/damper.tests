@@ -38,7 +38,7 @@ test "once it has dropped, nothing burns or leaves by the chimney, but heat stil
   )
   expect dawn.house.fire == before.house.fire and dawn.house.wasted == before.house.wasted
   expect dawn.house.floor() != before.house.floor()
-  expect dawn.house.flames() == 0 and not dawn.house.is_choked()
+  expect dawn.house.flames() == 0 and not dawn.house.was_choked_last_minute()
 }
 
 test "things still fall once it has dropped" {

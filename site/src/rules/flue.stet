@@ -59,8 +59,22 @@ pub fn find_vented(layout: Layout) -> List<Bool> {
   is_vented
 }
 
-// A fire needs air to come in at the mouth, as well as a way out for its smoke.
+// A fire needs air to come in at the mouth, as well as a way out for its smoke. This reads a search
+// that has already been made, and so is as old as that is.
 pub fn draws(is_vented: [Bool]) -> Bool { plan.mouth.any(spot => is_vented[spot]) }
+
+// Whether the flue is blocked in this very layout. Each call searches it afresh.
+pub fn is_blocked(layout: Layout) -> Bool {
+  claim result == every inlet in plan.mouth { not reaches_chimney(layout, inlet) }
+
+  vented_unless_blocked(layout) is none
+}
+
+// The same question, for a caller that also needs to know which squares' smoke can get out.
+pub fn vented_unless_blocked(layout: Layout) -> List<Bool>? {
+  is_vented = find_vented(layout)
+  if draws(is_vented) { is_vented } else { none }
+}
 
 // Every open square at the chimney's top, or beside one that's been found, is found or waiting.
 spec fn misses_nothing(layout: Layout, is_vented: [Bool], waiting: [Spot]) -> Bool {

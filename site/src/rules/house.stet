@@ -135,9 +135,8 @@ pub spec fn House.can_burn(self, spot: Spot) -> Bool {
 pub fn House.would_burn(self) -> Bool {
   claim result == any spot: Spot { @can_burn(spot) }
 
-  // The flue is searched afresh, since something may have fallen after the last minute's draft.
-  is_vented = flue.find_vented(@layout)
-  if not flue.draws(is_vented) { return false }
+  // The last minute's draft won't do, since something may have fallen after it.
+  is_vented = flue.vented_unless_blocked(@layout) else return false
   for spot in 0..grid.size {
     if is_vented[spot] and @fire.is_alight(@layout, spot) { return true }
   }
@@ -176,14 +175,19 @@ fn House.let_fall(edit self) {
 
 spec fn House.fuel_left(self) -> Int { @fire.unburnt.sum() }
 
-// The flue itself is blocked. The damper has no part in that.
-pub fn House.is_choked(self) -> Bool { not flue.draws(@draft.is_vented) }
+// Whether the flue was blocked as the last minute's draft blew. The damper has no part in that.
+// Things fall after the draft, so `flue.is_blocked(house.layout)` can be a minute ahead of this, as
+// it is at dawn in `samples.long_fuse`. The flames, the smoke and her remarks go by this one.
+pub fn House.was_choked_last_minute(self) -> Bool { not flue.draws(@draft.is_vented) }
 
 // With a tenth of the fuel or less still unburnt, choking the fire does little harm.
 pub fn House.has_fuel_to_lose(self) -> Bool { 10 * @fire.unburnt.sum() > @laid }
 
 pub fn House.is_burning_at(self, spot: Spot) -> Bool {
-  @fire.is_alight(@layout, spot) and @draft.is_vented[spot] and not @is_choked() and not @is_shut
+  @fire.is_alight(@layout, spot)
+    and @draft.is_vented[spot]
+    and not @was_choked_last_minute()
+    and not @is_shut
 }
 
 pub fn House.flames(self) -> Int { grid.spots.count(spot => @is_burning_at(spot)) }

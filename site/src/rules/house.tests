@@ -26,7 +26,7 @@ test "once the fire is out, the chimney takes only a percent or so of the heat b
 test "a plug in the chimney chokes the fire" {
   layout = samples.with_cork(samples.square_fire())
   house = after(30, layout)
-  expect house.is_choked() and house.flames() == 0 and house.heats == heat.cold
+  expect house.was_choked_last_minute() and house.flames() == 0 and house.heats == heat.cold
 }
 
 test "needles that are walled in show no flame, though the rest of the fire does" {
@@ -91,7 +91,7 @@ test "stone that falls during the night can choke the fire" {
   samples.fill(edit layout, :clay, (13, 10), (13, 10))
   expect after(5, layout).flames() > 0
   house = after(200, layout)
-  expect house.is_choked() and house.fire.unburnt.sum() > 0
+  expect house.was_choked_last_minute() and house.fire.unburnt.sum() > 0
 }
 
 test "over the same fire, a thicker slab is hottest later, and is warmer at dawn" {

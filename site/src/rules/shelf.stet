@@ -7,7 +7,9 @@ import ./plan { Layout }
 // The gap to fill with clay, now that this daub has been made.
 pub fn joint(layout: Layout, daub: Spot) -> Spot? {
   // Clay that the builder didn't ask for never takes the smoke's last way out.
-  claim if result is some(gap) and draws(layout) { draws(with_clay(layout, gap)) }
+  claim if result is some(gap) and not flue.is_blocked(layout) {
+    not flue.is_blocked(with_clay(layout, gap))
+  }
 
   is_by_kitchen = grid.column_of(daub) < plan.floor_start + plan.floor_width / 2
   inward = if is_by_kitchen { 1 } else { -1 }
@@ -18,7 +20,7 @@ pub fn joint(layout: Layout, daub: Spot) -> Spot? {
       and is_shelf_end(layout, spot + inward, inward, daub)
   })
 
-  if draws(layout) and not draws(with_clay(layout, gap)) { none } else { gap }
+  if not flue.is_blocked(layout) and flue.is_blocked(with_clay(layout, gap)) { none } else { gap }
 }
 
 // Clay is only a shelf if it runs across three columns, since an upright baffle may wobble over
@@ -35,8 +37,6 @@ fn clay_after(layout: Layout, spot: Spot, inward: Int) -> List<Spot> {
     grid.column_of(near) == grid.column_of(spot) + inward and layout[near] == :clay
   })
 }
-
-fn draws(layout: Layout) -> Bool { flue.draws(flue.find_vented(layout)) }
 
 fn with_clay(take layout: Layout, spot: Spot) -> Layout {
   if layout[spot] == :air { layout[spot] = :clay }

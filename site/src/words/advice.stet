@@ -21,8 +21,7 @@ pub fn layers_for(site: Worksite) -> Int { min(4, site.supplies.stone / plan.flo
 
 pub fn for_site(site: Worksite) -> Advice {
   layout = site.layout
-  is_vented = flue.find_vented(layout)
-  if not flue.draws(is_vented) { return :unblock }
+  is_vented = flue.vented_unless_blocked(layout) else return :unblock
 
   // Someone who has gone on to the fire is taken to be happy with their floor.
   if amount(layout, :log) > 0 {

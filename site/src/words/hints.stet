@@ -65,9 +65,11 @@ pub fn fault_of(tonight: Night) -> Fault {
   logs_left = grid.spots.filter(spot => house.layout[spot] == :log)
   is_unlit = house.fire.unburnt.sum() == house.laid
 
-  // The flue is searched afresh, since something may have fallen after the last minute's draft.
-  is_open = flue.draws(flue.find_vented(house.layout))
-  if not is_open and (is_unlit or house.has_fuel_to_lose()) { return :blocked_flue }
+  // The last minute's draft won't do, since something may have fallen after it.
+  if flue.is_blocked(house.layout) and (is_unlit or house.has_fuel_to_lose()) {
+    return :blocked_flue
+  }
+
   if tonight.has_smoked { return :early_damper }
   if is_unlit { return :unlit }
   if 3 * logs_left.sum(spot => house.fire.unburnt[spot]) > wood { return :unburnt_wood }
@@ -100,7 +102,7 @@ pub fn hint_for(fault: Fault, tonight: Night) -> Hint {
   has_gap = advice.gaps_under_floor(built) > 0
   logs_below_pot = grid.spots.filter(spot => built[spot] == :log and faces_pot(plan.shell, spot))
   match fault {
-    :blocked_flue => if flue.draws(flue.find_vented(built)) { :prop_up } else { :leave_path }
+    :blocked_flue => if flue.is_blocked(built) { :leave_path } else { :prop_up }
     :early_damper => :drop_later
     :unlit if grid.spots.any(spot => fire.takes_match(built, spot)) => :free_needles
     :unlit => :place_needles

@@ -107,14 +107,14 @@ fn percent_left(tonight: Night) -> F64 {
 
 test "a cave-in that kept the heat in isn't blamed" {
   tonight = whole_night(samples.with_slab(samples.late_cave_in(), 2))
-  expect tonight.house.is_choked() and percent_left(tonight) == 2.0
+  expect tonight.house.was_choked_last_minute() and percent_left(tonight) == 2.0
   expect tonight.sleep() == 8 * 60 + 40
   expect lesson(tonight).starts_with("She lay awake until the heat arrived.")
 }
 
 test "a late cave-in doesn't hide that a bare floor ran too hot" {
   tonight = whole_night(samples.late_cave_in())
-  expect tonight.house.is_choked() and percent_left(tonight) == 2.0
+  expect tonight.house.was_choked_last_minute() and percent_left(tonight) == 2.0
   expect tonight.sleep() == 4 * 60 + 19
   expect lesson(tonight).starts_with("The floor ran too hot.")
 }
@@ -125,7 +125,9 @@ test "a cave-in is passed over with 7% of the fuel left, and blamed with 11%" {
   layout[grid.at(1, 7)] = :needles
   samples.fill(edit layout, :stone, (6, 6), (7, 7))
   later = whole_night(layout)
-  expect later.house.is_choked() and percent_left(later) == 7.0 and later.sleep() == 7 * 60 + 54
+  expect later.house.was_choked_last_minute()
+    and percent_left(later) == 7.0
+    and later.sleep() == 7 * 60 + 54
   expect lesson(later).starts_with("She lay awake until the heat arrived.")
 
   samples.fill(edit layout, :stone, (5, 6), (5, 7))
@@ -136,7 +138,7 @@ test "a cave-in is passed over with 7% of the fuel left, and blamed with 11%" {
 
 test "a cave-in in the night's last minute is blamed, if it leaves a fifth of the fuel" {
   tonight = whole_night(samples.long_fuse())
-  expect not tonight.house.is_choked() and is_blocked(tonight.house.layout)
+  expect not tonight.house.was_choked_last_minute() and is_blocked(tonight.house.layout)
   expect percent_left(tonight) == 19.0
   expect lesson(tonight).starts_with("The flue was blocked. Something fell into it")
 }
@@ -296,6 +298,7 @@ test "every hint lists what its words ask for" {
 
 fn asks_for(tool: Tool, words: Str) -> Bool { requests_for(tool).any(ask => words.contains(ask)) }
 
+// These three are the tests' own, so that a slip in the code's versions would show.
 fn is_blocked(layout: Layout) -> Bool { not flue.draws(flue.find_vented(layout)) }
 
 fn has_gap(built: Layout) -> Bool { built[grid.at(13, 1)..=grid.at(48, 1)].has(:air) }

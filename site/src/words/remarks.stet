@@ -48,9 +48,9 @@ fn applies(topic: Topic, tonight: Night) -> Bool {
   house = tonight.house
   (minute, mood) = (tonight.minute(), tonight.mood())
   match topic {
-    :choked => house.is_choked() and house.has_fuel_to_lose()
+    :choked => house.was_choked_last_minute() and house.has_fuel_to_lose()
     :smoke => tonight.smoky_for() is some(minutes) and minutes >= coughing_fit
-    :unlit => not house.is_choked() and house.fire.unburnt.sum() == house.laid
+    :unlit => not house.was_choked_last_minute() and house.fire.unburnt.sum() == house.laid
     :scorched => mood == :scorched
     :burnt_rice => tonight.rice() == :burnt
     :hunger => tonight.rice() == :raw and minute >= night.supper_time
@@ -81,7 +81,9 @@ pub fn Script.cue(edit self, tonight: Night) -> Topic? {
   spec has_chance = tonight.minute() >= old @quiet_until and not (old @said).has(:choked)
   spec burned = tonight.house.laid - tonight.house.fire.unburnt.sum()
   claim (result == Topic.choked)
-    == (has_chance and tonight.house.is_choked() and 10 * burned < 9 * tonight.house.laid)
+    == (has_chance
+      and tonight.house.was_choked_last_minute()
+      and 10 * burned < 9 * tonight.house.laid)
 
   // She speaks of smoke only if there was some. Ten minutes in, only a choked flue can come first.
   claim if result == Topic.smoke { tonight.has_smoked }

@@ -1,4 +1,5 @@
 import ../rules/damper { Setting }
+import ../rules/flue
 import ../rules/plan { Layout }
 import ../rules/samples
 
@@ -26,6 +27,12 @@ test "she's only done underneath if the floor is too thin" {
 
 test "she says nothing of a cave-in that came when the fire was all but out" {
   expect not topics_over(samples.with_slab(samples.late_cave_in(), 2)).has(:choked)
+}
+
+test "she goes by the last minute's draft, and so misses a cave-in that came after it" {
+  dawn = samples.whole_night(samples.long_fuse())
+  expect flue.is_blocked(dawn.house.layout) and dawn.house.has_fuel_to_lose()
+  expect not applies(:choked, dawn)
 }
 
 test "she has a card about smoke, and doesn't take the damper for a choked flue" {
