@@ -21,13 +21,7 @@ pub fn shares(dawn: House) -> Amounts? {
   }
 
   if dawn.laid == 0 { return none }
-  parts: Amounts = [
-    dawn.to_room,
-    dawn.to_rice,
-    dawn.wasted,
-    dawn.heats.sum(),
-    dawn.fire.unburnt.sum(),
-  ]
+  parts: Amounts = [dawn.to_room, dawn.to_rice, dawn.wasted, dawn.heats.sum(), dawn.unburnt_heat()]
   as_percents(parts, dawn.laid)
 }
 

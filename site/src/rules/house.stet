@@ -173,15 +173,22 @@ fn House.let_fall(edit self) {
   gravity.bring_along(edit @fire.kindling, falls)
 }
 
+// The claims go by this, and the code by `unburnt_heat`, so that one slip can't change both.
 spec fn House.fuel_left(self) -> Int { @fire.unburnt.sum() }
+
+// The heat that's still locked in the logs and needles.
+pub fn House.unburnt_heat(self) -> Int { @fire.unburnt.sum() }
+
+// This is true of a house with no fuel too.
+pub fn House.has_burned_nothing(self) -> Bool { @unburnt_heat() == @laid }
+
+// With a tenth of the fuel or less still unburnt, choking the fire does little harm.
+pub fn House.has_fuel_to_lose(self) -> Bool { 10 * @unburnt_heat() > @laid }
 
 // Whether the flue was blocked as the last minute's draft blew. The damper has no part in that.
 // Things fall after the draft, so `flue.is_blocked(house.layout)` can be a minute ahead of this, as
 // it is at dawn in `samples.long_fuse`. The flames, the smoke and her remarks go by this one.
 pub fn House.was_choked_last_minute(self) -> Bool { not flue.draws(@draft.is_vented) }
-
-// With a tenth of the fuel or less still unburnt, choking the fire does little harm.
-pub fn House.has_fuel_to_lose(self) -> Bool { 10 * @fire.unburnt.sum() > @laid }
 
 pub fn House.is_burning_at(self, spot: Spot) -> Bool {
   @fire.is_alight(@layout, spot)

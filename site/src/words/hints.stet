@@ -63,7 +63,7 @@ pub fn fault_of(tonight: Night) -> Fault {
   house = tonight.house
   wood = amount(tonight.built, :log) * fire.heat_held_by(:log)
   logs_left = grid.spots.filter(spot => house.layout[spot] == :log)
-  is_unlit = house.fire.unburnt.sum() == house.laid
+  is_unlit = house.has_burned_nothing()
 
   // The last minute's draft won't do, since something may have fallen after it.
   if flue.is_blocked(house.layout) and (is_unlit or house.has_fuel_to_lose()) {

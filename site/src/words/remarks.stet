@@ -50,7 +50,7 @@ fn applies(topic: Topic, tonight: Night) -> Bool {
   match topic {
     :choked => house.was_choked_last_minute() and house.has_fuel_to_lose()
     :smoke => tonight.smoky_for() is some(minutes) and minutes >= coughing_fit
-    :unlit => not house.was_choked_last_minute() and house.fire.unburnt.sum() == house.laid
+    :unlit => not house.was_choked_last_minute() and house.has_burned_nothing()
     :scorched => mood == :scorched
     :burnt_rice => tonight.rice() == :burnt
     :hunger => tonight.rice() == :raw and minute >= night.supper_time
