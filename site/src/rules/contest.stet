@@ -4,6 +4,7 @@ import ./evening { Evening }
 import ./grid { Spot }
 import ./night { Night }
 import ./plan { Layout }
+import ./rebuilding
 import ./worksite { Tool, Worksite }
 
 pub type Stage = calling | building(Worksite) | watching(Night) | morning | verdict
@@ -163,7 +164,7 @@ pub fn Contest.lay_last_house(edit self) {
       and before.ms_left > 0
       and @last_house is some(house) {
     @stage is :building(site)
-      and site.layout == worksite.rebuilt(house.layout, @evening.supplies()).layout
+      and site.layout == rebuilding.rebuilt(house.layout, @evening.supplies()).layout
       and site.ms_left == before.ms_left
   } else {
     identical(self, old self)
