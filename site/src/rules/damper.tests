@@ -9,7 +9,7 @@ test "the settings are the quarter hours from 8:15 pm to 5:45 am, and then Never
   expect settings.size == 40 and settings[..2] == [15, 30] and settings[38..] == [585, left_open]
 }
 
-test "at Never, two layers give the sleep that they did before there was a damper" {
+test "at Never it doesn't drop, and two layers give 6 h 46 min" {
   tonight = whole_night(tumbled_fire_under(2))
   expect tonight.sleep() == 6 * 60 + 46 and not tonight.house.is_shut
 }

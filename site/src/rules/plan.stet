@@ -54,3 +54,9 @@ pub const mouth: List<Spot> = [grid.at(0, 5), grid.at(0, 6), grid.at(0, 7)]
 pub const chimney_top: List<Spot> = [grid.at(52, 0), grid.at(53, 0)]
 
 pub fn is_in_hearth(spot: Spot) -> Bool { grid.column_of(spot) < 10 }
+
+// How many of the squares right under the floor are empty.
+pub fn gaps_under_floor(layout: Layout) -> Int {
+  first = floor_start + grid.columns
+  layout[first..first + floor_width].count(material => material == :air)
+}

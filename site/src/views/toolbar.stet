@@ -30,9 +30,9 @@ pub const commands: List<shortcuts.Command<Tool>> = Tool.all.map(tool => {
 })
 
 pub view Advice(site: Worksite) {
-  live hint = advice.for_site(site)
+  live next_step = advice.for_site(site)
 
-  <p class="advice" class.urgent={@hint == :unblock} role="status">{@hint.words}</p>
+  <p class="advice" class.urgent={@next_step == :unblock} role="status">{@next_step.words}</p>
 }
 
 // Never is the latest setting, but it's listed first, so that the likely times are a few keys away.

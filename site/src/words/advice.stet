@@ -1,4 +1,5 @@
-// What a builder might do next. It leads to a fair floor, and leaves the best one to be found.
+// Advice tells a builder what to do next, while they build. It leads to a fair floor, and leaves
+// the best one to be found.
 import ../rules/fire
 import ../rules/flue
 import ../rules/grid { Spot }
@@ -31,13 +32,8 @@ pub fn for_site(site: Worksite) -> Advice {
     return if site.left_of(:needles) == 0 { :move_needles } else { :needles }
   }
 
-  if site.left_of(:stone) == 0 or gaps_under_floor(layout) <= 4 { return :logs }
+  if site.left_of(:stone) == 0 or plan.gaps_under_floor(layout) <= 4 { return :logs }
   if amount(layout, :clay) < 30 { :shelf } else { :stone }
-}
-
-pub fn gaps_under_floor(layout: Layout) -> Int {
-  first = plan.floor_start + grid.columns
-  amount(layout[first..first + plan.floor_width], :air)
 }
 
 // Each heap of needles that takes the match, paired with each log that it touches.

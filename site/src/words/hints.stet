@@ -1,4 +1,5 @@
-// What went wrong in a night, and something that its builder could still have done about it.
+// The two halves of the morning's lesson. The fault is what went wrong in a night, and the hint is
+// something that its builder could still have done about it.
 import ../rules/damper { Setting }
 import ../rules/fire
 import ../rules/flue
@@ -6,7 +7,6 @@ import ../rules/grid { Spot }
 import ../rules/night { Night }
 import ../rules/plan { Layout }
 import ../rules/worksite { amount }
-import ./advice
 
 pub table Fault | words: Str {
   blocked_flue  | "The flue was blocked."
@@ -99,7 +99,7 @@ pub fn hint_for(fault: Fault, tonight: Night) -> Hint {
   has_logs = amount(built, :log) < given.logs
   has_stone = amount(built, :stone) < given.stone
   has_clay = amount(built, :clay) < given.clay
-  has_gap = advice.gaps_under_floor(built) > 0
+  has_gap = plan.gaps_under_floor(built) > 0
   logs_below_pot = grid.spots.filter(spot => built[spot] == :log and faces_pot(plan.shell, spot))
   match fault {
     :blocked_flue => if flue.is_blocked(built) { :leave_path } else { :prop_up }
