@@ -55,34 +55,22 @@ pub fn Grandmother.new() -> Grandmother { Grandmother { place: 20, cat: 24 } }
 // Rolls one square toward the best place that she can get to.
 pub fn Grandmother.roll(edit self, floor: Floor) {
   spec start = old @place
-  claim (@place - start).abs() <= 1
 
-  // She only rolls toward somewhere better.
-  claim if @place != start {
-    any goal: Place {
-      (goal > start) == (@place > start) and discomfort(floor, goal) < discomfort(floor, start)
-    }
-  }
-
-  // She doesn't lie still beside a place that's cozy and clearly better.
-  claim every next: Place {
-    if (next - start).abs() == 1 and feel_at(floor, next) == :cozy {
-      @place != start or discomfort(floor, next) > discomfort(floor, start) - worth_rolling
-    }
-  }
-
-  // She lies still only if nowhere that she can get to is 2° better, however far off it is.
+  // Whether she rolls: she lies still exactly if nowhere that she can get to is 2° better, however
+  // far off it is.
   claim (@place == start) == every goal: Place {
     if can_reach(floor, start, goal) { discomfort(floor, goal) > discomfort(floor, start) - 2 }
   }
 
+  // Where she rolls: one square toward the best such place. If both ways are as good, she takes the
+  // chimney's.
+  claim (@place - start).abs() <= 1
   claim if @place != start {
     any goal: Place {
       is_best(floor, start, goal) and goal != start and (goal > start) == (@place > start)
     }
   }
 
-  // If both ways are as good, she takes the chimney's.
   claim every goal: Place {
     if @place < start and is_best(floor, start, goal) { goal < start }
   }
@@ -101,11 +89,11 @@ pub fn Grandmother.roll(edit self, floor: Floor) {
     }
   }
 
-  // The cat moves only when the quilt is taut, and then a square at a time.
-  claim @cat == if (@place - old @cat).abs() <= 4 { old @cat } else { old @cat + @place - start }
-
   // She never rolls off a floor that she can bear, and onto one that scorches.
   claim if feel_at(floor, @place) == :scorching { feel_at(floor, start) == :scorching }
+
+  // The cat moves only when the quilt is taut, and then a square at a time.
+  claim @cat == if (@place - old @cat).abs() <= 4 { old @cat } else { old @cat + @place - start }
 
   left = discomfort(floor, best_toward(floor, @place, -1))
   right = discomfort(floor, best_toward(floor, @place, 1))

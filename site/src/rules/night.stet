@@ -58,16 +58,30 @@ pub type Night {
   rice_points: Size = 0,
   minutes_burnt: Size = 0,
 }
+  // Nothing changes after dawn.
   claim @diary.size <= length
+  claim every method {
+    if old @diary.size == length { identical(self, old self) }
+  }
+  // What has happened stays as it was, and rice never uncooks.
+  claim every method {
+    @evening == old @evening and @built == old @built and @diary[..old @diary.size] == old @diary
+  }
+  claim every method { Int(@rice()) >= Int(old @rice()) }
   // The fuel that was laid is the heat in the builder's logs and needles together.
   claim @house.laid == @built.sum(material => fire.heat_held_by(material))
-  // The chimney is shut from the damper's time until dawn, and that time never changes.
-  claim @house.is_shut == (@diary.size > @drops_at)
-  claim every method { @drops_at == old @drops_at }
-  // The fire has a time for dying down exactly if it's down to a tenth.
+  // The fire has a time for dying down exactly if it's down to a tenth. That's read off the clock
+  // as it happens, and then stays.
   claim if @died_down_at is some(minute) { 0 < minute <= @diary.size }
   claim (@died_down_at is not none)
     == (@house.laid > 0 and 10 * @house.fire.unburnt.sum() <= @house.laid)
+  claim every method {
+    @died_down_at == old @died_down_at
+      or (old @died_down_at is none and @died_down_at == some(@diary.size))
+  }
+  // The chimney is shut from the damper's time until dawn, and that time never changes.
+  claim @house.is_shut == (@diary.size > @drops_at)
+  claim every method { @drops_at == old @drops_at }
   // Only the damper makes smoke, and never from a fire that was down to a tenth.
   claim if @has_smoked {
     @house.is_shut and 10 * @house.fire.unburnt.sum() > @house.laid
@@ -85,8 +99,13 @@ pub fn Night.new(evening: Evening, layout: Layout, drops_at: Setting = damper.le
 pub fn Night.minute(self) -> Size { @diary.size }
 pub fn Night.is_over(self) -> Bool { @diary.size == length }
 pub fn Night.rice(self) -> Rice { rice_at(@rice_points) }
-pub fn Night.mood(self) -> Mood { @diary.last()?.mood else :freezing }
 pub fn Night.minutes_spent(self, mood: Mood) -> Size { @diary.count(entry => entry.mood == mood) }
+
+pub fn Night.mood(self) -> Mood {
+  claim if @diary.size > 0 { result == @diary[@diary.size - 1].mood }
+
+  @diary.last()?.mood else :freezing
+}
 
 // How many minutes ago the room filled with smoke. It's none if it didn't, or if that has cleared.
 pub fn Night.smoky_for(self) -> Int? {
@@ -100,28 +119,16 @@ pub fn Night.sleep(self) -> Size {
   @minutes_spent(:asleep)
 }
 
+// Its claims go by subject: the clock, the house, the damper, her sleep, the rice and the paper.
+// Those on what never changes, such as the diary so far, are on the type.
 pub fn Night.pass_minute(edit self) {
-  claim @diary.size == min(old @diary.size + 1, length) and @evening == old @evening
+  spec minute = old @diary.size
 
-  // She's only written down as asleep on a cozy floor, and never lies on one that would hurt her.
-  claim if old @diary.size < length {
-    degrees = grandmother.warmth_at(@house.floor(), @grandmother.place)
-    (@mood() != :asleep or 28 <= degrees <= 46) and (degrees < 58 or @mood() == :scorched)
-  }
+  // The clock: it gains one minute, until dawn.
+  claim @diary.size == min(minute + 1, length)
 
-  // She sleeps whenever she's cozy and nothing keeps her up, and each such minute counts once.
-  claim if old @diary.size < length {
-    (minute, degrees) = (old @diary.size, degrees_under(@house, @grandmother.place))
-    sleeps = 28 <= degrees <= 46 and not @is_kept_up(minute) and not @is_smoky_at(minute)
-    @diary[minute].place == @grandmother.place
-      and (@diary[minute].mood == :asleep) == sleeps
-      and (@diary[minute].mood == :scorched) == (degrees >= 58)
-      and (@diary[minute].mood == :coughing) == (@is_smoky_at(minute) and degrees < 58)
-      and @sleep() == old @sleep() + (if sleeps { 1 } else { 0 })
-  }
-
-  // The house has one minute of this evening's weather, and she rolls on the floor that it leaves.
-  claim if old @diary.size < length {
+  // The house: it has one minute of this evening's weather, and she rolls on the floor it leaves.
+  claim if minute < length {
     House.pass_minute.calls.size == 1 and Grandmother.roll.calls.size == 1
   }
 
@@ -131,54 +138,55 @@ pub fn Night.pass_minute(edit self) {
     her == @grandmother and floor == @house.floor()
   }
 
-  // Until the damper's time, its setting has no say in what the minute brings.
-  claim if old @diary.size < @drops_at {
+  // The damper, until its time: its setting has no say in what the minute brings.
+  claim if minute < @drops_at {
     floor = @house.floor()
-    trouble = kitchen_trouble(old @diary.size, @rice(), @minutes_burnt)
+    trouble = kitchen_trouble(minute, @rice(), @minutes_burnt)
     identical(@house, weathered(old @house, @evening))
       and @grandmother == grandmother.rolled(old @grandmother, floor)
       and @rice_points == old @rice_points + max(0, @house.degrees_at(plan.pot_center) - 25)
-      and @diary[old @diary.size].mood
-        == mood_for(grandmother.warmth_at(floor, @grandmother.place), trouble)
+      and @diary[minute].mood == mood_for(grandmother.warmth_at(floor, @grandmother.place), trouble)
   }
 
-  // From the damper's time on, no fuel burns and no heat goes up the chimney.
-  claim if old @diary.size >= @drops_at {
-    @house.fire.unburnt.sum() == (old @house).fire.unburnt.sum()
-      and @house.wasted == (old @house).wasted
-  }
-
-  // The room fills with smoke exactly if it drops when something would have burned in that minute,
-  // and more than a tenth of the fuel is unburnt.
+  // The damper, at its time: the room fills with smoke exactly if something would have burned in
+  // that minute, and more than a tenth of the fuel is unburnt.
   claim @has_smoked
-    == if old @diary.size == @drops_at and old @diary.size < length {
+    == if minute == @drops_at and minute < length {
       10 * (old @house).fire.unburnt.sum() > @house.laid
         and any spot: Spot { (old @house).can_burn(spot) }
     } else {
       old @has_smoked
     }
 
-  // The fire's dying down is timed by the clock as it happens, and that time then stays.
-  claim @died_down_at == old @died_down_at
-    or (old @died_down_at is none and @died_down_at == some(@diary.size))
+  // The damper, from then on: no fuel burns and no heat goes up the chimney.
+  claim if minute >= @drops_at {
+    @house.fire.unburnt.sum() == (old @house).fire.unburnt.sum()
+      and @house.wasted == (old @house).wasted
+  }
 
-  // Rice never uncooks, and its smell is timed from the minute that it burns.
-  claim Int(@rice()) >= Int(old @rice())
-  claim if old @diary.size < length {
+  // Her sleep: she sleeps exactly when she's cozy and nothing keeps her up, and each such minute
+  // counts once. She never lies on a floor that would hurt her.
+  claim if minute < length {
+    degrees = degrees_under(@house, @grandmother.place)
+    sleeps = 28 <= degrees <= 46 and not @is_kept_up(minute) and not @is_smoky_at(minute)
+    @diary[minute].place == @grandmother.place
+      and (@diary[minute].mood == :asleep) == sleeps
+      and (@diary[minute].mood == :scorched) == (degrees >= 58)
+      and (@diary[minute].mood == :coughing) == (@is_smoky_at(minute) and degrees < 58)
+      and @sleep() == old @sleep() + (if sleeps { 1 } else { 0 })
+  }
+
+  // The rice: its smell is timed from the minute that it burns.
+  claim if minute < length {
     @minutes_burnt == old @minutes_burnt + (if @rice() == :burnt { 1 } else { 0 })
   }
 
-  // The paper is toasted by the floor's own heat, and by nothing else.
-  claim if old @diary.size < length {
+  // The paper: it's toasted by the floor's own heat, and by nothing else.
+  claim if minute < length {
     every along in 0..plan.floor_width {
       @hottest[along] == max((old @hottest)[along], @house.floor()[along])
     }
   }
-
-  // What has happened stays as it was.
-  claim if old @diary.size == length { identical(self, old self) }
-  claim @built == old @built and @diary[..old @diary.size] == old @diary
-  claim every along in 0..plan.floor_width { @hottest[along] >= (old @hottest)[along] }
 
   if @is_over() { return }
   now = @minute()
@@ -209,47 +217,11 @@ pub fn Night.pass_minute(edit self) {
   @diary.push(Entry { place, mood: mood_for(grandmother.warmth_at(floor, place), trouble) })
 }
 
-// Until the damper drops, the night is exactly what it would be at any other setting, such as
-// Never. Two such nights begin alike, and each minute leaves them so.
-pub proof fn begins_alike(evening: Evening, layout: Layout, first: Setting, second: Setting) {
-  claim are_alike(Night(evening, layout, drops_at: first), Night(evening, layout, drops_at: second))
-}
-
-pub proof fn stays_alike(first: Night, second: Night) {
-  require are_alike(first, second) and first.diary.size < min(first.drops_at, second.drops_at)
-  claim if stepped(first) returns one {
-    if stepped(second) returns other {
-      if one.house.floor() returns _ { are_alike(one, other) }
-    }
-  }
-
-  if stepped(first) returns one {
-    if stepped(second) returns other {
-      if one.house.floor() returns _ {
-        prove every along in 0..plan.floor_width { one.hottest[along] == other.hottest[along] }
-      }
-    }
-  }
-}
-
-// They differ in nothing but the damper's setting.
-spec fn are_alike(first: Night, second: Night) -> Bool {
-  first.diary.size <= second.drops_at
-    and not first.house.is_shut
-    and not first.has_smoked
-    and identical(second, Night { ..first, drops_at: second.drops_at })
-}
-
+// The house, a minute later.
 spec fn weathered(lit: House, evening: Evening) -> House {
   var later = lit
   later.pass_minute(evening.snugness)
   later
-}
-
-// The claim above can only ask whether this returns if it's an ordinary function.
-fn stepped(take tonight: Night) -> Night {
-  tonight.pass_minute()
-  tonight
 }
 
 // The mean of the five squares of floor that she covers.
@@ -296,4 +268,41 @@ fn mood_for(degrees: Int, trouble: Trouble) -> Mood {
     (:cozy, :smell) => :smelling_rice
     (:cozy, :no_trouble) => :asleep
   }
+}
+
+// Until the damper drops, the night is exactly what it would be at any other setting, such as
+// Never. Two such nights begin alike, and each minute leaves them so.
+pub proof fn begins_alike(evening: Evening, layout: Layout, first: Setting, second: Setting) {
+  claim are_alike(Night(evening, layout, drops_at: first), Night(evening, layout, drops_at: second))
+}
+
+pub proof fn stays_alike(first: Night, second: Night) {
+  require are_alike(first, second) and first.diary.size < min(first.drops_at, second.drops_at)
+  claim if stepped(first) returns one {
+    if stepped(second) returns other {
+      if one.house.floor() returns _ { are_alike(one, other) }
+    }
+  }
+
+  if stepped(first) returns one {
+    if stepped(second) returns other {
+      if one.house.floor() returns _ {
+        prove every along in 0..plan.floor_width { one.hottest[along] == other.hottest[along] }
+      }
+    }
+  }
+}
+
+// This isn't a spec function, since `stays_alike` has to ask whether it returns.
+fn stepped(take tonight: Night) -> Night {
+  tonight.pass_minute()
+  tonight
+}
+
+// They differ in nothing but the damper's setting.
+spec fn are_alike(first: Night, second: Night) -> Bool {
+  first.diary.size <= second.drops_at
+    and not first.house.is_shut
+    and not first.has_smoked
+    and identical(second, Night { ..first, drops_at: second.drops_at })
 }
