@@ -9,7 +9,7 @@ import ./frame
 import ./granny
 import ./ink { Pen }
 
-const floor_y = 434.0
+const floor_y: F64 = frame.grid_top - 6.0
 
 pub type Cast { x: F64, cat_x: F64, angle: F64 = 0.0, is_cat_towed: Bool = false }
 
@@ -44,7 +44,7 @@ pub fn Cast.draw(self, pen: Pen, mood: Mood, seconds: F64) {
   ink.placed(pen, @x + shiver, floor_y, 0.0, () => {
     if mood == :scorched { return draw_hopping(pen, seconds) }
     toes = if mood == :asleep { 0.2 } else { 0.2 * (12.0 * seconds).sin() }
-    granny.draw_rolled(pen, granny.face_for(mood), @angle, (706.0 - @x) * 0.06, toes)
+    granny.draw_rolled(pen, granny.face_for(mood), @angle, (frame.floor_middle - @x) * 0.06, toes)
     draw_signs(pen, sign_of(mood), seconds)
   })
 

@@ -3,7 +3,9 @@ import browser
 import ./frame
 import ./ink { Pen, wobble }
 
-const whole_frame: Text = ink.box(0.0, 0.0, F64(frame.width), F64(frame.height))
+const width = F64(frame.width)
+const height = F64(frame.height)
+const whole_frame: Text = ink.box(0.0, 0.0, width, height)
 
 const iris_seconds = 0.7
 
@@ -15,8 +17,8 @@ pub fn draw_wear(pen: Pen, seconds: F64) {
     tone = wobble(speck + 5).round()
     ink.dot(
       pen,
-      1280.0 * wobble(speck),
-      720.0 * wobble(speck + 1),
+      width * wobble(speck),
+      height * wobble(speck + 1),
       0.6 + 1.4 * wobble(speck + 7),
       tone,
       opacity: 0.45,
@@ -24,14 +26,14 @@ pub fn draw_wear(pen: Pen, seconds: F64) {
   }
 
   if wobble(seed + 3) > 0.86 {
-    hair = "M{1280.0 * wobble(seed + 4)} {720.0 * wobble(seed + 9)}q14 -9 9 12t12 {30.0 * wobble(seed + 6)}"
+    hair = "M{width * wobble(seed + 4)} {height * wobble(seed + 9)}q14 -9 9 12t12 {30.0 * wobble(seed + 6)}"
     ink.line(pen, hair, 1.2, tone: 0.9, opacity: 0.5)
   }
 
   // A scratch runs on for many frames, and wanders a little.
   for scratch in [seed / 600, seed / 950 + 77] {
     x = 2000.0 * wobble(scratch) + 5.0 * wobble(seed + scratch)
-    ink.line(pen, "M{x} 0v720", 1.0, tone: 0.9, opacity: 0.14 * wobble(seed + 11))
+    ink.line(pen, "M{x} 0v{height}", 1.0, tone: 0.9, opacity: 0.14 * wobble(seed + 11))
   }
 }
 

@@ -2,14 +2,14 @@
 import browser
 import ../rules/worksite { Worksite }
 import ../words/advice
-import ./frame
+import ./frame { floor_left, floor_right, grid_top, square }
 import ./ink { Pen }
 
 fn mark_for(site: Worksite) -> Text {
-  depth = frame.square * F64(advice.layers_for(site))
+  (ceiling, depth) = (grid_top + square, square * F64(advice.layers_for(site)))
   match advice.for_site(site) {
-    :shelf => "M314 {473.0 + depth}H1098"
-    :stone => "M318 470H1094v{depth - 16.0}H318z"
+    :shelf => "M{floor_left + 4.0} {ceiling + depth + square / 2.0}H{floor_right - 4.0}"
+    :stone => ink.box(floor_left + 8.0, ceiling + 8.0, frame.floor_span - 16.0, depth - 16.0)
     :logs | :needles | :move_needles | :uncover => "M56 606H234V674H56z"
     :unblock => "M8 583H170Q230 583 262 627T420 650H980Q1060 650 1100 605T1190 560V446"
     :ready => ""

@@ -1,4 +1,4 @@
-// Where the grid lies in the picture.
+// Where the grid and the floor lie in the picture.
 import ../rules/grid { Spot }
 import ../rules/plan
 
@@ -8,6 +8,18 @@ pub const height = 720
 pub const square = 22.0
 pub const grid_left = 24.0
 pub const grid_top = 440.0
+
+// The floor is the grid's top row, so its front edge is at `grid_top`.
+pub const floor_left: F64 = grid_left + F64(plan.floor_start) * square
+pub const floor_span: F64 = F64(plan.floor_width) * square
+pub const floor_right: F64 = floor_left + floor_span
+pub const floor_middle: F64 = floor_left + floor_span / 2.0
+
+// It's seen in perspective, and is narrower where it meets the back wall.
+const back_inset = 40.0
+pub const back_left: F64 = floor_left + back_inset
+pub const back_right: F64 = floor_right - back_inset
+pub const back_y: F64 = grid_top - 68.0
 
 // These give the middle of a square.
 pub fn x_of(spot: Spot) -> F64 { grid_left + (F64(grid.column_of(spot)) + 0.5) * square }

@@ -8,10 +8,11 @@ import ./frame { floor_x }
 import ./ink { Pen, line, wobble }
 import ./room
 
-pub const left = 310.0
-const top = 242.0
-pub const width = 792.0
+pub const left: F64 = frame.floor_left
+pub const width: F64 = frame.floor_span
+pub const bottom: F64 = frame.grid_top - 8.0
 const height = 190.0
+const top: F64 = bottom - height
 
 const middle = top + height / 2.0
 const name_size = 24.0
@@ -24,7 +25,7 @@ pub fn draw(pen: Pen, hottest: Floor) {
   for level in 46..160 by 6 { draw_scorch(pen, hottest, level) }
   draw_frost(pen, hottest)
   for seam in 1..6 {
-    offset = 132.0 * F64(seam)
+    offset = 6.0 * frame.square * F64(seam)
     line(pen, "M{left + offset} {top}v{height}M{left} {top + offset}h{width}", 4.0, opacity: 0.07)
   }
 

@@ -3,13 +3,21 @@ import browser
 import math { tau }
 import ../rules/grandmother { Floor }
 import ../rules/night { Rice }
-import ./frame { square }
+import ./frame {
+  back_left, back_right, back_y, floor_left, floor_middle, floor_right, grid_top, square,
+}
 import ./ink { Pen, box, line, oval, shape }
 
 // Paper begins to toast at 44°, and is black by 120°.
 pub fn paper_tone(hottest: Int) -> F64 {
   0.86 - 0.8 * (F64(hottest - 44) / 76.0).clamp(0.0, 1.0).pow(0.8)
 }
+
+const cross_seam: Text = "M{floor_left + 23.0} {grid_top - 39.0}H{floor_right - 23.0}"
+
+const floor_outline: Text =
+  "M{floor_left} {grid_top}L{back_left} {back_y}H{back_right}L{floor_right} {grid_top}"
+    + "v{square}H{floor_left}v{-square}H{floor_right}"
 
 // The paper is seen in perspective, with the edge of the slabs in front of it.
 pub fn draw_floor(pen: Pen, degrees: Floor, hottest: Floor) {
@@ -18,19 +26,17 @@ pub fn draw_floor(pen: Pen, degrees: Floor, hottest: Floor) {
 
   for along, peak in hottest {
     front = frame.floor_x(along) - square / 2.0
-    strip =
-      "M{front} 440L{behind(front)} 372H{behind(front + square) + 1.0}L{front + square + 1.0} 440z"
+    side = "M{front} {grid_top}L{behind(front)} {back_y}"
+    strip = "{side}H{behind(front + square) + 1.0}L{front + square + 1.0} {grid_top}z"
     ink.fill(pen, strip, paper_tone(peak))
-    if along % 6 == 0 {
-      line(pen, "M{front} 440L{behind(front)} 372", 1.0, opacity: 0.3)
-    }
+    if along % 6 == 0 { line(pen, side, 1.0, opacity: 0.3) }
 
     tone = 0.26 + 0.74 * min(1.0, F64(degrees[along]) / 70.0)
-    ink.fill(pen, box(front, frame.grid_top, square + 0.5, square), tone)
+    ink.fill(pen, box(front, grid_top, square + 0.5, square), tone)
   }
 
-  line(pen, "M333 401H1079", 1.0, opacity: 0.3)
-  line(pen, "M310 440L350 372H1062L1102 440v22H310v-22H1102", 2.5)
+  line(pen, cross_seam, 1.0, opacity: 0.3)
+  line(pen, floor_outline, 2.5)
   draw_degrees(pen, degrees)
 }
 
@@ -44,11 +50,11 @@ fn draw_degrees(pen: Pen, degrees: Floor) {
 
   for along in 2..degrees.size by 5 {
     figures = if degrees[along] > 24 { ink.black } else { 0.85 }
-    ink.write(pen, "{degrees[along]}°", frame.floor_x(along), 457.0, 17.0, figures)
+    ink.write(pen, "{degrees[along]}°", frame.floor_x(along), grid_top + 17.0, 17.0, figures)
   }
 }
 
-fn behind(x: F64) -> F64 { 706.0 + (x - 706.0) * 0.899 }
+fn behind(x: F64) -> F64 { floor_middle + (x - floor_middle) * 0.899 }
 
 // The lid dances once the pot is hot.
 pub fn draw_pot(pen: Pen, degrees: Int, seconds: F64) {

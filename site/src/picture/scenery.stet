@@ -1,8 +1,9 @@
 // The parts of the house that never move. They're drawn once, and the sky shows round them.
+// The room is measured from the floor. The furniture and the other outlines are freehand.
 import browser
 import ../rules/grid
 import ../rules/plan
-import ./frame { square }
+import ./frame { back_left, back_right, floor_left, floor_middle, floor_right, grid_top, square }
 import ./ink { Pen, box, fill, line, oval, shape, wobble }
 
 pub fn draw(pen: Pen) {
@@ -36,12 +37,26 @@ fn draw_kitchen(pen: Pen) {
   shape(pen, "M20 216q24 -38 94 -42h190v28q-40 10 -76 2t-70 4t-70 2t-68 6z", 0.93)
 }
 
+const eaves_y = 170.0
+const door_width = 70.0
+const post_width = 14.0
+
 fn draw_room(pen: Pen) {
-  shape(pen, box(300.0, 170.0, 812.0, 270.0), 0.4)
-  shape(pen, box(350.0, 170.0, 712.0, 200.0), 0.58)
-  for x in [566.0, 636.0, 706.0, 776.0] { draw_door(pen, x) }
-  for x in [350.0, 552.0, 846.0, 1048.0] { shape(pen, box(x, 180.0, 14.0, 190.0), 0.24) }
-  shape(pen, box(350.0, 206.0, 712.0, 12.0), 0.24)
+  back_span = back_right - back_left
+  shape(pen, box(floor_left - 10.0, eaves_y, frame.floor_span + 20.0, grid_top - eaves_y), 0.4)
+  shape(pen, box(back_left, eaves_y, back_span, 200.0), 0.58)
+  for door in -2..2 { draw_door(pen, floor_middle + door_width * F64(door)) }
+  doorway = 2.0 * door_width
+  for x in [
+    back_left,
+    floor_middle - doorway - post_width,
+    floor_middle + doorway,
+    back_right - post_width,
+  ] {
+    shape(pen, box(x, 180.0, post_width, 190.0), 0.24)
+  }
+
+  shape(pen, box(back_left, 206.0, back_span, 12.0), 0.24)
   draw_chest(pen)
 
   // Blocks of soybeans hang from the beam to dry.
@@ -51,14 +66,14 @@ fn draw_room(pen: Pen) {
     line(pen, "M{x} 218V{y - 10.0}l-7 10v36m14 0v-36l-7 -10m-16 28h32", 2.0, tone: 0.86)
   }
 
-  for x in [288.0, 1102.0] {
-    shape(pen, box(x, 170.0, 22.0, 270.0), 0.2)
+  for x in [floor_left - square, floor_right] {
+    shape(pen, box(x, eaves_y, square, grid_top - eaves_y), 0.2)
     line(pen, "M{x + 8.0} 200q5 70 0 110t4 120", 1.0, tone: 0.36)
   }
 }
 
 fn draw_door(pen: Pen, x: F64) {
-  shape(pen, box(x, 218.0, 70.0, 152.0), 0.3)
+  shape(pen, box(x, 218.0, door_width, 152.0), 0.3)
   shape(pen, box(x + 6.0, 224.0, 58.0, 116.0), 0.76)
   for slat in 1..6 {
     line(pen, "M{x + 6.0 + F64(slat) * 9.67} 224v116", 1.4, tone: 0.25)
@@ -90,10 +105,10 @@ fn draw_roof(pen: Pen) {
   )
   for tile in -19..=19 {
     across = F64(tile) / 19.0
-    top = "{706.0 + 348.0 * across} {97.0 - 15.0 * across * across}"
-    x = 706.0 + 466.0 * across
+    top = "{floor_middle + 348.0 * across} {97.0 - 15.0 * across * across}"
+    x = floor_middle + 466.0 * across
     y = 175.0 - 10.0 * across * across - 18.0 * across.pow(6.0)
-    line(pen, "M{top}Q{706.0 + 390.0 * across} {y - 20.0} {x} {y}", 7.0, tone: 0.38)
+    line(pen, "M{top}Q{floor_middle + 390.0 * across} {y - 20.0} {x} {y}", 7.0, tone: 0.38)
     shape(pen, oval(x, y, 6.0, 6.0), 0.66)
   }
 
@@ -117,7 +132,7 @@ fn draw_chimney(pen: Pen) {
 }
 
 fn draw_foundation(pen: Pen) {
-  shape(pen, box(-5.0, frame.grid_top, 1290.0, 290.0), 0.19)
+  shape(pen, box(-5.0, grid_top, 1290.0, 290.0), 0.19)
   for spot in grid.spots.filter(spot => plan.shell[spot] == :wall) {
     x = frame.x_of(spot) + 4.0 * wobble(spot) - 2.0
     rubble = oval(x, frame.y_of(spot), 8.0 + 2.0 * wobble(spot + 1), 6.0 + 3.0 * wobble(spot + 2))

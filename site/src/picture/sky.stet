@@ -4,12 +4,14 @@ import math { pi }
 import ./frame
 import ./ink { Pen, box, dot, fill, wobble }
 
+const width = F64(frame.width)
+
 // Progress runs from 0 at dusk to 1 at dawn.
 pub fn draw(pen: Pen, progress: F64, seconds: F64) {
   dawn = max(0.0, (progress - 0.88) / 0.12)
-  fill(pen, box(0.0, 0.0, F64(frame.width), frame.grid_top), 0.1 + 0.68 * dawn)
+  fill(pen, box(0.0, 0.0, width, frame.grid_top), 0.1 + 0.68 * dawn)
   for star in 0..50 {
-    dot(pen, 1280.0 * wobble(star), 240.0 * wobble(star + 90), 0.6 + wobble(star + 7), 0.78)
+    dot(pen, width * wobble(star), 240.0 * wobble(star + 90), 0.6 + wobble(star + 7), 0.78)
   }
 
   x = 1190.0 - 1090.0 * progress
@@ -29,7 +31,7 @@ pub fn draw(pen: Pen, progress: F64, seconds: F64) {
 fn draw_snow(pen: Pen, seconds: F64) {
   for flake in 0..70 {
     fallen = wobble(flake + 300) + seconds * (0.05 + 0.05 * wobble(flake))
-    x = 1280.0 * wobble(flake + 200) + 12.0 * (seconds + F64(flake)).sin()
+    x = width * wobble(flake + 200) + 12.0 * (seconds + F64(flake)).sin()
     dot(pen, x, frame.grid_top * (fallen - fallen.floor()), 1.2 + wobble(flake), 0.9, opacity: 0.7)
   }
 }

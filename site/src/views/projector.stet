@@ -109,8 +109,8 @@ pub view Projector() {
 
   <canvas
     id="film"
-    width="1280"
-    height="720"
+    width={frame.width}
+    height={frame.height}
     class.workable={@is_workable}
     tabindex={if @is_workable { 0 } else { -1 }}
     role={if @is_workable { "application" } else { "img" }}

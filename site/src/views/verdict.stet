@@ -38,6 +38,15 @@ fn pronouncement(played: Contest) -> Text {
   "{names.join(" and ")} may share the persimmon."
 }
 
+// A turn's small picture runs from the top of her travels to the bottom of the paper.
+const paper_scale = 0.5
+const paper_width: Int = in_pixels(paper.width)
+const paper_height: Int = in_pixels(paper.bottom - travels.top)
+
+fn in_pixels(length: F64) -> Int {
+  (paper_scale * length).ceil().to_int() else panic("the picture's lengths are finite")
+}
+
 fn draw_paper(pen: Pen, turn: Int) {
   pen.translate(-paper.left, -travels.top)
   tonight = game.current.turns[turn].night
@@ -71,11 +80,11 @@ pub view Verdict() {
           "drops_at" => "{phrases.damper_time(game.current.turns[row.turn].night.drops_at)}"
           "turn" => <canvas
             key={row.turn}
-            width="396"
-            height="205"
+            width={paper_width}
+            height={paper_height}
             role="img"
             aria-label="{row.name}’s toasted paper"
-            on.mount={_ = ink.pen_for(element, 0.5, draw_paper(_, row.turn))}
+            on.mount={_ = ink.pen_for(element, paper_scale, draw_paper(_, row.turn))}
           ></canvas>
           else => "{@results.cell_text(row, field)}"
         }

@@ -119,6 +119,8 @@ test "a small paper is whole, on a screen of any size" {
   tab = open_worksite()
   sleep_through(tab)
   tab.click("Hear the verdict")
+  expect ["width", "height"].map(side => tab.attribute(css("td canvas"), side))
+    == [some("396"), some("205")]
   for (width, height) in [(390, 800), (844, 390), (768, 1024), (1280, 800), (1920, 1080)] {
     tab.resize(width, height)
     (sheet, cell) = (tab.bounding_box(css("td canvas")), tab.bounding_box(css("td:has(canvas)")))
