@@ -5,6 +5,7 @@ import ../rules/grid { Spot }
 import ../rules/night { Night }
 import ../rules/plan
 import ../rules/worksite { Worksite }
+import ../words/review { Opinion }
 import ./cast { Cast }
 import ./cat
 import ./celluloid
@@ -107,7 +108,7 @@ pub fn Scene.draw_morning(self, tonight: Night) {
   paper.draw(@pen, tonight.hottest)
   paper.draw_labels(@pen, tonight.hottest)
 
-  face = face_after(tonight.sleep())
+  face = face_with(review.opinion(tonight.sleep()))
   shake = if face == :outraged { 0.3 * (10.0 * @seconds).sin() } else { 0.0 }
   ink.smudge(@pen, 150.0, 300.0, 150.0, 0.6, 0.8)
   ink.placed(@pen, 125.0, 432.0, 0.0, () => {
@@ -123,10 +124,10 @@ pub fn Scene.draw_wear(self) {
   celluloid.draw_wear(@pen, @seconds)
 }
 
-table face_after(sleep: Size) -> Face {
-  ..=299    => :outraged
-  300..=419 => :stern
-  else      => :blissful
+table face_with(opinion: Opinion) -> Face {
+  :sleepless or :sneeze or :half_a_night => :outraged
+  :slept_worse                           => :stern
+  :not_bad or :persimmon                 => :blissful
 }
 
 fn Scene.draw_house(self, minute: Int) {

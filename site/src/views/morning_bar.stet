@@ -9,7 +9,7 @@ pub view MorningBar(turn: Turn) {
   <HeatAccount tonight={turn.night}/>
   <div class="bar">
     <hgroup class="opinion">
-      <h2>"“{review.opinion(turn.night.sleep())}”"</h2>
+      <h2>"“{review.opinion(turn.night.sleep()).words}”"</h2>
       <p>{review.lesson(turn.night)}</p>
     </hgroup>
     <dl class="figures">

@@ -2,13 +2,22 @@
 import ../rules/night { Night }
 import ./hints
 
-pub table opinion(sleep: Size) -> Str {
-  0         => "I did not sleep. I used the time to think about you."
-  1..=179   => "I have had longer sneezes."
-  180..=299 => "Half a night. You may have half a breakfast."
-  300..=419 => "I have slept worse. There was a war on."
-  420..=494 => "Not bad. I shall tell the neighbors I built it."
-  else      => "Come here. You may have the persimmon I was hiding."
+pub table Opinion | words: Str {
+  sleepless       | "I did not sleep. I used the time to think about you."
+  sneeze          | "I have had longer sneezes."
+  half_a_night    | "Half a night. You may have half a breakfast."
+  slept_worse     | "I have slept worse. There was a war on."
+  not_bad         | "Not bad. I shall tell the neighbors I built it."
+  persimmon       | "Come here. You may have the persimmon I was hiding."
+}
+
+pub table opinion(sleep: Size) -> Opinion {
+  0         => :sleepless
+  1..=179   => :sneeze
+  180..=299 => :half_a_night
+  300..=419 => :slept_worse
+  420..=494 => :not_bad
+  else      => :persimmon
 }
 
 // What went wrong, and a hint that's open to this builder. It may not be the best one.

@@ -1,3 +1,16 @@
+test "each opinion has its own stretch of sleep" {
+  for (expected, from, to) in [
+    (Opinion.sleepless, 0, 0),
+    (:sneeze, 1, 179),
+    (:half_a_night, 180, 299),
+    (:slept_worse, 300, 419),
+    (:not_bad, 420, 494),
+    (:persimmon, 495, 600),
+  ] {
+    expect opinion(from) == expected and opinion(to) == expected
+  }
+}
+
 test "the map names its hottest and coolest places" {
   expect landmarks([30, 95, 20, 50]) == [
     Landmark { name: "Mount Cinder", along: 1, degrees: 95 },
