@@ -18,7 +18,7 @@ for (const density of [2, 1]) {
 
     await game.resetGraphics();
     await game.expectPictures("Mina's paper", verdict);
-    assert.deepEqual(await game.texts("tbody tr > :nth-child(3)"), ["6 h 46 min"]);
+    assert.deepEqual(await game.texts(".sleep-column"), ["6 h 46 min"]);
     await game.press("Another challenger");
     await game.call("Joon");
     await game.expectPictures("the empty house", emptyHouse);

@@ -18,6 +18,8 @@ view Page() {
 
   <main
     class="dark theater"
+    class.morning={not trailer.is_showing and game.current.stage is :morning}
+    class.verdict={not trailer.is_showing and game.current.stage is :verdict}
     on.keydown={if @keys.press(event, toolbar.commands) is some(tool) { hand.pick(tool) }}
   >
     <div class="screen">

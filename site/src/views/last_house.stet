@@ -10,7 +10,7 @@ pub view LastHouse(house: WinningHouse, site: Worksite) {
     Window.focus("film")
   }
 
-  <button class="last-house" disabled={not site.is_empty()} on.click={lay()}>
+  <button class="tile last-house" disabled={not site.is_empty()} on.click={lay()}>
     <b>"Last night’s house"</b>
     <small>
       if not site.supplies.cover(house.layout) { "part of " }

@@ -27,7 +27,7 @@ pub view OpeningBar() {
   <div class="bar">
     <div class="evenings" role="group" aria-label="The night">
       for choice in Evening.all {
-        <button aria-pressed={@chosen == choice} on.click={@chosen = choice}>
+        <button class="tile" aria-pressed={@chosen == choice} on.click={@chosen = choice}>
           <b>{choice.title}</b>
           <small>"{choice.logs} logs, {outlook(choice)}"</small>
         </button>

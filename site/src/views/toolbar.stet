@@ -70,10 +70,15 @@ view Damper(drops_at: Setting) {
 pub view Toolbar(site: Worksite) {
   live seconds = site.ms_left.ceil_div(1000)
 
-  <div class="bar">
+  <div class="bar" class.with-last-house={game.current.last_house is not none}>
     <div class="tools" role="group" aria-label="Materials">
       for tool in Tool.all {
-        <button aria-pressed={hand.tool == tool} data-tip={tip(tool)} on.click={hand.pick(tool)}>
+        <button
+          class="tile"
+          aria-pressed={hand.tool == tool}
+          data-tip={tip(tool)}
+          on.click={hand.pick(tool)}
+        >
           <kbd aria-hidden="true">"{Int(tool) + 1}"</kbd>
           <b>{label(tool)}</b>
           <small>

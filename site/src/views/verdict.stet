@@ -56,12 +56,12 @@ fn draw_paper(pen: Pen, turn: Int) {
 
 pub view Verdict() {
   live columns = [
-    data_table.column("rank", "Place", width: 88),
-    data_table.column("name", "Name"),
-    data_table.column("sleep", "Sleep"),
-    data_table.column("rice", "Rice"),
-    data_table.column("drops_at", "Damper"),
-    data_table.column("turn", "Floor", sortable: false, width: 200),
+    data_table.column("rank", "Place", width: 88, cell_class: "place-column"),
+    data_table.column("name", "Name", cell_class: "name-column"),
+    data_table.column("sleep", "Sleep", cell_class: "sleep-column"),
+    data_table.column("rice", "Rice", cell_class: "rice-column"),
+    data_table.column("drops_at", "Damper", cell_class: "damper-column"),
+    data_table.column("turn", "Floor", sortable: false, width: 200, cell_class: "floor-column"),
   ]
   live results = data_table.table(
     standings(game.current),

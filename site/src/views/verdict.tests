@@ -3,8 +3,11 @@ import ../helpers { call, figures, lay_square_fire, open_worksite, piles, sleep_
 
 with test_tabs
 
-fn column(tab: BrowserTab, number: Int) -> List<Text> {
-  tab.texts(css("tbody tr > :nth-child({number})"))
+const headings: List<Text> = ["Place", "Name", "Sleep", "Rice", "Damper", "Floor"]
+
+fn column(tab: BrowserTab, heading: Str) -> List<Text> {
+  position = headings.find(heading) else panic("there's no such column")
+  tab.texts(css("tbody tr > :nth-child({position + 1})"))
 }
 
 test "rivals start afresh, and the one who gives the most sleep wins" {
@@ -25,10 +28,11 @@ test "rivals start afresh, and the one who gives the most sleep wins" {
   tab.click("Hear the verdict")
 
   expect tab.texts(css("h2")) == ["“I have no favorites. It is Ada 3.”"]
-  expect column(tab, 1) == ["1", "2", "2"]
-  expect column(tab, 2) == ["Ada 3", "Sun-hui", "Yeong-ja"]
-  expect column(tab, 3) == [best, "0 min", "0 min"]
-  expect column(tab, 4) == ["cooked", "raw", "raw"]
+  expect tab.texts(css("th")) == headings
+  expect column(tab, "Place") == ["1", "2", "2"]
+  expect column(tab, "Name") == ["Ada 3", "Sun-hui", "Yeong-ja"]
+  expect column(tab, "Sleep") == [best, "0 min", "0 min"]
+  expect column(tab, "Rice") == ["cooked", "raw", "raw"]
   expect tab.color_at(css("canvas[aria-label^=Ada]"), 10, 70).r < 60
   expect tab.color_at(css("canvas[aria-label^=Sun]"), 10, 70).r > 150
 
@@ -45,7 +49,7 @@ test "with no sleep from anyone the cat wins, and a new night forgets it all" {
   tab.type("Your name", "Second thoughts")
   tab.click("Nobody else? Hear the verdict")
   expect tab.texts(css("h2")) == ["“My favorite grandchild is the cat.”"]
-  expect column(tab, 2) == ["Sun-hui"]
+  expect column(tab, "Name") == ["Sun-hui"]
   tab.click("A new night")
   tab.click("Start the picture")
   expect tab.texts(css("h2")) == ["Enter grandchild no. 1"]
@@ -56,7 +60,7 @@ test "the standings can be had back until the new night is started" {
   tab = open_worksite()
   sleep_through(tab)
   for step in ["Hear the verdict", "A new night", "Back to the verdict"] { tab.click(step) }
-  expect column(tab, 2) == ["Sun-hui"]
+  expect column(tab, "Name") == ["Sun-hui"]
 }
 
 test "equal fires share the prize" {
@@ -85,7 +89,7 @@ test "a repeated name is numbered, until a new night begins" {
 
   tab.click("Nobody else? Hear the verdict")
   expect tab.texts(css("h2")) == ["“Mina and Mina 3 may share the persimmon.”"]
-  expect column(tab, 2) == ["Mina", "Mina 3", "Mina 2", "mina"]
+  expect column(tab, "Name") == ["Mina", "Mina 3", "Mina 2", "mina"]
   expect tab.is_visible(role(:img, "Mina 3’s toasted paper"))
 
   for step in ["A new night", "Start the picture"] { tab.click(step) }
@@ -211,7 +215,7 @@ test "the standings are whole on every screen from 360 pixels wide, upright or s
   call(tab, "W".repeat(16))
   sleep_through(tab)
   tab.click("Hear the verdict")
-  expect column(tab, 2) == ["WWWWWWWWWWWWWWWW", "WWWWWWWWWWWWWWWW 2"]
+  expect column(tab, "Name") == ["WWWWWWWWWWWWWWWW", "WWWWWWWWWWWWWWWW 2"]
 
   // These are common screens, and both sides of each size at which the layout changes.
   for width in [360, 575, 577, 667, 767, 768, 769, 844, 1024, 1920] {
@@ -245,8 +249,8 @@ test "a damper set by the keyboard beats the same house without one, and the ver
   expect tab.texts(css("h2")) == ["“I have no favorites. It is Sun-hui.”"]
   for (width, height) in [(844, 390), (360, 640), (667, 375)] {
     tab.resize(width, height)
-    expect column(tab, 3) == ["8 h 31 min", "6 h 46 min"]
-      and column(tab, 5) == ["10:15 pm", "Never"]
+    expect column(tab, "Sleep") == ["8 h 31 min", "6 h 46 min"]
+      and column(tab, "Damper") == ["10:15 pm", "Never"]
     expect_whole_standings(tab, 2)
   }
 
@@ -271,7 +275,7 @@ test "a wide or non-breaking space at a name's end doesn't make it new, and one 
 
   tab.click("Nobody else? Hear the verdict")
   for name in ["Mina", "Mina 2", "Mina 3", "Kim\u{3000}Mina"] { expect has_paper(tab, name) }
-  expect column(tab, 1) == ["1", "1", "1", "1"]
+  expect column(tab, "Place") == ["1", "1", "1", "1"]
   expect tab.has_text(css("h2"), "“Mina and Mina 2 and Mina 3 and Kim")
 }
 
@@ -308,7 +312,7 @@ test "seven builders with no names get the stock ones, and her cards come round 
   }
 
   tab.click("Nobody else? Hear the verdict")
-  expect column(tab, 2)
+  expect column(tab, "Name")
     == ["Sun-hui", "Cheol-su", "Yeong-ja", "Man-bok", "Ok-bun", "Dol-soe", "Cousin 7"]
   expect first_cards.size == 7
   expect first_cards[2] == "“Ah. We are saving the wood for someone important.”"
@@ -333,11 +337,11 @@ test "the standings sort by the damper's time of night, and each turn keeps its 
   }
 
   tab.click("Nobody else? Hear the verdict")
-  expect column(tab, 2) == ["Ara", "Joon", "Mina", "Bo"]
-  expect column(tab, 3) == ["4 h 17 min", "3 h 36 min", "3 h 33 min", "3 h 00 min"]
+  expect column(tab, "Name") == ["Ara", "Joon", "Mina", "Bo"]
+  expect column(tab, "Sleep") == ["4 h 17 min", "3 h 36 min", "3 h 33 min", "3 h 00 min"]
   tab.click(role(:button, "Damper"))
-  expect column(tab, 5) == ["9:00 pm", "10:15 pm", "12:45 am", "Never"]
-  expect column(tab, 1) == ["4", "1", "2", "3"]
+  expect column(tab, "Damper") == ["9:00 pm", "10:15 pm", "12:45 am", "Never"]
+  expect column(tab, "Place") == ["4", "1", "2", "3"]
 }
 
 test "a name that's only white space gives way to the stock one" {
