@@ -3,6 +3,34 @@ import ./helpers { brightness, on_screen, open_worksite, piles, point_at, stroke
 
 with test_tabs
 
+// Holds the pointer on the knob of the pot's lid, for longer than any pile lasts.
+fn pour_through_pot(tab: BrowserTab, key: Str) {
+  tab.press(key)
+  point_at(tab, (5, -3))
+  tab.pointer_down()
+  wait(4s)
+  tab.pointer_up()
+}
+
+test "the example turn in README.md gives the morning that it says" {
+  set_time_limit(2m)
+  tab = helpers.open_contest()
+  helpers.call(tab, "Mina")
+  helpers.build_slab(tab, 4)
+  pour_through_pot(tab, "3")
+  pour_through_pot(tab, "4")
+  expect piles(tab) == "64 left, 6 left, 0 left, 0 left"
+  helpers.sleep_through(tab)
+  expect helpers.figures(tab) == ["7 h 38 min", "burnt", "Never"]
+  expect tab.texts(css(".opinion > *")) == [
+    "“Not bad. I shall tell the neighbors I built it.”",
+    "The rice burned. Spread the logs out from under the pot.",
+  ]
+  expect tab.texts(css(".account li b")) == ["26%", "16%", "19%", "39%", "0%"]
+  expect tab.name_of(css("#film"))
+    == "The toasted paper: The Toasted Hills, 79°; The Pleasant Plains, 40°"
+}
+
 test "each stroke comes off its own pile, and digging puts it back" {
   set_time_limit(2m)
   tab = open_worksite()
