@@ -197,6 +197,18 @@ its layout and pixels of the picture. They can measure the canvas's lettering, b
 other fixed captions, and the word "damper" on the verdict's narrow cards, were only checked by eye.
 The piano is run by a test, but nobody has listened to it.
 
+## Known limits
+
+- A pointer can't reach the chimney's top row, so it takes the arrow keys to lay or dig there.
+- A small phone that's already on its side is told to turn on its side.
+- High-contrast colors empty the account's bars, though its figures can still be read.
+- Moving the mouse while Space is held draws a line to the pointer. A second Space on "Last night's
+  house" builds, since the focus has gone to the picture.
+- Typing a time into the damper can set another, because 1 to 5 are the materials' keys.
+- A reload before a contest's first turn loses last night's house without asking.
+- A material's tooltip can cover "Last night's house" on a small screen.
+- She may leave a place where she's asleep for a better one, and wake on the way.
+
 ## The code
 
 | In site/src | What it has |
