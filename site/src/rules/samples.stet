@@ -13,7 +13,7 @@ pub fn fill(edit layout: Layout, material: Material, from: (Int, Int), to: (Int,
 }
 
 // There are two good fires. Each has First Frost's 27 logs, and four heaps of needles on top. They
-// differ in one log's place, and so give slightly different nights.
+// differ only in one log's place, which changes a night's heat very slightly.
 
 // The logs are stacked square, so the one at the top corner is about to tumble into the throat.
 pub fn square_fire() -> Layout {
