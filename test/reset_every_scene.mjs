@@ -45,4 +45,8 @@ await play(2, async (game) => {
   await game.press("A new night");
   await game.resetGraphics(() => game.press("Back to the verdict"));
   await game.expectPictures("the verdict that was had back", verdict);
+
+  // On the GPU, a paper loses its top half in only about one such reset in twenty, so the line above
+  // would seldom notice that they were back there.
+  assert.deepEqual(await game.areOffGpu(".floor-column canvas"), [true, true]);
 });

@@ -117,6 +117,13 @@ class Game {
     return this.page.run(readPictures);
   }
 
+  areOffGpu(selector) {
+    return this.page.run((selector) => {
+      const pens = [...document.querySelectorAll(selector)].map((canvas) => canvas.getContext("2d"));
+      return pens.map((pen) => pen.getContextAttributes().willReadFrequently);
+    }, selector);
+  }
+
   // Returns once the browser has given its graphics back. The game goes on while they're gone.
   async resetGraphics(meanwhile = () => {}) {
     await this.page.run(() => (window.restored = 0));

@@ -106,13 +106,25 @@ pub fn new_sheet(width: Int, height: Int, sharpness: Int, draw: later nonblockin
   pen_for(canvas, F64(sharpness), draw) else panic("a new canvas always has a 2D context")
 }
 
-// When the browser resets its graphics, it wipes a canvas and forgets its pen's scale. So the scale
-// is set, and `draw` is run, both now and after every reset.
 pub fn pen_for(canvas: HTMLCanvasElement, scale: F64, draw: later nonblocking fn(Pen)) -> Pen? {
   pen = try canvas.get_context("2d")
+  keep_drawn(canvas, pen, scale, draw)
+  pen
+}
+
+// Draws a small picture that no frame redraws, and that may first be drawn in the middle of a
+// reset. Chromium can then drop part of it from the GPU, and sends no event. So it's kept off the
+// GPU, which is what `will_read_frequently` asks for.
+pub fn draw_still(canvas: HTMLCanvasElement, scale: F64, draw: later nonblocking fn(Pen)) {
+  pen = canvas.get_context("2d", will_read_frequently: true) else return
+  keep_drawn(canvas, pen, scale, draw)
+}
+
+// When the browser resets its graphics, it wipes a canvas and forgets its pen's scale. So the scale
+// is set, and `draw` is run, both now and after every reset.
+fn keep_drawn(canvas: HTMLCanvasElement, pen: Pen, scale: F64, draw: later nonblocking fn(Pen)) {
   start_afresh(pen, scale, draw)
   canvas.on_contextrestored(_ => start_afresh(pen, scale, draw))
-  pen
 }
 
 fn start_afresh(pen: Pen, scale: F64, draw: later nonblocking fn(Pen)) {

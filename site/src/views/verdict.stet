@@ -84,7 +84,7 @@ pub view Verdict() {
             height={paper_height}
             role="img"
             aria-label="{row.name}’s toasted paper"
-            on.mount={_ = ink.pen_for(element, paper_scale, draw_paper(_, row.turn))}
+            on.mount={ink.draw_still(element, paper_scale, draw_paper(_, row.turn))}
           ></canvas>
           else => "{@results.cell_text(row, field)}"
         }
